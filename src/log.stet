@@ -1,0 +1,31 @@
+// Turns the bytes of a log into lines, and a line into words.
+
+// Returns every line, including the blank ones.
+pub fn read_lines(bytes: [u8]) -> List<Text> {
+  if bytes.utf8() is some(text) { return owned_lines(text) }
+  owned_lines(escape_invalid_bytes(bytes))
+}
+
+fn owned_lines(text: Str) -> List<Text> { text.lines().map(line => copy line) }
+
+// Writes each byte that isn't UTF-8 as \xNN. One replacement character for them all would make
+// different words look the same.
+fn escape_invalid_bytes(bytes: [u8]) -> Text {
+  var text = "", at = 0
+  while at < bytes.size {
+    if bytes.decode_char(at) is some((char, size)) {
+      text.push_char(char)
+      at += size
+    } else {
+      text.add("\\x{bytes[at].hex(2)}")
+      at += 1
+    }
+  }
+
+  text
+}
+
+pub fn split(line: Str) -> List<Str> { line.words().list() }
+
+// Times, ids, addresses and sizes all count as numbers, since they all have a digit.
+pub fn is_number(word: Str) -> Bool { word.bytes.any(byte => byte.is_digit()) }

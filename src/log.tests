@@ -1,0 +1,23 @@
+test "blank lines count, and the last line needs no ending" {
+  expect read_lines("a\r\n\nb") == ["a", "", "b"]
+  expect read_lines("a\n") == ["a"]
+  expect read_lines("").is_empty()
+}
+
+test "bytes that aren't UTF-8 stay distinct" {
+  expect read_lines(concat(["é", [0xe9], "\n", [0xe8]])) == [`é\xe9`, `\xe8`]
+}
+
+test "no line is lost, whatever its bytes" (bytes: List<u8>) {
+  expect read_lines(concat([bytes, "\n"])).size == bytes.count(byte => byte == '\n') + 1
+}
+
+test "words lie between runs of spaces and tabs" {
+  expect split("  login\tfailed:  user=ann ") == ["login", "failed:", "user=ann"]
+  expect split(" ").is_empty()
+}
+
+test "any word with a digit is a number" {
+  expect is_number(each("7", "10.0.0.1", "31ms", "sshd[88]:"))
+  expect not is_number(each("failed", "-", "status=ok"))
+}
