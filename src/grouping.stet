@@ -1,0 +1,86 @@
+// Groups a log's lines into templates, in order. Nothing that's recorded here is ever taken back,
+// so one grouping holds every moment of its own history.
+import ./log
+import ./template { Percent, Score, Template }
+
+pub const default_threshold = 60
+
+pub data Rules { threshold: Percent = default_threshold, protected: Set<Text> = Set() }
+
+// How a line fared against one template. `conflict` is where a protected word kept it out.
+pub data Candidate { template: Size, score: Score, conflict: Size? }
+
+pub type Grouping {
+  pub readonly lines: List<Text>,
+  pub readonly rules: Rules,
+  // In the order of their first lines.
+  pub readonly templates: List<Template> = [],
+  // The template of each line that has been grouped so far.
+  pub readonly homes: List<Size> = [],
+  // The templates that have each number of words.
+  by_size: Map<Size, List<Size>> = Map(),
+}
+
+pub fn Grouping.new(take lines: List<Text>, take rules: Rules) -> Grouping {
+  Grouping { lines, rules }
+}
+
+pub fn Grouping.is_finished(self) -> Bool { @homes.size == @lines.size }
+
+pub fn Grouping.words(self, line: Size) -> List<Str> { log.split(@lines[line]) }
+
+// Returns the template that scores highest among those that may take the line, or the oldest of
+// several that tie.
+fn Grouping.best_template(self, line: Size, words: [Str]) -> Size? {
+  var best: Size? = none, needed: Int = @rules.threshold
+  for id in try @by_size.get(words.size) {
+    percent = @templates[id].score(words, line).percent()
+    if percent >= needed and @templates[id].conflict(words, @rules.protected) is none {
+      best = id
+      needed = percent + 1
+    }
+  }
+
+  best
+}
+
+pub fn Grouping.group_next_line(edit self) {
+  require not @is_finished()
+
+  line = @homes.size
+  words = log.split(@lines[line])
+  if @best_template(line, words) is some(id) {
+    @templates[id].merge(line, words)
+    @homes.push(id)
+  } else {
+    id = @templates.size
+    @templates.push(Template.new(line, words))
+    @by_size.get_or_insert(words.size, []).push(id)
+    @homes.push(id)
+  }
+}
+
+// How many templates there were at that moment.
+pub fn Grouping.template_count(self, lines_read: Size) -> Size {
+  @templates.partition_point(template => template.lines[0] < lines_read)
+}
+
+// Returns the templates that this line was scored against, with the highest score first.
+pub fn Grouping.candidates(self, line: Size) -> List<Candidate> {
+  require line < @homes.size
+
+  words = @words(line)
+  existing = @template_count(line)
+  var candidates = List<Candidate>()
+  for id in @by_size.get(words.size) else panic("a grouped line has a template of its size") {
+    if id >= existing { break }
+    candidates.push(Candidate {
+      template: id,
+      score: @templates[id].score(words, line),
+      conflict: @templates[id].conflict(words, @rules.protected),
+    })
+  }
+
+  candidates.sort_by_int(candidate => -candidate.score.percent())
+  candidates
+}

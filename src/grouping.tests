@@ -1,0 +1,109 @@
+import random
+import ./helpers { Line, Word, grouped, line_text }
+
+fn summary(grouping: Grouping, lines_read: Size) -> List<Text> {
+  grouping.templates[..grouping.template_count(lines_read)].map(
+    template => "{template.count(lines_read)} {template.text(lines_read)}"
+  )
+}
+
+const jobs: [Str; 4] = ["job 1 has passed", "job 2 has passed", "job 3 has failed", "disk is full"]
+
+test "successes and failures land in one template until a word is protected" {
+  expect summary(grouped(jobs), 4) == ["3 job <#> has <*>", "1 disk is full"]
+  expect summary(grouped(jobs, [each("passed", "failed")]), 4)
+    == ["2 job <#> has passed", "1 job 3 has failed", "1 disk is full"]
+}
+
+test "a score that just reaches the threshold is enough" {
+  expect grouped(jobs, threshold: 66).homes == [0, 0, 0, 1]
+  expect grouped(jobs, threshold: 67).homes == [0, 0, 1, 2]
+}
+
+test "the highest score wins, and the older template wins a tie" {
+  expect grouped(["a b c d e", "a b x y z", "a b c y z"]).homes == [0, 1, 1]
+  expect grouped(["a b c d", "a b x y", "a b c y"]).homes == [0, 1, 0]
+}
+
+test "a line that's kept out of the best template goes to the next best" {
+  expect grouped(["a b c d ok", "a x y d no", "a b c d no"], ["ok"]).homes == [0, 1, 1]
+}
+
+test "blank lines share a template" { expect grouped(["", "a", " \t"]).homes == [0, 1, 0] }
+
+// The model keeps nothing but each template's lines, and works everything out from those.
+fn is_code(word: Word) -> Bool { word is :fine_code | :error_code }
+
+fn model_percent(members: [Line]) -> Int {
+  var same = 0, compared = 0
+  for position, word in members[0] {
+    if members.all(member => is_code(member[position])) { continue }
+    compared += 1
+    if members.all(member => member[position] == word) { same += 1 }
+  }
+
+  if compared == 0 { 100 } else { 100 * same / compared }
+}
+
+fn differ_in_protected(a: Line, b: Line, protected: [Word]) -> Bool {
+  for position, word in a {
+    if word != b[position] and (protected.has(word) or protected.has(b[position])) { return true }
+  }
+
+  false
+}
+
+fn model_summary(members: [Line]) -> Text {
+  var parts = List<Str>()
+  for position, word in members[0] {
+    column = members.map(member => member[position])
+    wildcard = if column.all(is_code) { "<#>" } else { "<*>" }
+    parts.push(if column.all(other => other == word) { word.text } else { wildcard })
+  }
+
+  "{members.size} {parts.join(" ")}"
+}
+
+fn check_against_model(lines: [Line], protected: [Word], threshold: Percent) {
+  texts = lines.map(line_text)
+  grouping = grouped(texts.map(text => text[..]), protected.map(word => word.text), threshold)
+  var model = List<List<Line>>()
+  for index, line in lines {
+    var scores = List<(Size, Int, Bool)>()
+    for id, members in model {
+      if members[0].size != line.size { continue }
+      is_kept_out = members.any(member => differ_in_protected(member, line, protected))
+      scores.push((id, model_percent(members + [line]), is_kept_out))
+    }
+
+    scores.sort_by(((id, percent, _)) => (-percent, id))
+    expect scores == grouping.candidates(index)
+      .map(it => (it.template, Int(it.score.percent()), it.conflict is not none))
+
+    winner =
+      scores.first_where(((_, percent, is_kept_out)) => percent >= threshold and not is_kept_out)
+    home = if winner is some((id, _, _)) { id } else { model.size }
+    model.grow_to(home + 1, [])
+    model[home].push(line)
+    expect grouping.homes[index] == home
+    expect summary(grouping, index + 1) == model.map(members => model_summary(members))
+    expect grouping.templates.sum(template => template.count(index + 1)) == index + 1
+  }
+}
+
+test "every moment of a finished grouping agrees with a plain model" (
+  lines: List<Line>,
+  protected: List<Word>,
+  threshold: Percent,
+) {
+  check_against_model(lines, protected, threshold)
+}
+
+test "a long log of similar lines agrees with the model" (seed: u64, protected: Word?) {
+  var rng = random.new(seed), lines = List<Line>()
+  for _ in 0..40 {
+    lines.push(List.filled_by(4, _ => Word.all[rng.below(Word.all.size)]))
+  }
+
+  check_against_model(lines, if protected is some(word) { [word] } else { [] }, 10 * rng.below(7))
+}

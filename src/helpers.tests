@@ -1,0 +1,23 @@
+import ./grouping { Grouping, Rules }
+import ./template { Percent }
+
+pub fn grouped(lines: [Str], protected: [Str] = [], threshold: Percent = 60) -> Grouping {
+  rules = Rules { threshold, protected: Set.of(protected.map(word => copy word)) }
+  var grouping = Grouping.new(lines.map(line => copy line), rules)
+  while not grouping.is_finished() { grouping.group_next_line() }
+  grouping
+}
+
+// With so few words, generated lines often resemble each other.
+pub table Word | text: Str {
+  job          | "job"
+  ok           | "ok"
+  failed       | "failed"
+  star         | "<*>"
+  fine_code    | "200"
+  error_code   | "500"
+}
+
+pub type Line = List<Word> where it.size <= 4
+
+pub fn line_text(line: Line) -> Text { line.map(word => word.text).join(" ") }
