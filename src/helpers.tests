@@ -1,3 +1,5 @@
+import ./app { App }
+import ./log
 import ./grouping { Grouping, Rules }
 import ./template { Percent }
 
@@ -21,3 +23,14 @@ pub table Word | text: Str {
 pub type Line = List<Word> where it.size <= 4
 
 pub fn line_text(line: Line) -> Text { line.map(word => word.text).join(" ") }
+
+pub const job_log = """
+  job 1 has passed
+  job 2 has passed
+  disk is full
+  job 3 has failed
+  job 4 has stalled
+  job 5 has passed
+  """
+
+pub fn job_app() -> App { App.new(log.read_lines(job_log), Rules {}) }
