@@ -1,6 +1,7 @@
 // Where the user is in the log, and what she can do there. This module knows nothing about the
 // screen.
 import ./grouping { Grouping, Rules }
+import ./template { Slot }
 
 // Each line takes three steps.
 pub type Phase = split | score | place
@@ -9,6 +10,11 @@ pub type App {
   pub readonly grouping: Grouping,
   pub readonly line: Size = 0,
   pub readonly phase: Phase = :split,
+  // The chosen template, and the chosen word in it. Each is 0 if there's none to choose.
+  pub readonly selected: Size = 0,
+  pub readonly position: Size = 0,
+  // What the last key did, or why it did nothing.
+  pub notice: Text = "",
 }
 
 pub fn App.new(take lines: List<Text>, take rules: Rules) -> App {
@@ -26,7 +32,43 @@ pub fn App.lines_read(self) -> Size {
 
 pub fn App.last_line(self) -> Size { @grouping.lines.size - 1 }
 
-fn App.go_to(edit self, line: Size, phase: Phase) { (@line, @phase) = (line, phase) }
+pub fn App.template_count(self) -> Size { @grouping.template_count(@lines_read()) }
+
+fn App.chosen_slots(self) -> [Slot] {
+  if @template_count() == 0 { [] } else { @grouping.templates[@selected].slots }
+}
+
+pub fn App.chosen_slot(self) -> Slot? { @chosen_slots().get(@position) }
+
+// Returns the line that made the chosen word a wildcard, if it's one yet.
+pub fn App.chosen_wildcard_line(self) -> Size? {
+  slot = try @chosen_slot()
+  if slot.form(@lines_read()) is :literal { none } else { slot.differs_at }
+}
+
+// Chooses this template, or the newest if it doesn't exist yet.
+pub fn App.select(edit self, id: Size) {
+  @selected = min(id, max(@template_count() - 1, 0))
+  @position = min(@position, max(@chosen_slots().size - 1, 0))
+}
+
+pub fn App.select_previous_word(edit self) {
+  if @position > 0 { @position -= 1 }
+}
+
+pub fn App.select_next_word(edit self) {
+  if @position + 1 < @chosen_slots().size { @position += 1 }
+}
+
+// Placing a line chooses its template, and the word that it turned into a wildcard.
+fn App.go_to(edit self, line: Size, phase: Phase) {
+  (@line, @phase) = (line, phase)
+  if phase is not :place { return @select(@selected) }
+
+  @select(@grouping.homes[line])
+  lost = @chosen_slots().find_where(slot => slot.is_word_lost_at(line))
+  if lost is some(position) { @position = position }
+}
 
 pub fn App.step(edit self) {
   match @phase {
@@ -55,3 +97,29 @@ pub fn App.previous_line(edit self) {
 pub fn App.go_to_start(edit self) { @go_to(0, :split) }
 
 pub fn App.go_to_end(edit self) { @go_to(@last_line(), :place) }
+
+// Runs back to the line that made the chosen word a wildcard.
+pub fn App.run_back(edit self) {
+  line = @chosen_wildcard_line() else {
+    @notice = "Choose a wildcard first, with the arrow keys."
+    return
+  }
+
+  position = @position
+  @go_to(line, :place)
+  @position = position  // That line may have made several.
+}
+
+pub fn App.next_loss(edit self) {
+  match @grouping.losses().first_where(line => line >= @lines_read()) {
+    some(line) => @go_to(line, :place)
+    none => @notice = "No later line turns a word into a wildcard."
+  }
+}
+
+pub fn App.previous_loss(edit self) {
+  match @grouping.losses().last_where(line => line < @line) {
+    some(line) => @go_to(line, :place)
+    none => @notice = "No earlier line turns a word into a wildcard."
+  }
+}

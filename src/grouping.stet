@@ -65,6 +65,21 @@ pub fn Grouping.template_count(self, lines_read: Size) -> Size {
   @templates.partition_point(template => template.lines[0] < lines_read)
 }
 
+// Returns the lines that turned a word into a wildcard, in order, apart from those that only had a
+// different number.
+pub fn Grouping.losses(self) -> List<Size> {
+  var lines = List<Size>()
+  for template in @templates {
+    for slot in template.slots {
+      if slot.differs_at is some(line) and slot.is_word_lost_at(line) { lines.push(line) }
+    }
+  }
+
+  lines.sort()
+  lines.dedup()
+  lines
+}
+
 // Returns the templates that this line was scored against, with the highest score first.
 pub fn Grouping.candidates(self, line: Size) -> List<Candidate> {
   require line < @homes.size

@@ -1,6 +1,6 @@
 // The upper panel, which shows the current step of the current line.
 import extra/term_ui as ui
-import extra/tui { Run, Style }
+import extra/tui { Run }
 import ./app { App }
 import ./cells { cell, muted, strong }
 import ./log
@@ -26,7 +26,7 @@ fn split_step(app: App, max_words: Size) {
 
   var runs = List<Run>()
   for word in words.first_items(max_words) {
-    style = if log.is_number(word) { Style { color: :blue } } else { strong }
+    style = if log.is_number(word) { cells.number } else { strong }
     runs.append([cell("[", muted), cell(word, style), cell("] ", muted)])
   }
 

@@ -22,7 +22,10 @@ const time_to_stop = 5s
 // `ui.run` would copy the whole log at every key, so this runs the view without its undo.
 fn run_on_screen(edit app: App) -> ui.Ending {
   (ending, received) = terminal.full_screen(time_to_stop, screen => with ScreenIo = screen.io() {
-    ui.run_without_undo((edit provider) => with ui.View = edit provider { view.show(edit app) })
+    options = ui.Options { theme: view.theme, uses_mouse: false }
+    ui.run_without_undo(options, (edit provider) => with ui.View = edit provider {
+      view.show(edit app)
+    })
   })
 
   // If a signal stopped the program, it exits by that signal once main has returned.

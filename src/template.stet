@@ -34,6 +34,11 @@ pub fn Slot.form(self, lines_read: Size) -> Form {
   if has_happened(@plain_at, lines_read) { :any_word } else { :any_number }
 }
 
+// Returns true if this line made a wildcard here, and not just by having a different number.
+pub fn Slot.is_word_lost_at(self, line: Size) -> Bool {
+  @differs_at == line and @form(line + 1) is :any_word
+}
+
 pub fn Slot.text(self, lines_read: Size) -> Str {
   match @form(lines_read) {
     :literal => @word

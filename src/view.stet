@@ -4,12 +4,23 @@ import extra/tui { Run, Style }
 import ./app { App, Phase }
 import ./cells { cell, muted }
 import ./line_view
+import ./template_view
+
+// A list would otherwise restyle its whole selected row, and hide which word is chosen.
+pub const theme = ui.Theme { focus: Style {}, selection: Style {}, inactive_selection: Style {} }
 
 // This runs again after every key or timer, so the state changes only inside a handler.
 pub fn show(edit app: App) {
+  // A notice lasts until the next key.
+  ui.intercept_keys(_ => {
+    app.notice.clear()
+    false
+  })
+
   header(app)
   line_view.show(app)
-  templates(app)
+  template_view.show(edit app)
+  status_line(app)
   stepping_keys(edit app)
   if ui.is_pressed(:char('q'), help: "quit") { ui.quit() }
   ui.key_help()
@@ -27,14 +38,12 @@ fn header(app: App) {
   ui.styled_text(runs, wraps: false)
 }
 
-fn templates(app: App) {
-  lines_read = app.lines_read()
-  count = app.grouping.template_count(lines_read)
-  title = "{count.with_noun("template", "templates")} from {lines_read.with_noun("line", "lines")}"
-  ui.panel(title, height: :fill, padding: (1, 0), () => ui.scroll_list("templates", count, id => {
-    template = app.grouping.templates[id]
-    ui.label(cell("T{id + 1} {template.count(lines_read)}× {template.text(lines_read)}").text)
-  }))
+fn status_line(app: App) {
+  if app.notice.is_empty() {
+    return ui.label(" {template_view.describe_chosen_word(app)}")
+  }
+
+  ui.label(cell(" {app.notice}").text, style: cells.strong)
 }
 
 fn stepping_keys(edit app: App) {
@@ -44,4 +53,7 @@ fn stepping_keys(edit app: App) {
   if ui.is_pressed(:char(',')) { app.previous_line() }
   if ui.is_pressed(:char('g')) { app.go_to_start() }
   if ui.is_pressed(:char('G'), help: "end") { app.go_to_end() }
+  if ui.is_pressed(:char('n'), help: "next lost word") { app.next_loss() }
+  if ui.is_pressed(:char('N')) { app.previous_loss() }
+  if ui.is_pressed(:enter, help: "run back") { app.run_back() }
 }

@@ -1,16 +1,23 @@
 // A Session runs the view with no terminal.
 import ./helpers { job_app }
 
+const up = "\x1b[A"
+const down = "\x1b[B"
+const right = "\x1b[C"
+const left = "\x1b[D"
+
 fn render(edit session: ui.Session, edit app: App) -> tui.Frame {
   session.render((edit provider) => with ui.View = edit provider { show(edit app) })
 }
 
-// Returns the text on the screen after these keys are typed.
-fn screen_after(keys: Str) -> Text {
-  var app = job_app(), session = ui.Session.new((80, 24))
+fn frame_after(keys: Str) -> tui.Frame {
+  var app = job_app(), session = ui.Session.new((80, 24), theme)
   session.send_keys(keys)
-  render(edit session, edit app).text()
+  render(edit session, edit app)
 }
+
+// Returns the text on the screen after these keys are typed.
+fn screen_after(keys: Str) -> Text { frame_after(keys).text() }
 
 test "the first line starts out split, with no templates" {
   screen = screen_after("")
@@ -24,4 +31,28 @@ test "the templates are shown as they were at each line" {
   expect screen_after("G,,,,").contains("2× job <#> has passed")
   expect screen_after("G\x7f").contains("2 templates from 5 lines")
   expect screen_after("Gg") == screen_after("")
+}
+
+test "the arrows choose a word, and stop at the template's ends" {
+  expect ui.highlighted_text(frame_after("G{left}{right}")).ends_with("<#>")
+  expect ui.highlighted_text(frame_after("G{right.repeat(9)}{down}")).ends_with("full")
+  expect ui.highlighted_text(frame_after("G{down}{up}")).ends_with("job")
+}
+
+test "Enter runs back to the line that made the chosen wildcard" {
+  screen = screen_after("G{right.repeat(3)}\r")
+  expect screen.contains("Line 4 of 6")
+  expect screen.contains("“passed” became a wildcard at line 4, which has “failed”.")
+  expect screen_after("G{right}\r").contains("Line 2 of 6")
+}
+
+test "Enter explains itself on a word that isn't a wildcard yet, until the next key" {
+  expect screen_after("..{right.repeat(3)}\r").contains("Choose a wildcard first")
+  expect screen_after("..{right.repeat(3)}\r{left}").contains("Every line here has “has”.")
+}
+
+test "n and N find the lines that lose a word, and skip those that lose a number" {
+  expect screen_after(each("n", "GN")).contains("“passed” became a wildcard at line 4")
+  expect screen_after("nn").contains("No later line")
+  expect screen_after("nN").contains("No earlier line")
 }

@@ -1,0 +1,46 @@
+// The lower panel, which lists the templates as they are at this step, and describes the chosen
+// word.
+import extra/term_ui as ui
+import extra/tui { Run, Style }
+import ./app { App }
+import ./cells { cell, muted, quoted, strong, template_name }
+
+pub fn show(edit app: App) {
+  lines_read = app.lines_read()
+  count = app.template_count()
+  title = "{count.with_noun("template", "templates")} from {lines_read.with_noun("line", "lines")}"
+  ui.panel(title, height: :fill, padding: (1, 0), () => ui.with_size((columns, _) => {
+    chosen = ui.list("templates", count, app.selected, id => {
+      ui.styled_text(template_row(app, id, columns), wraps: false)
+    })
+
+    if chosen != app.selected { app.select(chosen) }
+  }))
+
+  if ui.is_pressed(:left) { app.select_previous_word() }
+  if ui.is_pressed(:right) { app.select_next_word() }
+}
+
+fn template_row(app: App, id: Size, columns: Size) -> List<Run> {
+  template = app.grouping.templates[id]
+  lines_read = app.lines_read()
+  is_selected = id == app.selected
+  name = template_name(id).pad_end(template_name(app.template_count()).size)
+  count = template.count(lines_read).with_commas().pad_start(lines_read.with_commas().size)
+  lead = cell(
+    "{if is_selected { "›" } else { " " }} {name} {count}× ",
+    if is_selected { strong } else { muted },
+  )
+
+  var words = template.slots.map(slot => cells.slot_cell(slot, lines_read))
+  if is_selected and not words.is_empty() { words[app.position].style.reverse = true }
+  room = columns - tui.display_width(lead.text) - 1  // The list may draw a scrollbar.
+  [lead] + cells.row(words, if is_selected { app.position } else { 0 }, room)
+}
+
+pub fn describe_chosen_word(app: App) -> Text {
+  slot = app.chosen_slot() else return ""
+  line = app.chosen_wildcard_line() else return "Every line here has {quoted(slot.word)}."
+  other = app.grouping.words(line)[app.position]
+  "{quoted(slot.word)} became a wildcard at line {(line + 1).with_commas()}, which has {quoted(other)}."
+}
