@@ -34,7 +34,10 @@ pub fn App.last_line(self) -> Size { @grouping.lines.size - 1 }
 
 pub fn App.template_count(self) -> Size { @grouping.template_count(@lines_read()) }
 
-fn App.chosen_slots(self) -> [Slot] {
+// The template in which the current line is placed.
+pub fn App.home(self) -> Size { @grouping.homes[@line] }
+
+pub fn App.chosen_slots(self) -> [Slot] {
   if @template_count() == 0 { [] } else { @grouping.templates[@selected].slots }
 }
 
@@ -65,7 +68,7 @@ fn App.go_to(edit self, line: Size, phase: Phase) {
   (@line, @phase) = (line, phase)
   if phase is not :place { return @select(@selected) }
 
-  @select(@grouping.homes[line])
+  @select(@home())
   lost = @chosen_slots().find_where(slot => slot.is_word_lost_at(line))
   if lost is some(position) { @position = position }
 }

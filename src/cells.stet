@@ -1,12 +1,16 @@
 // Lays out rows of words. A log is other people's text, so every word is cleaned before it's shown.
 import printf
 import extra/tui { Run, Style }
+import ./log
 import ./template { Slot }
 
 pub const plain = Style {}
 pub const muted = Style { dim: true }
 pub const strong = Style { bold: true }
 pub const number = Style { color: :cyan }
+pub const matching = Style { color: :green }
+pub const differing = Style { color: :red, bold: true }
+pub const protected = Style { color: :magenta, bold: true, italic: true }
 pub const wildcard = Style { color: :yellow, bold: true }
 
 pub fn cell(text: Str, style: Style = plain) -> Run {
@@ -47,4 +51,40 @@ pub fn row(cells: [Run], focus: Size, room: Int) -> List<Run> {
   }
 
   runs
+}
+
+// One line of a table of words. `lead` stays in place when the words scroll.
+pub data TableRow { lead: Run, words: List<Run> }
+
+const max_word_columns = 24
+const squeezed_number_columns = 8
+
+fn padded(run: Run, width: Size) -> Run {
+  text = tui.truncate(run.text, width)
+  Run { text: text + " ".repeat(width - tui.display_width(text)), style: run.style }
+}
+
+// Lines up rows that have the same number of words. If they don't fit, the positions where the
+// first row has a number give up their room first, since a timestamp can take a third of a screen.
+pub fn aligned(rows: [TableRow], focus: Size, room: Int) -> List<List<Run>> {
+  var lead_width = 0, widths = List.filled(rows[0].words.size, 0)
+  for each_row in rows {
+    lead_width = max(lead_width, tui.display_width(each_row.lead.text) + 2)
+    for position, word in each_row.words {
+      widths[position] = max(widths[position], min(tui.display_width(word.text), max_word_columns))
+    }
+  }
+
+  if lead_width + widths.sum() + widths.size > room {
+    for position, word in rows[0].words {
+      if position != focus and log.is_number(word.text) {
+        widths[position] = min(widths[position], squeezed_number_columns)
+      }
+    }
+  }
+
+  rows.map(each_row => {
+    words = List.filled_by(widths.size, at => padded(each_row.words[at], widths[at]))
+    [padded(each_row.lead, lead_width)] + row(words, focus, room - lead_width)
+  })
 }

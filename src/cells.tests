@@ -9,3 +9,17 @@ test "a row scrolls only as far as its focus needs" {
 }
 
 test "a log can't send escapes to the terminal" { expect cell("\x1b[2J").text == "\u{fffd}[2J" }
+
+fn aligned_text(room: Int) -> List<Text> {
+  rows = [("line", "2027-01-06T10:00 paid ok"), ("T1", "<#> refunded ok")].map(((lead, words)) => {
+    TableRow { lead: cell(lead), words: words.words().map(word => cell(word)) }
+  })
+
+  aligned(rows, 1, room).map(runs => runs.map(run => run.text).join(""))
+}
+
+test "words line up, and numbers are squeezed only if there's no room" {
+  expect aligned_text(80)
+    == ["line  2027-01-06T10:00 paid     ok", "T1    <#>              refunded ok"]
+  expect aligned_text(30) == ["line  2027-01… paid     ok", "T1    <#>      refunded ok"]
+}

@@ -33,4 +33,6 @@ pub const job_log = """
   job 5 has passed
   """
 
-pub fn job_app() -> App { App.new(log.read_lines(job_log), Rules {}) }
+pub fn app_for(text: Str) -> App { App.new(log.read_lines(text), Rules {}) }
+
+pub fn job_app() -> App { app_for(job_log) }

@@ -2,7 +2,8 @@
 import extra/term_ui as ui
 import extra/tui { Run }
 import ./app { App }
-import ./cells { cell, muted, strong }
+import ./cells { TableRow, cell, muted, quoted, strong, template_name }
+import ./grouping { Candidate }
 import ./log
 
 pub fn show(app: App) {
@@ -11,10 +12,28 @@ pub fn show(app: App) {
     ui.label(cell(app.grouping.lines[app.line].replace("\t", " ")).text, style: muted)
     ui.with_size((columns, rows) => match app.phase {
       :split => split_step(app, columns * rows)
-      :score => ui.label("Scoring")
-      :place => ui.label("Placed in T{app.grouping.homes[app.line] + 1}.")
+      :score => score_step(app, columns, rows)
+      :place => place_step(app, columns)
     })
   })
+}
+
+fn word_cell(app: App, word: Str) -> Run {
+  if app.grouping.rules.protected.has(word) { return cell(word, cells.protected) }
+  cell(word, if log.is_number(word) { cells.number } else { strong })
+}
+
+fn line_row(app: App) -> TableRow {
+  words = app.grouping.words(app.line).map(word => word_cell(app, word))
+  TableRow { lead: cell("this line", muted), words }
+}
+
+// The table scrolls with the chosen word, if that's in a template of the same length.
+fn show_table(app: App, rows: [TableRow], columns: Size) {
+  follows = app.chosen_slots().size == rows[0].words.size
+  for runs in cells.aligned(rows, if follows { app.position } else { 0 }, columns) {
+    ui.styled_text(runs, wraps: false)
+  }
 }
 
 fn split_step(app: App, max_words: Size) {
@@ -26,10 +45,122 @@ fn split_step(app: App, max_words: Size) {
 
   var runs = List<Run>()
   for word in words.first_items(max_words) {
-    style = if log.is_number(word) { cells.number } else { strong }
-    runs.append([cell("[", muted), cell(word, style), cell("] ", muted)])
+    runs.append([cell("[", muted), word_cell(app, word), cell("] ", muted)])
   }
 
   ui.label("")
   ui.styled_text(runs)
+}
+
+fn score_step(app: App, columns: Size, rows: Size) {
+  candidates = app.grouping.candidates(app.line)
+  if candidates.is_empty() { return ui.text(no_candidates(app), style: strong) }
+
+  // The winner is always shown, however many that scored higher were barred.
+  var shown = copy candidates.first_items(max(rows - 3, 1))
+  winner = candidates.find_where(candidate => candidate.template == app.home())
+  if winner is some(rank) and rank >= shown.size { shown[shown.size - 1] = candidates[rank] }
+
+  hidden = candidates.size - shown.size
+  more = if hidden > 0 { " ({hidden.with_commas()} not shown)" } else { "" }
+  ui.label(
+    "Scored against {candidates.size.with_noun("template", "templates")} of the same length{more}.",
+    style: strong,
+  )
+  ui.label("")
+  show_table(app, [line_row(app)] + shown.map(candidate => candidate_row(app, candidate)), columns)
+}
+
+fn no_candidates(app: App) -> Text {
+  "No template has {app.grouping.words(app.line).size.with_noun("word", "words")} yet."
+}
+
+fn candidate_row(app: App, candidate: Candidate) -> TableRow {
+  (verdict, style) = if candidate.template == app.home() {
+    ("best", cells.matching)
+  } else if candidate.score.percent() < app.grouping.rules.threshold {
+    ("low", muted)
+  } else if candidate.conflict is not none {
+    ("barred", cells.protected)
+  } else {
+    ("", cells.plain)
+  }
+
+  slots = app.grouping.templates[candidate.template].slots
+  var words = List<Run>()
+  for position, word in app.grouping.words(app.line) {
+    words.push(cell(slots[position].text(app.line), match slots[position].compare(word, app.line) {
+      :same => cells.matching
+      :different => cells.differing
+      :numbers => muted
+    }))
+  }
+
+  if candidate.conflict is some(position) { words[position].style = cells.protected }
+  score = candidate.score
+  points = "{score.same}/{score.compared} " + "{score.percent()}%".pad_start(4)
+  TableRow { lead: cell("{template_name(candidate.template)} {points} {verdict}", style), words }
+}
+
+fn place_step(app: App, columns: Size) {
+  name = template_name(app.home())
+  candidates = app.grouping.candidates(app.line)
+  var rows: List<TableRow> = [line_row(app), home_row(app, "{name} now", app.line + 1)]
+  if candidates.first_where(candidate => candidate.template == app.home()) is some(winner) {
+    ui.label("Merged into {name}, with a score of {winner.score.percent()}%.", style: strong)
+    rows.insert(1, home_row(app, "{name} was", app.line))
+  } else {
+    ui.label("Given its own template, {name}.", style: strong)
+  }
+
+  ui.label("")
+  show_table(app, rows, columns)
+  ui.label("")
+  show_losses(app)
+  if why_not_best(app, candidates) is some(reason) { ui.text(reason) }
+}
+
+// The line's template at that moment, with whatever this line changes in it underlined.
+fn home_row(app: App, lead: Str, lines_read: Size) -> TableRow {
+  words = app.grouping.templates[app.home()].slots.map(slot => {
+    var shown = cells.slot_cell(slot, lines_read)
+    shown.style.underline = slot.form(app.line) != slot.form(app.line + 1)
+    shown
+  })
+
+  TableRow { lead: cell(lead, muted), words }
+}
+
+fn show_losses(app: App) {
+  words = app.grouping.words(app.line)
+  var losses = List<Text>()
+  for position, slot in app.grouping.templates[app.home()].slots {
+    if slot.is_word_lost_at(app.line) {
+      losses.push("{quoted(slot.word)} was lost to {quoted(words[position])}")
+    }
+  }
+
+  if not losses.is_empty() { ui.text("▲ {losses.join(", and ")}.", style: cells.wildcard) }
+}
+
+// Explains why the line didn't go to the template that scored highest.
+fn why_not_best(app: App, candidates: [Candidate]) -> Text? {
+  best = candidates.first() else return no_candidates(app)
+  if best.template == app.home() { return none }
+
+  scored = "{template_name(best.template)} scored {best.score.percent()}%"
+  threshold = app.grouping.rules.threshold
+  if best.score.percent() < threshold {
+    return "{scored}, the highest, but a merge takes {threshold}%."
+  }
+
+  position = best.conflict else panic("only a protected word keeps a line out of the best template")
+  own = app.grouping.templates[best.template].slots[position].word
+  word = if app.grouping.rules.protected.has(own) {
+    own[..]
+  } else {
+    app.grouping.words(app.line)[position]
+  }
+
+  "{scored}, but {quoted(word)} is protected."
 }

@@ -1,5 +1,5 @@
 // A Session runs the view with no terminal.
-import ./helpers { job_app }
+import ./helpers { app_for, job_log }
 
 const up = "\x1b[A"
 const down = "\x1b[B"
@@ -10,14 +10,14 @@ fn render(edit session: ui.Session, edit app: App) -> tui.Frame {
   session.render((edit provider) => with ui.View = edit provider { show(edit app) })
 }
 
-fn frame_after(keys: Str) -> tui.Frame {
-  var app = job_app(), session = ui.Session.new((80, 24), theme)
+fn frame_after(keys: Str, text: Str = job_log) -> tui.Frame {
+  var app = app_for(text), session = ui.Session.new((80, 24), theme)
   session.send_keys(keys)
   render(edit session, edit app)
 }
 
 // Returns the text on the screen after these keys are typed.
-fn screen_after(keys: Str) -> Text { frame_after(keys).text() }
+fn screen_after(keys: Str, text: Str = job_log) -> Text { frame_after(keys, text).text() }
 
 test "the first line starts out split, with no templates" {
   screen = screen_after("")
@@ -55,4 +55,26 @@ test "n and N find the lines that lose a word, and skip those that lose a number
   expect screen_after(each("n", "GN")).contains("“passed” became a wildcard at line 4")
   expect screen_after("nn").contains("No later line")
   expect screen_after("nN").contains("No earlier line")
+}
+
+test "a line is scored word by word against the templates of its length" {
+  expect screen_after(" ").contains("No template has 4 words yet.")
+  screen = screen_after("n\x7f")
+  expect screen.contains("Scored against 1 template of the same length.")
+  expect screen.contains("this line         job 3   has failed")
+  expect screen.contains("T1 2/3  66% best  job <#> has passed")
+}
+
+test "a merge shows the template before and after" {
+  screen = screen_after("n")
+  expect screen.contains("Merged into T1, with a score of 66%.")
+  expect screen.contains("T1 was     job <#> has passed")
+  expect screen.contains("T1 now     job <#> has <*>")
+  expect screen.contains("“passed” was lost to “failed”.")
+}
+
+test "a line that gets its own template says why" {
+  screen = screen_after("G", "job has passed\njob was lost")
+  expect screen.contains("Given its own template, T2.")
+  expect screen.contains("T1 scored 33%, the highest, but a merge takes 60%.")
 }
