@@ -1,7 +1,8 @@
 // Where the user is in the log, and what she can do there. This module knows nothing about the
 // screen.
+import ./cells { quoted }
 import ./grouping { Grouping, Rules }
-import ./template { Slot }
+import ./template { Percent, Slot }
 
 // Each line takes three steps.
 pub type Phase = split | score | place
@@ -125,4 +126,39 @@ pub fn App.previous_loss(edit self) {
     some(line) => @go_to(line, :place)
     none => @notice = "No earlier line turns a word into a wildcard."
   }
+}
+
+// Replays the whole log by new rules, and stays at the same step. The choice follows the chosen
+// template's first line, so that the same key can undo a protection.
+fn App.replay_by(edit self, take rules: Rules) {
+  anchor = @grouping.templates[@selected].lines[0]
+  @grouping.restart(rules)
+  while not @grouping.is_finished() { @grouping.group_next_line() }
+  @select(@grouping.homes[anchor])
+}
+
+pub fn App.toggle_protection(edit self, word: Str) {
+  var rules = @grouping.rules
+  if rules.protected.has(word) {
+    rules.protected.retain(other => other != word)
+    @notice = "Replayed without protecting {quoted(word)}."
+  } else {
+    rules.protected.add(word)
+    @notice = "Replayed with {quoted(word)} protected."
+  }
+
+  @replay_by(rules)
+}
+
+// For a wildcard, that's the word that it replaced.
+pub fn App.toggle_chosen_word(edit self) {
+  match @chosen_slot() {
+    some(slot) => @toggle_protection(slot.word)
+    none => @notice = "There's no word to protect here."
+  }
+}
+
+pub fn App.change_threshold(edit self, change: Int) {
+  threshold: Percent = (@grouping.rules.threshold + change).clamp(0, 100)
+  if threshold != @grouping.rules.threshold { @replay_by(Rules { ..@grouping.rules, threshold }) }
 }

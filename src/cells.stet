@@ -22,9 +22,9 @@ pub fn quoted(word: Str) -> Text { "“{tui.truncate(cell(word).text, 24)}”" }
 
 pub fn template_name(id: Size) -> Text { "T{id + 1}" }
 
-pub fn slot_cell(slot: Slot, lines_read: Size) -> Run {
+pub fn slot_cell(slot: Slot, lines_read: Size, protected_words: Set<Text>) -> Run {
   cell(slot.text(lines_read), match slot.form(lines_read) {
-    :literal => plain
+    :literal => if protected_words.has(slot.word) { protected } else { plain }
     :any_number => number
     :any_word => wildcard
   })

@@ -25,6 +25,11 @@ pub fn Grouping.new(take lines: List<Text>, take rules: Rules) -> Grouping {
   Grouping { lines, rules }
 }
 
+// Forgets every template, to group the same lines again by other rules.
+pub fn Grouping.restart(edit self, take rules: Rules) {
+  self = Grouping.new(replace(edit @lines, []), rules)
+}
+
 pub fn Grouping.is_finished(self) -> Bool { @homes.size == @lines.size }
 
 pub fn Grouping.words(self, line: Size) -> List<Str> { log.split(@lines[line]) }

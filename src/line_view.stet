@@ -123,7 +123,7 @@ fn place_step(app: App, columns: Size) {
 // The line's template at that moment, with whatever this line changes in it underlined.
 fn home_row(app: App, lead: Str, lines_read: Size) -> TableRow {
   words = app.grouping.templates[app.home()].slots.map(slot => {
-    var shown = cells.slot_cell(slot, lines_read)
+    var shown = cells.slot_cell(slot, lines_read, app.grouping.rules.protected)
     shown.style.underline = slot.form(app.line) != slot.form(app.line + 1)
     shown
   })

@@ -27,5 +27,9 @@ fn escape_invalid_bytes(bytes: [u8]) -> Text {
 
 pub fn split(line: Str) -> List<Str> { line.words().list() }
 
+pub fn is_one_word(text: Str) -> Bool { text.words().first() == text }
+
+pub fn has_word(lines: [Text], word: Str) -> Bool { lines.any(line => line.words().has(word)) }
+
 // Times, ids, addresses and sizes all count as numbers, since they all have a digit.
 pub fn is_number(word: Str) -> Bool { word.bytes.any(byte => byte.is_digit()) }

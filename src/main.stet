@@ -7,14 +7,24 @@ import screen_io { ScreenIo }
 import terminal
 import extra/term_ui as ui
 import ./app { App }
-import ./grouping { Rules }
+import ./cells
+import ./grouping { Rules, default_threshold }
 import ./log
+import ./template { Percent }
 import ./view
 
 // Steps through LOG as its lines are grouped into templates.
-data Options { log: cli.File }
+data Options {
+  log: cli.File,
+  protect: List<Word>,  // never merge lines that differ in WORD; repeat it for more
+  threshold: Percent = default_threshold,  // the score that a merge takes
+}
 
-Options is cli.Cli { log as "LOG" }
+type Word = Text where log.is_one_word(it), "must be one word, with no spaces"
+
+Options is cli.Cli {
+  log as "LOG", protect as "-p --protect WORD", threshold as "-t --threshold PERCENT"
+}
 
 // How long the program has to finish after a signal such as SIGTERM.
 const time_to_stop = 5s
@@ -41,7 +51,14 @@ fn main() -> u8 {
 
   if lines.is_empty() { return io.report(1, "logshape: the log has no lines") }
 
-  var app = App.new(lines, Rules {})
+  // A misspelled word would protect nothing, and look as if it did.
+  unused = options.protect.first_where(word => not log.has_word(lines, word))
+  protected = Set.of(options.protect.map(word => copy word[..]))
+  var app = App.new(lines, Rules { threshold: options.threshold, protected })
+  if unused is some(word) {
+    app.notice = "No line has {cells.quoted(word)} as a whole word."
+  }
+
   ending = run_on_screen(edit app) catch e {
     return io.report(1, "logshape: can't use the terminal: {e}")
   }

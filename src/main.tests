@@ -54,3 +54,15 @@ test "it says so if the log is empty" {
   Fs.files["jobs.log"] = []
   expect main() == 1 and Log.lines.any(line => line.contains("the log has no lines"))
 }
+
+test "it warns of a protected word that no line has" {
+  run_as_written()
+  Env.arguments = ["jobs.log", "-p", "passed", "-p", "fail"]
+  Stdin.after(1s, "q")
+  expect main() == 0 and Stdout.out.contains("No line has “fail” as a whole word.")
+}
+
+test "it refuses a phrase to protect, and a threshold that isn't a percentage" {
+  Env.arguments = ["jobs.log", each("--protect=has failed", "--protect=", "--threshold=101")]
+  expect main() == 2
+}

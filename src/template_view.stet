@@ -32,7 +32,8 @@ fn template_row(app: App, id: Size, columns: Size) -> List<Run> {
     if is_selected { strong } else { muted },
   )
 
-  var words = template.slots.map(slot => cells.slot_cell(slot, lines_read))
+  var words =
+    template.slots.map(slot => cells.slot_cell(slot, lines_read, app.grouping.rules.protected))
   if is_selected and not words.is_empty() { words[app.position].style.reverse = true }
   room = columns - tui.display_width(lead.text) - 1  // The list may draw a scrollbar.
   [lead] + cells.row(words, if is_selected { app.position } else { 0 }, room)

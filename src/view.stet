@@ -6,6 +6,8 @@ import ./cells { cell, muted }
 import ./line_view
 import ./template_view
 
+const threshold_step = 5
+
 // A list would otherwise restyle its whole selected row, and hide which word is chosen.
 pub const theme = ui.Theme { focus: Style {}, selection: Style {}, inactive_selection: Style {} }
 
@@ -22,6 +24,7 @@ pub fn show(edit app: App) {
   template_view.show(edit app)
   status_line(app)
   stepping_keys(edit app)
+  rule_keys(edit app)
   if ui.is_pressed(:char('q'), help: "quit") { ui.quit() }
   ui.key_help()
 }
@@ -35,6 +38,8 @@ fn header(app: App) {
   }
 
   runs.push(cell("  merge at {app.grouping.rules.threshold}%"))
+  if not app.grouping.rules.protected.is_empty() { runs.push(cell("  protected:")) }
+  for word in app.grouping.rules.protected { runs.push(cell(" {word}", cells.protected)) }
   ui.styled_text(runs, wraps: false)
 }
 
@@ -56,4 +61,10 @@ fn stepping_keys(edit app: App) {
   if ui.is_pressed(:char('n'), help: "next lost word") { app.next_loss() }
   if ui.is_pressed(:char('N')) { app.previous_loss() }
   if ui.is_pressed(:enter, help: "run back") { app.run_back() }
+}
+
+fn rule_keys(edit app: App) {
+  if ui.is_pressed(:char('p'), help: "protect") { app.toggle_chosen_word() }
+  if ui.is_pressed(:char('+')) { app.change_threshold(threshold_step) }
+  if ui.is_pressed(:char('-')) { app.change_threshold(-threshold_step) }
 }

@@ -1,4 +1,5 @@
 // A Session runs the view with no terminal.
+import ./grouping
 import ./helpers { app_for, job_log }
 
 const up = "\x1b[A"
@@ -77,4 +78,39 @@ test "a line that gets its own template says why" {
   screen = screen_after("G", "job has passed\njob was lost")
   expect screen.contains("Given its own template, T2.")
   expect screen.contains("T1 scored 33%, the highest, but a merge takes 60%.")
+}
+
+test "p protects the word that was lost, and replays the same line" {
+  screen = screen_after("np")
+  expect screen.contains("Line 4 of 6") and screen.contains("protected: passed")
+  expect screen.contains("T1 scored 66%, but “passed” is protected.")
+  expect screen_after("np\x7f").contains("T1 2/3  66% barred")
+
+  end = screen_after("npG")
+  expect end.contains("3× job <#> has passed") and end.contains("2× job <#> has <*>")
+}
+
+test "a second p takes the protection off" { expect screen_after("nppG") == screen_after("nG") }
+
+test "p needs a word" {
+  expect screen_after("p").contains("no word to protect")
+  expect screen_after("Gp", "\n").contains("no word to protect")
+}
+
+test "the winner's score is shown below any number of barred templates" {
+  words = ["a", "b", "c", "d", "e", "f", "g", "h", "i"]
+  lines =
+    words.map(word => "job has now ended {word}") + ["job is all done x", "job is now ended x"]
+  var app = App.new(lines, grouping.Rules { protected: Set.of(words.map(word => copy word)) })
+  var session = ui.Session.new((80, 24))
+  session.send_keys("G\x7f")
+  screen = render(edit session, edit app).text()
+  expect screen.contains("(4 not shown)") and screen.contains("T10 3/5  60% best")
+}
+
+test "+ and - change the threshold, from 0 to 100" {
+  expect screen_after("G++").contains("4 templates from 6 lines")
+  expect screen_after("G++--") == screen_after("G")
+  expect screen_after("+".repeat(30)).contains("merge at 100%")
+  expect screen_after("-".repeat(30)).contains("merge at 0%")
 }
