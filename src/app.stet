@@ -1,11 +1,15 @@
-// Where the user is in the log, and what she can do there. This module knows nothing about the
-// screen.
+// Where the user is in the log, and what she can do there. This module draws nothing, and reads no
+// keys.
 import ./cells { quoted }
-import ./grouping { Grouping, Rules }
+import ./grouping { Grouping, Rules, WordCount }
 import ./template { Percent, Slot }
 
 // Each line takes three steps.
 pub type Phase = split | score | place
+
+pub type Dialog = help | words(WordList)
+
+pub data WordList { words: List<WordCount>, selected: Size = 0 }
 
 pub type App {
   pub readonly grouping: Grouping,
@@ -16,6 +20,7 @@ pub type App {
   pub readonly position: Size = 0,
   // What the last key did, or why it did nothing.
   pub notice: Text = "",
+  pub dialog: Dialog? = none,
 }
 
 pub fn App.new(take lines: List<Text>, take rules: Rules) -> App {
@@ -109,9 +114,14 @@ pub fn App.run_back(edit self) {
     return
   }
 
-  position = @position
-  @go_to(line, :place)
-  @position = position  // That line may have made several.
+  @visit(line)
+}
+
+// Goes to a line of the chosen template. The same word stays chosen, whatever else that line lost.
+pub fn App.visit(edit self, line: Size) {
+  require @grouping.homes[line] == @selected
+
+  (@line, @phase) = (line, :place)
 }
 
 pub fn App.next_loss(edit self) {
@@ -156,6 +166,15 @@ pub fn App.toggle_chosen_word(edit self) {
     some(slot) => @toggle_protection(slot.word)
     none => @notice = "There's no word to protect here."
   }
+}
+
+pub fn App.list_words(edit self) {
+  if @chosen_slot() is none {
+    @notice = "There's no word to look behind here."
+    return
+  }
+
+  @dialog = :words(WordList { words: @grouping.words_behind(@selected, @position, @lines_read()) })
 }
 
 pub fn App.change_threshold(edit self, change: Int) {

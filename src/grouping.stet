@@ -10,6 +10,8 @@ pub data Rules { threshold: Percent = default_threshold, protected: Set<Text> = 
 // How a line fared against one template. `conflict` is where a protected word kept it out.
 pub data Candidate { template: Size, score: Score, conflict: Size? }
 
+pub data WordCount { word: Text, count: Size, first_line: Size }
+
 pub type Grouping {
   pub readonly lines: List<Text>,
   pub readonly rules: Rules,
@@ -103,4 +105,18 @@ pub fn Grouping.candidates(self, line: Size) -> List<Candidate> {
 
   candidates.sort_by_int(candidate => -candidate.score.percent())
   candidates
+}
+
+// Returns the words that a template's lines had in one position, with the commonest first.
+pub fn Grouping.words_behind(self, id: Size, position: Size, lines_read: Size) -> List<WordCount> {
+  template = @templates[id]
+  var seen = Map<Str, (Size, Size)>()
+  for line in template.lines[..template.count(lines_read)] {
+    word = @lines[line].words().get(position) else panic("a line is as long as its template")
+    seen.get_or_insert(word, (0, line)).0 += 1
+  }
+
+  var counts = seen.map((word, tally) => WordCount { word, count: tally.0, first_line: tally.1 })
+  counts.sort_by_int(entry => -entry.count)
+  counts
 }

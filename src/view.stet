@@ -3,6 +3,7 @@ import extra/term_ui as ui
 import extra/tui { Run, Style }
 import ./app { App, Phase }
 import ./cells { cell, muted }
+import ./dialogs
 import ./line_view
 import ./template_view
 
@@ -25,8 +26,10 @@ pub fn show(edit app: App) {
   status_line(app)
   stepping_keys(edit app)
   rule_keys(edit app)
+  if ui.is_pressed(:char('?'), help: "keys") { app.dialog = :help }
   if ui.is_pressed(:char('q'), help: "quit") { ui.quit() }
-  ui.key_help()
+  if app.dialog is none { ui.key_help() } else { ui.label("") }
+  dialogs.show(edit app)
 }
 
 fn header(app: App) {
@@ -57,14 +60,15 @@ fn stepping_keys(edit app: App) {
   if ui.is_pressed(:char('.')) { app.next_line() }
   if ui.is_pressed(:char(',')) { app.previous_line() }
   if ui.is_pressed(:char('g')) { app.go_to_start() }
-  if ui.is_pressed(:char('G'), help: "end") { app.go_to_end() }
-  if ui.is_pressed(:char('n'), help: "next lost word") { app.next_loss() }
+  if ui.is_pressed(:char('G')) { app.go_to_end() }
+  if ui.is_pressed(:char('n'), help: "next loss") { app.next_loss() }
   if ui.is_pressed(:char('N')) { app.previous_loss() }
   if ui.is_pressed(:enter, help: "run back") { app.run_back() }
 }
 
 fn rule_keys(edit app: App) {
   if ui.is_pressed(:char('p'), help: "protect") { app.toggle_chosen_word() }
+  if ui.is_pressed(:char('w')) { app.list_words() }
   if ui.is_pressed(:char('+')) { app.change_threshold(threshold_step) }
   if ui.is_pressed(:char('-')) { app.change_threshold(-threshold_step) }
 }

@@ -114,3 +114,20 @@ test "+ and - change the threshold, from 0 to 100" {
   expect screen_after("+".repeat(30)).contains("merge at 100%")
   expect screen_after("-".repeat(30)).contains("merge at 0%")
 }
+
+test "w lists the words behind a wildcard so far, with the commonest first" {
+  screen = screen_after("nGw")
+  expect screen.contains("3× passed") and screen.contains("1× stalled")
+  expect screen_after("nw").contains("2× passed") and not screen_after("nw").contains("stalled")
+  expect screen_after("nw\x1b") == screen_after("n")
+}
+
+test "a word in that list can be protected, or followed to its first line" {
+  screen = screen_after("nGw{down}p")
+  expect screen.contains("protected: failed") and screen.contains("1× job 3 has failed")
+  expect screen_after("nGw{down}{down}\r").contains("Line 5 of 6")
+}
+
+test "? lists the keys" {
+  expect screen_after("?").contains("raise or lower the threshold")
+}
