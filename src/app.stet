@@ -21,6 +21,7 @@ pub type App {
   // What the last key did, or why it did nothing.
   pub notice: Text = "",
   pub dialog: Dialog? = none,
+  pub is_running: Bool = false,
 }
 
 pub fn App.new(take lines: List<Text>, take rules: Rules) -> App {
@@ -106,6 +107,18 @@ pub fn App.previous_line(edit self) {
 pub fn App.go_to_start(edit self) { @go_to(0, :split) }
 
 pub fn App.go_to_end(edit self) { @go_to(@last_line(), :place) }
+
+// Takes one step of a run, which pauses by itself at a lost word and at the end of the log.
+pub fn App.run_step(edit self) {
+  @step()
+  if @phase is not :place { return }
+  if @line == @last_line() {
+    @is_running = false
+  } else if @chosen_slots().any(slot => slot.is_word_lost_at(@line)) {
+    @is_running = false
+    @notice = "Paused at a lost word. Press p to protect it, or r to run on."
+  }
+}
 
 // Runs back to the line that made the chosen word a wildcard.
 pub fn App.run_back(edit self) {

@@ -9,6 +9,7 @@ const keys: [(Str, Str)] = [
   (".  ,", "one line on or back"),
   ("g  G", "the first line, the last line"),
   ("n  N", "the next or previous line that loses a word"),
+  ("r  R", "run from here, or replay from the start"),
   ("arrows", "choose a template, and a word in it"),
   ("Enter", "run back to where that word became a wildcard"),
   ("w", "list the words behind that wildcard"),

@@ -8,16 +8,18 @@ import ./line_view
 import ./template_view
 
 const threshold_step = 5
+const time_per_step = 250ms
 
 // A list would otherwise restyle its whole selected row, and hide which word is chosen.
 pub const theme = ui.Theme { focus: Style {}, selection: Style {}, inactive_selection: Style {} }
 
 // This runs again after every key or timer, so the state changes only inside a handler.
 pub fn show(edit app: App) {
-  // A notice lasts until the next key.
-  ui.intercept_keys(_ => {
+  // Any key clears the notice, and pauses a run. That's all that r does during one.
+  ui.intercept_keys(event => {
     app.notice.clear()
-    false
+    was_running = replace(edit app.is_running, false)
+    was_running and event is :key(:char('r'), :plain)
   })
 
   header(app)
@@ -25,6 +27,7 @@ pub fn show(edit app: App) {
   template_view.show(edit app)
   status_line(app)
   stepping_keys(edit app)
+  running_keys(edit app)
   rule_keys(edit app)
   if ui.is_pressed(:char('?'), help: "keys") { app.dialog = :help }
   if ui.is_pressed(:char('q'), help: "quit") { ui.quit() }
@@ -64,6 +67,19 @@ fn stepping_keys(edit app: App) {
   if ui.is_pressed(:char('n'), help: "next loss") { app.next_loss() }
   if ui.is_pressed(:char('N')) { app.previous_loss() }
   if ui.is_pressed(:enter, help: "run back") { app.run_back() }
+}
+
+fn running_keys(edit app: App) {
+  if ui.is_pressed(:char('r'), help: if app.is_running { "pause" } else { "run" }) {
+    app.is_running = true
+  }
+
+  if ui.is_pressed(:char('R')) {
+    app.go_to_start()
+    app.is_running = true
+  }
+
+  if app.is_running and ui.every("run", time_per_step) { app.run_step() }
 }
 
 fn rule_keys(edit app: App) {

@@ -131,3 +131,28 @@ test "a word in that list can be protected, or followed to its first line" {
 test "? lists the keys" {
   expect screen_after("?").contains("raise or lower the threshold")
 }
+
+// Types the keys, and then lets this many steps' worth of time pass.
+fn after_waiting(keys: Str, steps: Int) -> App {
+  var app = app_for(job_log), session = ui.Session.new((80, 24))
+  session.send_keys(keys)
+  _ = render(edit session, edit app)
+  for _ in 0..steps {
+    session.advance(time_per_step)
+    _ = render(edit session, edit app)
+  }
+
+  app
+}
+
+test "a run steps by itself, and pauses at a lost word and at the end" {
+  expect after_waiting("r", 3).line == 1
+
+  paused = after_waiting(each("r", "GR"), 40)
+  expect paused.lines_read() == 4 and paused.notice.starts_with("Paused")
+
+  finished = after_waiting("nr", 40)
+  expect finished.lines_read() == 6 and not finished.is_running
+}
+
+test "any key pauses a run" { expect after_waiting(each("rr", "rx", "r?"), 9).line == 0 }
