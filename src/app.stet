@@ -7,7 +7,7 @@ import ./template { Percent, Slot }
 // Each line takes three steps.
 pub type Phase = split | score | place
 
-pub type Dialog = help | words(WordList)
+pub type Dialog = help | words(WordList) | replace_file | unsaved_rules
 
 pub data WordList { words: List<WordCount>, selected: Size = 0 }
 
@@ -22,6 +22,9 @@ pub type App {
   pub notice: Text = "",
   pub dialog: Dialog? = none,
   pub is_running: Bool = false,
+  pub readonly has_saved: Bool = false,
+  // The rules as of the last save, or from the command line.
+  recorded_rules: Rules,
 }
 
 pub fn App.new(take lines: List<Text>, take rules: Rules) -> App {
@@ -29,7 +32,7 @@ pub fn App.new(take lines: List<Text>, take rules: Rules) -> App {
 
   var grouping = Grouping.new(lines, rules)
   while not grouping.is_finished() { grouping.group_next_line() }
-  App { grouping }
+  App { grouping, recorded_rules: rules }
 }
 
 // The current line counts as read once it's placed.
@@ -194,3 +197,7 @@ pub fn App.change_threshold(edit self, change: Int) {
   threshold: Percent = (@grouping.rules.threshold + change).clamp(0, 100)
   if threshold != @grouping.rules.threshold { @replay_by(Rules { ..@grouping.rules, threshold }) }
 }
+
+pub fn App.mark_saved(edit self) { (@has_saved, @recorded_rules) = (true, @grouping.rules) }
+
+pub fn App.has_unsaved_rules(self) -> Bool { @grouping.rules != @recorded_rules }

@@ -3,6 +3,7 @@ import extra/term_ui as ui
 import extra/tui
 import ./app { App, WordList }
 import ./cells { cell, muted, strong, template_name }
+import ./saving { Files }
 
 const keys: [(Str, Str)] = [
   ("Space  Backspace", "one step on or back: split, score, place"),
@@ -15,12 +16,18 @@ const keys: [(Str, Str)] = [
   ("w", "list the words behind that wildcard"),
   ("p", "protect that word, or stop protecting it"),
   ("+  -", "raise or lower the threshold"),
+  ("s", "save the templates of the whole log"),
   ("q", "quit"),
 ]
 
-pub fn show(edit app: App) {
-  if app.dialog is some(:help) { help(edit app) }
-  if app.dialog is some(:words(_)) { word_list(edit app) }
+pub fn show(edit app: App, files: Files) {
+  dialog = app.dialog else return
+  match dialog {
+    :help => help(edit app)
+    :words(_) => word_list(edit app)
+    :replace_file => replace_file(edit app, files)
+    :unsaved_rules => unsaved_rules(edit app, files)
+  }
 }
 
 fn is_dismissed() -> Bool {
@@ -84,5 +91,32 @@ fn word_row(list: WordList, index: Size) {
     style = tui.Style { reverse: index == list.selected }
     ui.label(cell("{count}× {entry.word}").text, style: style, width: :fill)
     ui.label(" from line {(entry.first_line + 1).with_commas()}", style: muted)
+  })
+}
+
+fn replace_file(edit app: App, files: Files) {
+  ui.dialog("replace", "Replace the file?", gap: 1, () => {
+    ui.text(cell("{files.out.display()} is already there.").text)
+    if ui.is_pressed(:char('y'), help: "replace it") {
+      app.dialog = none
+      saving.save(edit app, files, may_replace: true)
+    }
+
+    if is_dismissed() or ui.is_pressed(:char('n')) { app.dialog = none }
+    ui.key_help()
+  })
+}
+
+fn unsaved_rules(edit app: App, files: Files) {
+  ui.dialog("unsaved", "Quit without saving?", gap: 1, () => {
+    ui.text("You've changed the protected words or the threshold, and haven't saved the result.")
+    if ui.is_pressed(:char('y'), help: "quit") { ui.quit() }
+    if ui.is_pressed(:char('s'), help: "save") {
+      app.dialog = none
+      saving.save(edit app, files, may_replace: false)
+    }
+
+    if is_dismissed() or ui.is_pressed(:char('n')) { app.dialog = none }
+    ui.key_help()
   })
 }

@@ -10,12 +10,14 @@ import ./app { App }
 import ./cells
 import ./grouping { Rules, default_threshold }
 import ./log
+import ./saving { Files }
 import ./template { Percent }
 import ./view
 
 // Steps through LOG as its lines are grouped into templates.
 data Options {
   log: cli.File,
+  out: cli.File?,  // where s saves the templates (default: templates.json)
   protect: List<Word>,  // never merge lines that differ in WORD; repeat it for more
   threshold: Percent = default_threshold,  // the score that a merge takes
 }
@@ -23,18 +25,21 @@ data Options {
 type Word = Text where log.is_one_word(it), "must be one word, with no spaces"
 
 Options is cli.Cli {
-  log as "LOG", protect as "-p --protect WORD", threshold as "-t --threshold PERCENT"
+  log as "LOG",
+  out as "-o --out FILE",
+  protect as "-p --protect WORD",
+  threshold as "-t --threshold PERCENT"
 }
 
 // How long the program has to finish after a signal such as SIGTERM.
 const time_to_stop = 5s
 
 // `ui.run` would copy the whole log at every key, so this runs the view without its undo.
-fn run_on_screen(edit app: App) -> ui.Ending {
+fn run_on_screen(edit app: App, files: Files) -> ui.Ending {
   (ending, received) = terminal.full_screen(time_to_stop, screen => with ScreenIo = screen.io() {
     options = ui.Options { theme: view.theme, uses_mouse: false }
     ui.run_without_undo(options, (edit provider) => with ui.View = edit provider {
-      view.show(edit app)
+      view.show(edit app, files)
     })
   })
 
@@ -59,7 +64,8 @@ fn main() -> u8 {
     app.notice = "No line has {cells.quoted(word)} as a whole word."
   }
 
-  ending = run_on_screen(edit app) catch e {
+  out: Path = if options.out is some(file) { file.path() } else { "templates.json" }
+  ending = run_on_screen(edit app, Files { log: options.log.path(), out }) catch e {
     return io.report(1, "logshape: can't use the terminal: {e}")
   }
 

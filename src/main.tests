@@ -1,8 +1,10 @@
 // These tests run the real main on a fake terminal. Time is simulated, so waiting takes no time.
+import json
 import sockets { FakeSignals }
 import system { FakeDisk, FakeEnv, FakeLog, FakeStdin, FakeStdout }
 import unix { FakeTerminal }
 import ./helpers { job_log }
+import ./report
 
 fn disk_with_log() -> FakeDisk {
   var disk = FakeDisk.new()
@@ -65,4 +67,49 @@ test "it warns of a protected word that no line has" {
 test "it refuses a phrase to protect, and a threshold that isn't a percentage" {
   Env.arguments = ["jobs.log", each("--protect=has failed", "--protect=", "--threshold=101")]
   expect main() == 2
+}
+
+// Runs the program, and types each key a second after the one before it.
+fn run_with_keys(keys: Str) -> u8 {
+  run_as_written()
+  for index, key in keys.char_list() { Stdin.after(1s * (index + 1), "{key}") }
+  main()
+}
+
+fn saved_templates(path: Str) -> List<Text> {
+  json.decode<report.Report>(Fs.files[path]).templates
+    .map(entry => "{entry.count} {entry.template}")
+}
+
+test "s saves the whole log's templates from any line, and again after a change" {
+  expect run_with_keys("sq") == 0
+  expect saved_templates("templates.json") == ["5 job <#> has <*>", "1 disk is full"]
+
+  Env.arguments = ["jobs.log", "--out", "jobs.json"]
+  expect run_with_keys("snpsq") == 0
+  expect saved_templates("jobs.json")
+    == ["3 job <#> has passed", "1 disk is full", "2 job <#> has <*>"]
+}
+
+test "a file that's already there is replaced only after y" {
+  Fs.files["templates.json"] = copy "older".bytes
+  expect run_with_keys("snq") == 0 and Fs.files["templates.json"] == "older"
+  expect run_with_keys("syq") == 0 and saved_templates("templates.json").size == 2
+}
+
+test "the log is never overwritten" {
+  Env.arguments = ["jobs.log", "--out", each("jobs.log", "./jobs.log")]
+  expect run_with_keys("syq") == 0 and Fs.files["jobs.log"] == job_log
+  expect Stdout.out.contains("would overwrite the log")
+}
+
+test "q asks before it drops a protection, and s there saves it" {
+  expect run_with_keys("npqsq") == 0 and Stdout.out.contains("Quit without saving?")
+  expect saved_templates("templates.json").size == 3
+}
+
+test "a save that fails says so, and doesn't count as saved" {
+  Fs.free_bytes = 0
+  expect run_with_keys("npsqy") == 0 and not Fs.files.has("templates.json")
+  expect Stdout.out.contains("Not saved") and Stdout.out.contains("Quit without saving?")
 }

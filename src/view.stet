@@ -5,6 +5,7 @@ import ./app { App, Phase }
 import ./cells { cell, muted }
 import ./dialogs
 import ./line_view
+import ./saving { Files }
 import ./template_view
 
 const threshold_step = 5
@@ -14,7 +15,7 @@ const time_per_step = 250ms
 pub const theme = ui.Theme { focus: Style {}, selection: Style {}, inactive_selection: Style {} }
 
 // This runs again after every key or timer, so the state changes only inside a handler.
-pub fn show(edit app: App) {
+pub fn show(edit app: App, files: Files) {
   // Any key clears the notice, and pauses a run. That's all that r does during one.
   ui.intercept_keys(event => {
     app.notice.clear()
@@ -29,10 +30,14 @@ pub fn show(edit app: App) {
   stepping_keys(edit app)
   running_keys(edit app)
   rule_keys(edit app)
+  if ui.is_pressed(:char('s'), help: "save") { saving.save(edit app, files, may_replace: false) }
   if ui.is_pressed(:char('?'), help: "keys") { app.dialog = :help }
-  if ui.is_pressed(:char('q'), help: "quit") { ui.quit() }
+  if ui.is_pressed(:char('q'), help: "quit") {
+    if app.has_unsaved_rules() { app.dialog = :unsaved_rules } else { ui.quit() }
+  }
+
   if app.dialog is none { ui.key_help() } else { ui.label("") }
-  dialogs.show(edit app)
+  dialogs.show(edit app, files)
 }
 
 fn header(app: App) {
@@ -66,7 +71,7 @@ fn stepping_keys(edit app: App) {
   if ui.is_pressed(:char('G')) { app.go_to_end() }
   if ui.is_pressed(:char('n'), help: "next loss") { app.next_loss() }
   if ui.is_pressed(:char('N')) { app.previous_loss() }
-  if ui.is_pressed(:enter, help: "run back") { app.run_back() }
+  if ui.is_pressed(:enter, help: "go back") { app.run_back() }
 }
 
 fn running_keys(edit app: App) {

@@ -1,6 +1,9 @@
 // A Session runs the view with no terminal.
+import system { FakeDisk }
 import ./grouping
 import ./helpers { app_for, job_log }
+
+with Fs, Disk, FileInfo, FileControl = FakeDisk.new()
 
 const up = "\x1b[A"
 const down = "\x1b[B"
@@ -8,7 +11,9 @@ const right = "\x1b[C"
 const left = "\x1b[D"
 
 fn render(edit session: ui.Session, edit app: App) -> tui.Frame {
-  session.render((edit provider) => with ui.View = edit provider { show(edit app) })
+  session.render((edit provider) => with ui.View = edit provider {
+    show(edit app, Files { log: "jobs.log", out: "templates.json" })
+  })
 }
 
 fn frame_after(keys: Str, text: Str = job_log) -> tui.Frame {

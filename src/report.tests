@@ -1,0 +1,41 @@
+import ./helpers { Line, grouped, job_log, line_text }
+
+test "a template is saved with its count, its wildcards and the lines that made them" {
+  report = of(grouped(job_log.lines()))
+  expect report.lines_read == 6 and report.templates.size == 2
+  expect report.templates[0] == Entry {
+    id: 1,
+    template: "job <#> has <*>",
+    count: 5,
+    wildcards: [
+      Wildcard { position: 2, replaced: "1", at_line: 2 },
+      Wildcard { position: 4, replaced: "passed", at_line: 4 },
+    ],
+    examples: [
+      Example { line: 1, text: "job 1 has passed" },
+      Example { line: 2, text: "job 2 has passed" },
+      Example { line: 4, text: "job 3 has failed" },
+      Example { line: 6, text: "job 5 has passed" },
+    ],
+  }
+
+  expect report.templates[1].examples == [Example { line: 3, text: "disk is full" }]
+}
+
+test "the saved counts add up, and each example fits its saved template" (lines: List<Line>) {
+  texts = lines.map(line_text)
+  saved = json.decode<Report>(of(grouped(texts.map(text => text[..]), ["ok"], 30)).to_json())
+  expect saved.templates.sum(entry => entry.count) == lines.size
+  for entry in saved.templates {
+    for example in entry.examples {
+      var words = example.text.words().list()
+      pattern = entry.template.words().list()
+      for wildcard in entry.wildcards {
+        expect words[wildcard.position - 1] != "ok"
+        words[wildcard.position - 1] = pattern[wildcard.position - 1]
+      }
+
+      expect words == pattern and example.text == texts[example.line - 1]
+    }
+  }
+}

@@ -1,0 +1,32 @@
+// Writes the finished templates to a file.
+import io
+import ./app { App }
+import ./report
+
+pub data Files { log: Path, out: Path }
+
+// Saves the templates of the whole log, wherever the user is in it. If the file is one that this
+// session didn't write, it asks first, unless `may_replace` is true.
+pub fn save(edit app: App, files: Files, may_replace: Bool) {
+  contents = report.of(app.grouping).to_json()
+  {
+    if io.is_same_file(files.log, files.out) {
+      app.notice = "Not saved: that would overwrite the log. Choose another file with --out."
+      return
+    }
+
+    if may_replace or app.has_saved {
+      io.save(files.out, contents)
+    } else {
+      io.save_new(files.out, contents)
+    }
+  } catch e {
+    if e.reason is :exists { app.dialog = :replace_file } else { app.notice = "Not saved: {e}" }
+    return
+  }
+
+  app.mark_saved()
+  templates = app.grouping.templates.size.with_noun("template", "templates")
+  lines = app.grouping.lines.size.with_noun("line", "lines")
+  app.notice = "Saved {templates} from {lines} in {files.out.display()}."
+}
