@@ -11,6 +11,12 @@ pub type Dialog = help | words(WordList) | replace_file | unsaved_rules
 
 pub data WordList { words: List<WordCount>, selected: Size = 0 }
 
+// A grouping that's under way. `anchor` is the line whose template will be chosen at the end.
+data Replay { anchor: Size, rules_before: Rules }
+
+// Roughly how many templates are compared between two frames, which takes tens of milliseconds.
+const work_per_slice = 1_000_000
+
 pub type App {
   pub readonly grouping: Grouping,
   pub readonly line: Size = 0,
@@ -25,14 +31,37 @@ pub type App {
   pub readonly has_saved: Bool = false,
   // The rules as of the last save, or from the command line.
   recorded_rules: Rules,
+  replay: Replay?,
 }
 
 pub fn App.new(take lines: List<Text>, take rules: Rules) -> App {
   require lines.size > 0
 
-  var grouping = Grouping.new(lines, rules)
-  while not grouping.is_finished() { grouping.group_next_line() }
-  App { grouping, recorded_rules: rules }
+  var app = App {
+    grouping: Grouping.new(lines, rules),
+    recorded_rules: rules,
+    replay: Replay { anchor: 0, rules_before: rules },
+  }
+
+  app.group_a_slice()
+  app
+}
+
+// A large log is grouped a slice at a time, so that the screen stays alive. Until that's done,
+// there's nothing to step through or choose.
+pub fn App.is_grouping(self) -> Bool { @replay is not none }
+
+pub fn App.group_a_slice(edit self) {
+  anchor = @replay?.anchor else return
+  var work = 0
+  while not @grouping.is_finished() {
+    if work >= work_per_slice { return }
+    work += @grouping.templates.size + @grouping.lines[@grouping.homes.size].size
+    @grouping.group_next_line()
+  }
+
+  @replay = none
+  @select(@grouping.homes[anchor])
 }
 
 // The current line counts as read once it's placed.
@@ -157,10 +186,25 @@ pub fn App.previous_loss(edit self) {
 // Replays the whole log by new rules, and stays at the same step. The choice follows the chosen
 // template's first line, so that the same key can undo a protection.
 fn App.replay_by(edit self, take rules: Rules) {
-  anchor = @grouping.templates[@selected].lines[0]
+  if @replay is none {
+    @replay = Replay {
+      anchor: @grouping.templates[@selected].lines[0],
+      rules_before: @grouping.rules,
+    }
+  }
+
   @grouping.restart(rules)
-  while not @grouping.is_finished() { @grouping.group_next_line() }
-  @select(@grouping.homes[anchor])
+  @group_a_slice()
+}
+
+pub fn App.can_cancel_replay(self) -> Bool {
+  @replay is some(replay) and replay.rules_before != @grouping.rules
+}
+
+pub fn App.cancel_replay(edit self) {
+  rules = @replay?.rules_before else return
+  @notice = "Went back to the earlier rules."
+  @replay_by(rules)
 }
 
 pub fn App.toggle_protection(edit self, word: Str) {

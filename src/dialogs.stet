@@ -111,7 +111,7 @@ fn unsaved_rules(edit app: App, files: Files) {
   ui.dialog("unsaved", "Quit without saving?", gap: 1, () => {
     ui.text("You've changed the protected words or the threshold, and haven't saved the result.")
     if ui.is_pressed(:char('y'), help: "quit") { ui.quit() }
-    if ui.is_pressed(:char('s'), help: "save") {
+    if not app.is_grouping() and ui.is_pressed(:char('s'), help: "save") {
       app.dialog = none
       saving.save(edit app, files, may_replace: false)
     }

@@ -16,6 +16,33 @@ pub const theme = ui.Theme { focus: Style {}, selection: Style {}, inactive_sele
 
 // This runs again after every key or timer, so the state changes only inside a handler.
 pub fn show(edit app: App, files: Files) {
+  if app.is_grouping() { progress(edit app) } else { steps(edit app, files) }
+  if ui.is_pressed(:char('q'), help: "quit") {
+    if app.has_unsaved_rules() { app.dialog = :unsaved_rules } else { ui.quit() }
+  }
+
+  if app.dialog is none { ui.key_help() } else { ui.label("") }
+  dialogs.show(edit app, files)
+}
+
+fn progress(edit app: App) {
+  (done, total) = (app.grouping.homes.size, app.grouping.lines.size)
+  header(app)
+  ui.panel("Grouping", height: :fill, gap: 1, padding: (2, 1), () => {
+    templates = app.grouping.templates.size.with_noun("template", "templates")
+    ui.label("{done.with_commas()} of {total.with_commas()} lines, in {templates}")
+    ui.progress_bar(done, total)
+  })
+
+  threshold_keys(edit app)
+  if app.can_cancel_replay() and ui.is_pressed(:escape, help: "undo the change") {
+    app.cancel_replay()
+  }
+
+  if ui.every("group", 1ms) { app.group_a_slice() }
+}
+
+fn steps(edit app: App, files: Files) {
   // Any key clears the notice, and pauses a run. That's all that r does during one.
   ui.intercept_keys(event => {
     app.notice.clear()
@@ -32,12 +59,6 @@ pub fn show(edit app: App, files: Files) {
   rule_keys(edit app)
   if ui.is_pressed(:char('s'), help: "save") { saving.save(edit app, files, may_replace: false) }
   if ui.is_pressed(:char('?'), help: "keys") { app.dialog = :help }
-  if ui.is_pressed(:char('q'), help: "quit") {
-    if app.has_unsaved_rules() { app.dialog = :unsaved_rules } else { ui.quit() }
-  }
-
-  if app.dialog is none { ui.key_help() } else { ui.label("") }
-  dialogs.show(edit app, files)
 }
 
 fn header(app: App) {
@@ -90,6 +111,10 @@ fn running_keys(edit app: App) {
 fn rule_keys(edit app: App) {
   if ui.is_pressed(:char('p'), help: "protect") { app.toggle_chosen_word() }
   if ui.is_pressed(:char('w')) { app.list_words() }
+  threshold_keys(edit app)
+}
+
+fn threshold_keys(edit app: App) {
   if ui.is_pressed(:char('+')) { app.change_threshold(threshold_step) }
   if ui.is_pressed(:char('-')) { app.change_threshold(-threshold_step) }
 }

@@ -1,7 +1,7 @@
 // A Session runs the view with no terminal.
 import system { FakeDisk }
 import ./grouping
-import ./helpers { app_for, job_log }
+import ./helpers { Line, app_for, job_log, line_text }
 
 with Fs, Disk, FileInfo, FileControl = FakeDisk.new()
 
@@ -161,3 +161,56 @@ test "a run steps by itself, and pauses at a lost word and at the end" {
 }
 
 test "any key pauses a run" { expect after_waiting(each("rr", "rx", "r?"), 9).line == 0 }
+
+// This takes several slices to group, since its lines are so long.
+fn large_log() -> Text { job_log.replace("job", "j".repeat(400_000)) }
+
+fn finish_grouping(edit session: ui.Session, edit app: App) -> Text {
+  while app.is_grouping() {
+    session.advance(1ms)
+    _ = render(edit session, edit app)
+  }
+
+  render(edit session, edit app).text()
+}
+
+fn press(edit session: ui.Session, edit app: App, keys: Str) -> Text {
+  session.send_keys(keys)
+  render(edit session, edit app).text()
+}
+
+test "a large log shows its progress, and a replay of it comes back to the same step" {
+  var app = app_for(large_log()), session = ui.Session.new((80, 24))
+  expect press(edit session, edit app, "Gps").contains("4 of 6 lines, in 2 templates")
+  expect finish_grouping(edit session, edit app).contains("Line 1 of 6")
+  expect press(edit session, edit app, "np").contains("Grouping")
+  expect finish_grouping(edit session, edit app)
+    .contains("T1 scored 66%, but “passed” is protected.")
+}
+
+test "Escape undoes every change since the grouping was last finished" {
+  var app = app_for(large_log()), session = ui.Session.new((80, 24))
+  _ = finish_grouping(edit session, edit app)
+  expect press(edit session, edit app, "np++").contains("merge at 70%")
+  _ = press(edit session, edit app, "\x1b")
+  expect finish_grouping(edit session, edit app).contains("Merged into T1")
+  expect not app.has_unsaved_rules()
+}
+
+test "no keys can break the screen, at any size" (
+  lines: List<Line>,
+  keys: List<u8>,
+  size: (u8, u8),
+) {
+  var text: Text = job_log
+  for line in lines { text.add("\n{line_text(line)}") }
+  var app = app_for(text), session = ui.Session.new((size.0 % 100, size.1 % 30))
+  all_keys = " |.|,|g|G|n|N|r|R|p|w|+|-|s|y|?|q|\x7f|\r|\x1b|{up}|{down}|{left}|{right}"
+  choices = all_keys.split('|').list()
+  for key in keys.first_items(40) {
+    session.advance(time_per_step)
+    _ = press(edit session, edit app, choices[key % choices.size])
+    expect app.selected < max(app.template_count(), 1)
+    expect app.position < max(app.chosen_slots().size, 1)
+  }
+}
