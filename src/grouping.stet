@@ -1,7 +1,7 @@
 // Groups a log's lines into templates, in order. Nothing that's recorded here is ever taken back,
 // so one grouping holds every moment of its own history.
-import ./log
-import ./template { Percent, Score, Template }
+import ./log { has_digit }
+import ./template { Percent, Score, Template, word_at, words_of }
 
 pub const default_threshold = 60
 
@@ -22,6 +22,17 @@ pub type Grouping {
   // The templates that have each number of words.
   by_size: Map<Size, List<Size>> = Map(),
 }
+  // Every line that's been grouped is in its own template, and in no other.
+  claim @homes.size <= @lines.size
+  claim every line, id in @homes { id < @templates.size and @templates[id].lines.has(line) }
+  claim every id, template in @templates {
+    every line in template.lines { line < @homes.size and @homes[line] == id }
+  }
+  claim every template in @templates { template.is_in_order() }
+  // The counts add up to the lines read.
+  claim @templates.sum(template => template.lines.size) == @homes.size
+  claim every template in @templates { template.summarizes(@lines) }
+  claim every template in @templates { template.respects(@rules.protected, @lines) }
 
 pub fn Grouping.new(take lines: List<Text>, take rules: Rules) -> Grouping {
   Grouping { lines, rules }
@@ -29,6 +40,8 @@ pub fn Grouping.new(take lines: List<Text>, take rules: Rules) -> Grouping {
 
 // Forgets every template, to group the same lines again by other rules.
 pub fn Grouping.restart(edit self, take rules: Rules) {
+  claim @lines == old @lines and identical(@rules, old rules)
+
   self = Grouping.new(replace(edit @lines, []), rules)
 }
 
@@ -39,6 +52,12 @@ pub fn Grouping.words(self, line: Size) -> List<Str> { log.split(@lines[line]) }
 // Returns the template that scores highest among those that may take the line, or the oldest of
 // several that tie.
 fn Grouping.best_template(self, line: Size, words: [Str]) -> Size? {
+  claim if result is some(id) {
+    id < @templates.size
+      and @templates[id].slots.size == words.size
+      and @templates[id].conflict(words, @rules.protected) is none
+  }
+
   var best: Size? = none, needed: Int = @rules.threshold
   for id in try @by_size.get(words.size) {
     percent = @templates[id].score(words, line).percent()
@@ -53,6 +72,8 @@ fn Grouping.best_template(self, line: Size, words: [Str]) -> Size? {
 
 pub fn Grouping.group_next_line(edit self) {
   require not @is_finished()
+  claim @homes.size == old @homes.size + 1 and (old @homes).is_prefix_of(@homes)
+  claim @lines == old @lines and identical(@rules, old @rules)
 
   line = @homes.size
   words = log.split(@lines[line])
@@ -119,4 +140,45 @@ pub fn Grouping.words_behind(self, id: Size, position: Size, lines_read: Size) -
   var counts = seen.map((word, tally) => WordCount { word, count: tally.0, first_line: tally.1 })
   counts.sort_by_int(entry => -entry.count)
   counts
+}
+
+// A line fits its template as that's shown at any later moment.
+pub proof fn line_still_fits(grouping: Grouping, line: Size, lines_read: Size) {
+  require line < lines_read <= grouping.homes.size
+  claim grouping.templates[grouping.homes[line]].slots.size == words_of(grouping.lines, line).size
+  claim every position, slot in grouping.templates[grouping.homes[line]].slots {
+    match slot.form(lines_read) {
+      :literal => word_at(grouping.lines, line, position) == slot.word
+      :any_number => has_digit(word_at(grouping.lines, line, position))
+      :any_word => true
+    }
+  }
+}
+
+pub proof fn protected_words_keep_lines_apart(
+  grouping: Grouping,
+  a: Size,
+  b: Size,
+  position: Size,
+  word: Text,
+) {
+  require a < grouping.homes.size and b < grouping.homes.size
+  require grouping.rules.protected.has(word) and position < words_of(grouping.lines, a).size
+  require word_at(grouping.lines, a, position) == word
+    and word_at(grouping.lines, b, position) != word
+  claim grouping.homes[a] != grouping.homes[b]
+}
+
+// The line that's blamed for a wildcard is the first of its template's lines to have another word.
+pub proof fn the_right_line_is_blamed(grouping: Grouping, id: Size, position: Size, blamed: Size) {
+  require id < grouping.templates.size and position < grouping.templates[id].slots.size
+  require grouping.templates[id].slots[position].differs_at == blamed
+  claim blamed < grouping.homes.size and grouping.homes[blamed] == id
+  claim word_at(grouping.lines, blamed, position) != grouping.templates[id].slots[position].word
+  claim any line in 0..blamed { grouping.homes[line] == id }
+  claim every line in 0..blamed {
+    if grouping.homes[line] == id {
+      word_at(grouping.lines, line, position) == grouping.templates[id].slots[position].word
+    }
+  }
 }

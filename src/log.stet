@@ -25,11 +25,23 @@ fn escape_invalid_bytes(bytes: [u8]) -> Text {
   text
 }
 
-pub fn split(line: Str) -> List<Str> { line.words().list() }
+pub fn split(line: Str) -> List<Str> {
+  claim result == line.word_list()
+
+  line.words().list()
+}
+
+pub spec fn has_digit(word: [u8]) -> Bool {
+  any byte in word { '0' <= byte <= '9' }
+}
 
 pub fn is_one_word(text: Str) -> Bool { text.words().first() == text }
 
 pub fn has_word(lines: [Text], word: Str) -> Bool { lines.any(line => line.words().has(word)) }
 
 // Times, ids, addresses and sizes all count as numbers, since they all have a digit.
-pub fn is_number(word: Str) -> Bool { word.bytes.any(byte => byte.is_digit()) }
+pub fn is_number(word: Str) -> Bool {
+  claim result == has_digit(word)
+
+  word.bytes.any(byte => byte.is_digit())
+}

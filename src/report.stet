@@ -24,6 +24,8 @@ pub data Example { line: Int, text: Text }
 
 pub fn of(grouping: Grouping) -> Report {
   require grouping.is_finished()
+  claim result.lines_read == grouping.lines.size
+  claim result.templates.sum(entry => entry.count) == grouping.lines.size
 
   Report {
     lines_read: grouping.lines.size,
@@ -34,6 +36,8 @@ pub fn of(grouping: Grouping) -> Report {
 }
 
 fn entry(grouping: Grouping, id: Size) -> Entry {
+  claim result.count == grouping.templates[id].lines.size
+
   template = grouping.templates[id]
   Entry {
     id: id + 1,

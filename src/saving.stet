@@ -8,6 +8,9 @@ pub data Files { log: Path, out: Path }
 // Saves the templates of the whole log, wherever the user is in it. If the file is one that this
 // session didn't write, it asks first, unless `may_replace` is true.
 pub fn save(edit app: App, files: Files, may_replace: Bool) {
+  claim before io.save(path, _, _) { last io.is_same_file(files.log, path) returned false }
+  claim never uses files except [files.read, io.save, io.save_new]
+
   contents = report.of(app.grouping).to_json()
   {
     if io.is_same_file(files.log, files.out) {

@@ -3,7 +3,7 @@
 // A template only ever gains lines, and it records the line at which each word gave way. So it also
 // says how it looked at any earlier moment. A moment is given as `lines_read`, and a line as its
 // index in the log.
-import ./log { is_number }
+import ./log { has_digit, is_number }
 
 pub type Percent = Int where 0 <= it <= 100
 
@@ -26,6 +26,51 @@ pub type Likeness = same | different | numbers
 pub data Score { same: Size, compared: Size } where same <= compared
 
 pub data Template { slots: List<Slot>, lines: List<Size> } where lines.size > 0
+
+// The slot has noted all that this line's word changes in it, at that line or before.
+pub spec fn Slot.covers(self, line: Int, word: [u8]) -> Bool {
+  (word == @word or (@differs_at is some(at) and at <= line))
+    and (has_digit(word) or (@plain_at is some(plain) and plain <= line))
+}
+
+// The slot is a true summary of one position in these lines of the log.
+pub spec fn Slot.summarizes(self, position: Int, members: [Size], lines: [Text]) -> Bool {
+  (every line in members { @covers(line, word_at(lines, line, position)) })
+    and (if @plain_at is some(plain) { members.has(plain) })
+    and @word == word_at(lines, members.first() else 0, position)
+    and if @differs_at is some(at) { members.has(at) and word_at(lines, at, position) != @word }
+}
+
+pub spec fn words_of(lines: [Text], line: Int) -> List<List<u8>> {
+  if 0 <= line < lines.size { lines[line].word_list() } else { [] }
+}
+
+pub spec fn word_at(lines: [Text], line: Int, position: Int) -> List<u8> {
+  words = words_of(lines, line)
+  if 0 <= position < words.size { words[position] } else { [] }
+}
+
+pub spec fn Template.summarizes(self, lines: [Text]) -> Bool {
+  (every line in @lines { words_of(lines, line).size == @slots.size })
+    and every position, slot in @slots { slot.summarizes(position, @lines, lines) }
+}
+
+pub spec fn Template.is_in_order(self) -> Bool {
+  every later in 0..@lines.size {
+    every earlier in 0..later { @lines[earlier] < @lines[later] }
+  }
+}
+
+// Each line has a protected word just where the first line has it.
+pub spec fn Template.respects(self, protected: Set<Text>, lines: [Text]) -> Bool {
+  every line in @lines {
+    every position, slot in @slots {
+      every word in protected {
+        (word_at(lines, line, position) == word) == (slot.word == word)
+      }
+    }
+  }
+}
 
 fn has_happened(line: Size?, lines_read: Int) -> Bool { line is some(at) and at < lines_read }
 
@@ -61,6 +106,11 @@ pub fn Score.percent(self) -> Percent {
 }
 
 pub fn Template.new(line: Size, words: [Str]) -> Template {
+  claim result.lines == [line] and result.slots.size == words.size
+  claim every position, slot in result.slots {
+    slot.word == words[position] and slot.differs_at is none and slot.covers(line, words[position])
+  }
+
   slots = words.map(word => Slot {
     word,
     differs_at: none,
@@ -70,8 +120,28 @@ pub fn Template.new(line: Size, words: [Str]) -> Template {
   Template { slots, lines: [line] }
 }
 
+// A merge only fills in what hadn't happened yet.
+pub spec fn Slot.follows(self, before: Slot, line: Size, word: [u8]) -> Bool {
+  @word == before.word
+    and (if before.differs_at is none and word != @word {
+      @differs_at == line
+    } else {
+      @differs_at == before.differs_at
+    })
+    and (if before.plain_at is none and not has_digit(word) {
+      @plain_at == line
+    } else {
+      @plain_at == before.plain_at
+    })
+}
+
 pub fn Template.merge(edit self, line: Size, words: [Str]) {
   require words.size == @slots.size
+
+  claim @lines == old @lines + [line] and @slots.size == words.size
+  claim every position, slot in @slots {
+    slot.follows((old @slots)[position], line, words[position])
+  }
 
   for position, word in words {
     edit slot = @slots[position]
@@ -100,6 +170,11 @@ pub fn Template.score(self, words: [Str], lines_read: Size) -> Score {
 // Returns the first position at which a protected word keeps this line out.
 pub fn Template.conflict(self, words: [Str], protected: Set<Text>) -> Size? {
   require words.size == @slots.size
+  claim if result is none {
+    every position, slot in @slots {
+      every word in protected { (words[position] == word) == (slot.word == word) }
+    }
+  }
 
   for position, word in words {
     own = @slots[position].word
