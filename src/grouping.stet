@@ -31,6 +31,10 @@ pub type Grouping {
   claim every template in @templates { template.is_in_order() }
   // The counts add up to the lines read.
   claim @templates.sum(template => template.lines.size) == @homes.size
+  // They did at every earlier moment too.
+  claim every lines_read in 0..=@homes.size {
+    @templates.sum(template => template.lines_before(lines_read)) == lines_read
+  }
   claim every template in @templates { template.summarizes(@lines) }
   claim every template in @templates { template.respects(@rules.protected, @lines) }
 

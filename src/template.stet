@@ -61,6 +61,10 @@ pub spec fn Template.is_in_order(self) -> Bool {
   }
 }
 
+pub spec fn Template.lines_before(self, lines_read: Int) -> Int {
+  @lines.count(line => line < lines_read)
+}
+
 // Each line has a protected word just where the first line has it.
 pub spec fn Template.respects(self, protected: Set<Text>, lines: [Text]) -> Bool {
   every line in @lines {
@@ -185,6 +189,8 @@ pub fn Template.conflict(self, words: [Str], protected: Set<Text>) -> Size? {
 }
 
 pub fn Template.count(self, lines_read: Size) -> Size {
+  claim if @is_in_order() { result == @lines_before(lines_read) }
+
   @lines.partition_point(line => line < lines_read)
 }
 
