@@ -102,13 +102,34 @@ pub fn App.select_next_word(edit self) {
   if @position + 1 < @chosen_slots().size { @position += 1 }
 }
 
-// Placing a line chooses its template, and the word that it turned into a wildcard.
+// Each step chooses the word that matters in it, which also scrolls a long line to that word.
 fn App.go_to(edit self, line: Size, phase: Phase) {
   (@line, @phase) = (line, phase)
-  if phase is not :place { return @select(@selected) }
+  match phase {
+    :split => @select(@selected)
+    :score => @select_word_at_risk()
+    :place => @select_lost_word()
+  }
+}
 
+// Chooses the template that scores highest, and a word of it that the current line doesn't share.
+fn App.select_word_at_risk(edit self) {
+  best = @grouping.candidates(@line).first() else return @select(@selected)
+  @select(best.template)
+  words = @grouping.words(@line)
+  for position, slot in @grouping.templates[best.template].slots {
+    if slot.form(@line) is :literal and slot.compare(words[position], @line) is :different {
+      @position = position
+      break
+    }
+  }
+
+  if best.conflict is some(position) { @position = position }
+}
+
+fn App.select_lost_word(edit self) {
   @select(@home())
-  lost = @chosen_slots().find_where(slot => slot.is_word_lost_at(line))
+  lost = @chosen_slots().find_where(slot => slot.is_word_lost_at(@line))
   if lost is some(position) { @position = position }
 }
 

@@ -99,7 +99,8 @@ fn candidate_row(app: App, candidate: Candidate) -> TableRow {
   if candidate.conflict is some(position) { words[position].style = cells.protected }
   score = candidate.score
   points = "{score.same}/{score.compared} " + "{score.percent()}%".pad_start(4)
-  TableRow { lead: cell("{template_name(candidate.template)} {points} {verdict}", style), words }
+  name = template_name(candidate.template).pad_end(template_name(app.template_count() - 1).size)
+  TableRow { lead: cell("{name} {points} {verdict}", style), words }
 }
 
 fn place_step(app: App, columns: Size) {

@@ -71,6 +71,12 @@ test "a line is scored word by word against the templates of its length" {
   expect screen.contains("T1 2/3  66% best  job <#> has passed")
 }
 
+test "scoring a long line scrolls to the word that's about to be lost" {
+  start = "word ".repeat(30)
+  screen = screen_after("..  ", "{start}passed\ndisk full\n{start}failed")
+  expect screen.contains("word failed") and screen.contains("Every line here has “passed”.")
+}
+
 test "a merge shows the template before and after" {
   screen = screen_after("n")
   expect screen.contains("Merged into T1, with a score of 66%.")
