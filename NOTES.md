@@ -15,3 +15,19 @@
 5. The line that's blamed for a wildcard is the very one that made it.
 6. Running back to a line shows just what was there when that line was first read.
 7. Saving never harms the log.
+
+## Other rules that a user would notice
+- Scores are rounded down to a whole percent, and the oldest template wins a tie.
+- A line that's barred from its best template goes to the next best that reaches the threshold.
+- A wildcard earns no points. A line with nothing to compare, since it's all numbers, scores 100%.
+- `n`, `N` and a run don't stop where one number gave way to another, as when 200 meets 500. Enter
+  and `w` still reach those lines.
+- A protection applies to the whole log, in every position. Templates are renumbered by a replay.
+- `--protect` takes one word at a time. If no line has it, the first screen says so.
+- A template's examples are its first line, its last, and each line that made a wildcard.
+- A log's own `<*>` or `<#>` is an ordinary word. The saved `wildcards` list tells them apart.
+- A save asks before it replaces a file that this session didn't write. `q` asks if the rules have
+  changed since the last save, but Ctrl-C doesn't.
+- While a large log is being grouped, only `+`, `-`, `q` and Escape work. Escape undoes the change.
+- A byte that isn't UTF-8 is read as `\xNN`. A control character is shown as �, and saved as it was.
+- An empty log is refused. The log is read once, so lines that are added later aren't seen.

@@ -17,8 +17,8 @@ import ./view
 // Steps through LOG as its lines are grouped into templates.
 data Options {
   log: cli.File,
-  out: cli.File?,  // where s saves the templates (default: templates.json)
-  protect: List<Word>,  // never merge lines that differ in WORD; repeat it for more
+  out: cli.File?,                          // where s saves the templates (default: templates.json)
+  protect: List<Word>,                     // never merge lines that differ in WORD
   threshold: Percent = default_threshold,  // the score that a merge takes
 }
 
