@@ -36,3 +36,18 @@ pub const job_log = """
 pub fn app_for(text: Str) -> App { App.new(log.read_lines(text), Rules {}) }
 
 pub fn job_app() -> App { app_for(job_log) }
+
+// Its last position is a number, then <#>, and then <*>.
+pub const backup_log = """
+  backup of db finished with 0
+  backup of db finished with 1
+  backup of db finished with timeout
+  backup of db finished with 0
+  """
+
+// Its last line loses both a word and a <#>.
+pub const nightly_log = """
+  nightly backup of db on host alpha took 12s
+  nightly backup of db on host alpha took 15s
+  nightly backup of db on host beta took forever
+  """

@@ -3,7 +3,7 @@ import json
 import sockets { FakeSignals }
 import system { FakeDisk, FakeEnv, FakeLog, FakeStdin, FakeStdout }
 import unix { FakeTerminal }
-import ./helpers { job_log }
+import ./helpers { backup_log, job_log, nightly_log }
 import ./report
 
 fn disk_with_log() -> FakeDisk {
@@ -89,6 +89,38 @@ test "s saves the whole log's templates from any line, and again after a change"
   expect run_with_keys("snpsq") == 0
   expect saved_templates("jobs.json")
     == ["3 job <#> has passed", "1 disk is full", "2 job <#> has <*>"]
+}
+
+fn saved_after(keys: Str, text: Str) -> report.Report {
+  Fs.files["jobs.log"] = copy text.bytes
+  expect run_with_keys("{keys}sq") == 0
+  json.decode<report.Report>(Fs.files["templates.json"])
+}
+
+test "the line that turned <#> into <*> is saved, also once a second p has undone the first" {
+  saved = saved_after(each("", "npp"), backup_log)
+  expect saved.protected.is_empty()
+  expect saved_templates("templates.json") == ["4 backup of db finished with <*>"]
+  expect saved.templates[0].wildcards
+    == [report.Wildcard { position: 6, replaced: "0", at_line: 3 }]
+  expect saved.templates[0].examples.map(example => example.line) == [1, 2, 3, 4]
+}
+
+test "p on a <*> that replaced <#> protects the word that made it" {
+  saved = saved_after("np", backup_log)
+  expect saved.protected == ["timeout"]
+  expect saved_templates("templates.json")
+    == ["3 backup of db finished with <#>", "1 backup of db finished with timeout"]
+  expect saved.templates[0].wildcards
+    == [report.Wildcard { position: 6, replaced: "0", at_line: 2 }]
+  expect saved.templates[0].examples.map(example => example.line) == [1, 2, 4]
+}
+
+test "a word and a <#> that one line lost are both saved with that line" {
+  expect saved_after("", nightly_log).templates[0].wildcards == [
+    report.Wildcard { position: 7, replaced: "alpha", at_line: 3 },
+    report.Wildcard { position: 9, replaced: "12s", at_line: 3 },
+  ]
 }
 
 test "a file that's already there is replaced only after y" {

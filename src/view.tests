@@ -1,7 +1,7 @@
 // A Session runs the view with no terminal.
 import system { FakeDisk }
 import ./grouping
-import ./helpers { Line, app_for, job_log, line_text }
+import ./helpers { Line, app_for, backup_log, job_log, line_text, nightly_log }
 
 with Fs, Disk, FileInfo, FileControl = FakeDisk.new()
 
@@ -61,6 +61,31 @@ test "n and N find the lines that lose a word, and skip those that lose a number
   expect screen_after(each("n", "GN")).contains("“passed” became a wildcard at line 4")
   expect screen_after("nn").contains("No later line")
   expect screen_after("nN").contains("No earlier line")
+}
+
+test "n and N stop at a word that follows two numbers" {
+  screen = screen_after(each("n", "GN"), backup_log)
+  expect screen.contains("Line 3 of 4") and screen.contains("Merged into T1, with a score of 83%.")
+  expect screen.contains("▲ <#> was lost to “timeout”.")
+  expect ui.highlighted_text(frame_after("n", backup_log)).ends_with("<*>")
+  expect screen_after("nn", backup_log).contains("No later line")
+}
+
+test "Enter and the status line give the line that made the wildcard as it's shown" {
+  keys = "G{right.repeat(5)}"
+  expect screen_after(keys, backup_log).contains("<#> became <*> at line 3, which has “timeout”.")
+  expect screen_after("{keys}\r", backup_log).contains("Line 3 of 4")
+
+  earlier = screen_after("{keys}\r,{each("", "\r")}", backup_log)
+  expect earlier.contains("Line 2 of 4") and earlier.contains("2× backup of db finished with <#>")
+  expect earlier.contains("“0” became a wildcard at line 2, which has “1”.")
+}
+
+test "a line that loses a word and a <#> names both, and the leftmost is chosen" {
+  screen = screen_after("n", nightly_log)
+  expect screen.contains("Line 3 of 3") and screen.contains("with a score of 77%.")
+  expect screen.contains("▲ “alpha” was lost to “beta”, and <#> was lost to “forever”.")
+  expect screen.contains("“alpha” became a wildcard at line 3, which has “beta”.")
 }
 
 test "a line is scored word by word against the templates of its length" {
@@ -144,8 +169,8 @@ test "? lists the keys" {
 }
 
 // Types the keys, and then lets this many steps' worth of time pass.
-fn after_waiting(keys: Str, steps: Int) -> App {
-  var app = app_for(job_log), session = ui.Session.new((80, 24))
+fn after_waiting(keys: Str, steps: Int, text: Str = job_log) -> App {
+  var app = app_for(text), session = ui.Session.new((80, 24))
   session.send_keys(keys)
   _ = render(edit session, edit app)
   for _ in 0..steps {
@@ -164,6 +189,11 @@ test "a run steps by itself, and pauses at a lost word and at the end" {
 
   finished = after_waiting("nr", 40)
   expect finished.lines_read() == 6 and not finished.is_running
+}
+
+test "a run pauses at a word that follows two numbers" {
+  paused = after_waiting("GR", 40, backup_log)
+  expect paused.lines_read() == 3 and paused.position == 5 and paused.notice.starts_with("Paused")
 }
 
 test "any key pauses a run" { expect after_waiting(each("rr", "rx", "r?"), 9).line == 0 }
