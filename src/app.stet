@@ -84,6 +84,13 @@ pub fn App.chosen_slot(self) -> Slot? { @chosen_slots().get(@position) }
 
 // Returns the line that made the chosen word a wildcard, if it's one yet.
 pub fn App.chosen_wildcard_line(self) -> Size? {
+  claim if @chosen_slot() is some(chosen) {
+    match result {
+      some(line) => line < @lines_read() and chosen.is_made_by(line, chosen.form(@lines_read()))
+      none => chosen.form(@lines_read()) is :literal
+    }
+  }
+
   slot = try @chosen_slot()
   if slot.form(@lines_read()) is :literal { none } else { slot.differs_at }
 }

@@ -100,6 +100,20 @@ pub fn Grouping.template_count(self, lines_read: Size) -> Size {
 // Returns the lines that turned a word into a wildcard, in order, apart from those that only had a
 // different number.
 pub fn Grouping.losses(self) -> List<Size> {
+  // No <*> comes about without a stop, and no stop is without one.
+  claim every template in @templates {
+    every slot in template.slots {
+      if slot.form(@homes.size) is :any_word {
+        any line in result { slot.is_made_by(line, :any_word) }
+      }
+    }
+  }
+  claim every line in result {
+    any template in @templates {
+      any slot in template.slots { slot.is_made_by(line, :any_word) }
+    }
+  }
+
   var lines = List<Size>()
   for template in @templates {
     for slot in template.slots {

@@ -83,8 +83,15 @@ pub fn Slot.form(self, lines_read: Size) -> Form {
   if has_happened(@plain_at, lines_read) { :any_word } else { :any_number }
 }
 
+// The slot didn't have this form before the line, and did after it.
+pub spec fn Slot.is_made_by(self, line: Size, form: Form) -> Bool {
+  line < Size.largest() and @form(line) != form and @form(line + 1) == form
+}
+
 // Returns true if this line made a wildcard here, and not just by having a different number.
 pub fn Slot.is_word_lost_at(self, line: Size) -> Bool {
+  claim result == @is_made_by(line, :any_word)
+
   @differs_at == line and @form(line + 1) is :any_word
 }
 
