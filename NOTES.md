@@ -1,30 +1,38 @@
 # Notes
 
 ## Open questions about the spec
-- **What is a word?** Whatever lies between spaces or tabs, exactly as it's spelled. So protecting
-  `failed` doesn't protect `failed:`, `Failed` or `status=failed`.
-- **What does "differ in a protected word" mean?** One line has the word where the other has
-  something else. So a protected word never becomes a wildcard, and never hides behind one.
-- **Is a blank line a line?** Yes. Blank lines are counted, and share a template with no words.
+None.
 
 ## Rules that must always hold
 1. Every line belongs to exactly one template.
 2. A line still fits its template after later merges.
 3. The templates' counts add up to the lines read, on the screen and in the saved file.
-4. Lines that differ in a protected word are never merged.
-5. The line that's blamed for a wildcard is the very one that made it.
+4. Lines that differ in a protected word are never merged. They differ in it if one has the word
+   where the other has something else. So it never becomes a wildcard, and never hides behind one.
+5. The line that's blamed for a wildcard is the one before which the position didn't have that form,
+   and after which it did.
 6. Running back to a line shows just what was there when that line was first read.
 7. Saving never harms the log.
+8. Every `<*>` in the finished templates was made by a line at which `n` stops, and that line is
+   among its template's saved examples.
 
 ## Other rules that a user would notice
+- A word is whatever lies between spaces or tabs, exactly as it's spelled. So protecting `failed`
+  doesn't protect `failed:`, `Failed` or `status=failed`.
+- A blank line is a line. Blank lines are counted, and share a template with no words.
 - Scores are rounded down to a whole percent, and the oldest template wins a tie.
 - A line that's barred from its best template goes to the next best that reaches the threshold.
 - A wildcard earns no points. A line with nothing to compare, since it's all numbers, scores 100%.
+- A line that turns a position into `<*>` is a loss, whether that held a word or `<#>`. `n`, `N` and
+  a run stop at it, with its leftmost lost position chosen.
 - `n`, `N` and a run don't stop where one number gave way to another, as when 200 meets 500. Enter
   and `w` still reach those lines.
+- After `p` on a `<*>` that replaced `<#>`, the choice moves to the protected word in its new
+  template, so a second `p` undoes it.
 - A protection applies to the whole log, in every position. Templates are renumbered by a replay.
 - `--protect` takes one word at a time. If no line has it, the first screen says so.
-- A template's examples are its first line, its last, and each line that made a wildcard.
+- A template's examples are its first line, its last, and each line that changed a position's form.
+- A saved wildcard's `at_line` made it as it's finished, and `replaced` is the first line's word.
 - A log's own `<*>` or `<#>` is an ordinary word. The saved `wildcards` list tells them apart.
 - A save asks before it replaces a file that this session didn't write. `q` asks if the rules have
   changed since the last save, but Ctrl-C doesn't.

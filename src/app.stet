@@ -82,7 +82,7 @@ pub fn App.chosen_slots(self) -> [Slot] {
 
 pub fn App.chosen_slot(self) -> Slot? { @chosen_slots().get(@position) }
 
-// Returns the line that made the chosen word a wildcard, if it's one yet.
+// Returns the line that made the chosen wildcard as it's shown now, or none if it isn't one yet.
 pub fn App.chosen_wildcard_line(self) -> Size? {
   claim if @chosen_slot() is some(chosen) {
     match result {
@@ -92,7 +92,7 @@ pub fn App.chosen_wildcard_line(self) -> Size? {
   }
 
   slot = try @chosen_slot()
-  if slot.form(@lines_read()) is :literal { none } else { slot.differs_at }
+  slot.made_at(@lines_read())
 }
 
 // Chooses this template, or the newest if it doesn't exist yet.
@@ -211,12 +211,12 @@ pub fn App.previous_loss(edit self) {
   }
 }
 
-// Replays the whole log by new rules, and stays at the same step. The choice follows the chosen
-// template's first line, so that the same key can undo a protection.
-fn App.replay_by(edit self, take rules: Rules) {
+// Replays the whole log by new rules, and stays at the same step. The choice follows `anchor`, or
+// else the chosen template's first line, so that the same key can undo a protection.
+fn App.replay_by(edit self, take rules: Rules, anchor: Size? = none) {
   if @replay is none {
     @replay = Replay {
-      anchor: @grouping.templates[@selected].lines[0],
+      anchor: anchor else @grouping.templates[@selected].lines[0],
       rules_before: @grouping.rules,
     }
   }
@@ -235,7 +235,7 @@ pub fn App.cancel_replay(edit self) {
   @replay_by(rules)
 }
 
-pub fn App.toggle_protection(edit self, word: Str) {
+pub fn App.toggle_protection(edit self, word: Str, anchor: Size? = none) {
   var rules = @grouping.rules
   if rules.protected.has(word) {
     rules.protected.retain(other => other != word)
@@ -245,14 +245,21 @@ pub fn App.toggle_protection(edit self, word: Str) {
     @notice = "Replayed with {quoted(word)} protected."
   }
 
-  @replay_by(rules)
+  @replay_by(rules, anchor)
 }
 
-// For a wildcard, that's the word that it replaced.
+// For a wildcard, that's the word that it replaced. But no one number was lost to a <*> that
+// replaced <#>, so there it's the word that made the <*>.
 pub fn App.toggle_chosen_word(edit self) {
-  match @chosen_slot() {
-    some(slot) => @toggle_protection(slot.word)
-    none => @notice = "There's no word to protect here."
+  slot = @chosen_slot() else {
+    @notice = "There's no word to protect here."
+    return
+  }
+
+  if slot.has_lost_number(@lines_read()) and @chosen_wildcard_line() is some(line) {
+    @toggle_protection(copy @grouping.words(line)[@position], anchor: line)
+  } else {
+    @toggle_protection(slot.word)
   }
 }
 

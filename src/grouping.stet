@@ -97,8 +97,7 @@ pub fn Grouping.template_count(self, lines_read: Size) -> Size {
   @templates.partition_point(template => template.lines[0] < lines_read)
 }
 
-// Returns the lines that turned a word into a wildcard, in order, apart from those that only had a
-// different number.
+// Returns the lines that turned a position into <*>, in order.
 pub fn Grouping.losses(self) -> List<Size> {
   // No <*> comes about without a stop, and no stop is without one.
   claim every template in @templates {
@@ -108,6 +107,7 @@ pub fn Grouping.losses(self) -> List<Size> {
       }
     }
   }
+
   claim every line in result {
     any template in @templates {
       any slot in template.slots { slot.is_made_by(line, :any_word) }
@@ -117,7 +117,7 @@ pub fn Grouping.losses(self) -> List<Size> {
   var lines = List<Size>()
   for template in @templates {
     for slot in template.slots {
-      if slot.differs_at is some(line) and slot.is_word_lost_at(line) { lines.push(line) }
+      if slot.made_at(@homes.size) is some(line) and slot.is_word_lost_at(line) { lines.push(line) }
     }
   }
 
@@ -187,7 +187,7 @@ pub proof fn protected_words_keep_lines_apart(
   claim grouping.homes[a] != grouping.homes[b]
 }
 
-// The line that's blamed for a wildcard is the first of its template's lines to have another word.
+// The line that ends a word is the first of its template's lines to have another one there.
 pub proof fn the_right_line_is_blamed(grouping: Grouping, id: Size, position: Size, blamed: Size) {
   require id < grouping.templates.size and position < grouping.templates[id].slots.size
   require grouping.templates[id].slots[position].differs_at == blamed
@@ -198,5 +198,24 @@ pub proof fn the_right_line_is_blamed(grouping: Grouping, id: Size, position: Si
     if grouping.homes[line] == id {
       word_at(grouping.lines, line, position) == grouping.templates[id].slots[position].word
     }
+  }
+}
+
+// The line that's blamed for a <*> that replaced <#> is the first of its template's lines to have
+// no number there.
+pub proof fn the_right_line_ends_numbers(
+  grouping: Grouping,
+  id: Size,
+  position: Size,
+  lines_read: Size,
+  blamed: Size,
+) {
+  require id < grouping.templates.size and position < grouping.templates[id].slots.size
+  require grouping.templates[id].slots[position].has_lost_number(lines_read)
+  require grouping.templates[id].slots[position].made_at(lines_read) == blamed
+  claim blamed < grouping.homes.size and grouping.homes[blamed] == id
+  claim not has_digit(word_at(grouping.lines, blamed, position))
+  claim every line in 0..blamed {
+    if grouping.homes[line] == id { has_digit(word_at(grouping.lines, line, position)) }
   }
 }

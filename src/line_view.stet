@@ -137,7 +137,8 @@ fn show_losses(app: App) {
   var losses = List<Text>()
   for position, slot in app.grouping.templates[app.home()].slots {
     if slot.is_word_lost_at(app.line) {
-      losses.push("{quoted(slot.word)} was lost to {quoted(words[position])}")
+      lost = if slot.has_lost_number(app.line + 1) { "<#>" } else { quoted(slot.word) }
+      losses.push("{lost} was lost to {quoted(words[position])}")
     }
   }
 

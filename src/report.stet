@@ -43,16 +43,16 @@ fn entry(grouping: Grouping, id: Size) -> Entry {
     id: id + 1,
     template: template.text(grouping.lines.size),
     count: template.lines.size,
-    wildcards: wildcards(template),
-    examples: example_lines(template)
+    wildcards: wildcards(template, grouping.lines.size),
+    examples: example_lines(template, grouping.lines.size)
       .map(line => Example { line: line + 1, text: grouping.lines[line] }),
   }
 }
 
-fn wildcards(template: Template) -> List<Wildcard> {
+fn wildcards(template: Template, lines_read: Size) -> List<Wildcard> {
   var found = List<Wildcard>()
   for position, slot in template.slots {
-    if slot.differs_at is some(line) {
+    if slot.made_at(lines_read) is some(line) {
       found.push(Wildcard { position: position + 1, replaced: slot.word, at_line: line + 1 })
     }
   }
@@ -60,9 +60,11 @@ fn wildcards(template: Template) -> List<Wildcard> {
   found
 }
 
-// The first line and the last, and each that made a wildcard, since those show how the lines vary.
-fn example_lines(template: Template) -> List<Size> {
+// The first line and the last, and each that changed a position's form, since those show how the
+// lines vary. A position changes at most twice: from a word to <#>, and from that to <*>.
+fn example_lines(template: Template, lines_read: Size) -> List<Size> {
   var lines = template.slots.filter_map(slot => slot.differs_at)
+  lines.append(template.slots.filter_map(slot => slot.made_at(lines_read)))
   lines.append([template.lines[0], template.lines[template.lines.size - 1]])
   lines.sort()
   lines.dedup()

@@ -36,7 +36,9 @@ pub spec fn Slot.covers(self, line: Int, word: [u8]) -> Bool {
 // The slot is a true summary of one position in these lines of the log.
 pub spec fn Slot.summarizes(self, position: Int, members: [Size], lines: [Text]) -> Bool {
   (every line in members { @covers(line, word_at(lines, line, position)) })
-    and (if @plain_at is some(plain) { members.has(plain) })
+    and (if @plain_at is some(plain) {
+      members.has(plain) and not has_digit(word_at(lines, plain, position))
+    })
     and @word == word_at(lines, members.first() else 0, position)
     and if @differs_at is some(at) { members.has(at) and word_at(lines, at, position) != @word }
 }
@@ -88,11 +90,28 @@ pub spec fn Slot.is_made_by(self, line: Size, form: Form) -> Bool {
   line < Size.largest() and @form(line) != form and @form(line + 1) == form
 }
 
-// Returns true if this line made a wildcard here, and not just by having a different number.
+// Returns the line that made the wildcard as it's shown at that moment, if there is one.
+pub fn Slot.made_at(self, lines_read: Size) -> Size? {
+  claim match result {
+    some(line) => line < lines_read and @is_made_by(line, @form(lines_read))
+    none => @form(lines_read) is :literal
+  }
+
+  if @form(lines_read) is :literal { return none }
+  differs_at = try @differs_at
+  if @plain_at is some(plain) and differs_at < plain < lines_read { plain } else { differs_at }
+}
+
+// Returns true if the slot is a <*> at that moment, and was a <#> before that.
+pub fn Slot.has_lost_number(self, lines_read: Size) -> Bool {
+  @made_at(lines_read) is some(line) and @form(line) is :any_number
+}
+
+// Returns true if this line made a <*> here, whether from a word or from <#>.
 pub fn Slot.is_word_lost_at(self, line: Size) -> Bool {
   claim result == @is_made_by(line, :any_word)
 
-  @differs_at == line and @form(line + 1) is :any_word
+  @form(line) is not :any_word and @form(line + 1) is :any_word
 }
 
 pub fn Slot.text(self, lines_read: Size) -> Str {

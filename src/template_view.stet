@@ -43,5 +43,11 @@ pub fn describe_chosen_word(app: App) -> Text {
   slot = app.chosen_slot() else return ""
   line = app.chosen_wildcard_line() else return "Every line here has {quoted(slot.word)}."
   other = app.grouping.words(line)[app.position]
-  "{quoted(slot.word)} became a wildcard at line {(line + 1).with_commas()}, which has {quoted(other)}."
+  change = if slot.has_lost_number(app.lines_read()) {
+    "<#> became <*>"
+  } else {
+    "{quoted(slot.word)} became a wildcard"
+  }
+
+  "{change} at line {(line + 1).with_commas()}, which has {quoted(other)}."
 }
