@@ -51,3 +51,10 @@ pub const nightly_log = """
   nightly backup of db on host alpha took 15s
   nightly backup of db on host beta took forever
   """
+
+pub const succeeded_class = "com.example.billing.events.PaymentSucceeded"
+pub const failed_class = "com.example.billing.events.PaymentFailed"
+
+pub fn billing_log() -> Text {
+  "INFO worker emitted event {succeeded_class}\nINFO worker emitted event {failed_class}"
+}

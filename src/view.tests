@@ -1,7 +1,10 @@
 // A Session runs the view with no terminal.
 import system { FakeDisk }
 import ./grouping
-import ./helpers { Line, app_for, backup_log, job_log, line_text, nightly_log }
+import ./helpers {
+  Line, app_for, backup_log, billing_log, failed_class, job_log, line_text, nightly_log,
+  succeeded_class,
+}
 
 with Fs, Disk, FileInfo, FileControl = FakeDisk.new()
 
@@ -16,14 +19,20 @@ fn render(edit session: ui.Session, edit app: App) -> tui.Frame {
   })
 }
 
-fn frame_after(keys: Str, text: Str = job_log) -> tui.Frame {
-  var app = app_for(text), session = ui.Session.new((80, 24), theme)
+fn frame_after(keys: Str, text: Str = job_log, size: (Int, Int) = (80, 24)) -> tui.Frame {
+  var app = app_for(text), session = ui.Session.new(size, theme)
   session.send_keys(keys)
   render(edit session, edit app)
 }
 
 // Returns the text on the screen after these keys are typed.
-fn screen_after(keys: Str, text: Str = job_log) -> Text { frame_after(keys, text).text() }
+fn screen_after(keys: Str, text: Str = job_log, size: (Int, Int) = (80, 24)) -> Text {
+  frame_after(keys, text, size).text()
+}
+
+fn row_with(screen: Str, text: Str) -> Text {
+  screen.lines().first_where(row => row.contains(text)) else panic("no {text} in\n{screen}")
+}
 
 test "the first line starts out split, with no templates" {
   screen = screen_after("")
@@ -108,6 +117,29 @@ test "a merge shows the template before and after" {
   expect screen.contains("T1 was     job <#> has passed")
   expect screen.contains("T1 now     job <#> has <*>")
   expect screen.contains("“passed” was lost to “failed”.")
+}
+
+test "long words are whole where there's room for them" {
+  screen = screen_after("n", billing_log(), (160, 24))
+  expect row_with(screen, "this line").contains(failed_class)
+  expect row_with(screen, "T1 was").contains(succeeded_class)
+  expect screen.contains("▲ “{succeeded_class}” was lost to “{failed_class}”.")
+  expect screen.contains(
+    "“{succeeded_class}” became a wildcard at line 2, which has “{failed_class}”."
+  )
+
+  scores = screen_after("n\x7f", billing_log(), (160, 24))
+  expect row_with(scores, "this line").contains(failed_class)
+  expect row_with(scores, "best").contains(succeeded_class)
+}
+
+test "words that have no room still show where they first differ" {
+  (start, end) = ("request for the page {"x".repeat(100)}", "y".repeat(100))
+  screen = screen_after("n", "{start}ok{end}\n{start}no{end}")
+  expect row_with(screen, "this line").contains("xno")
+    and row_with(screen, "T1 was").contains("xok")
+  sentence = row_with(screen, each("▲", "became a wildcard"))
+  expect sentence.contains("xok") and sentence.contains("xno")
 }
 
 test "a line that gets its own template says why" {
