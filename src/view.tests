@@ -1,4 +1,5 @@
 // A Session runs the view with no terminal.
+import random
 import system { FakeDisk }
 import ./grouping
 import ./helpers {
@@ -263,6 +264,112 @@ test "Escape undoes every change since the grouping was last finished" {
   _ = press(edit session, edit app, "\x1b")
   expect finish_grouping(edit session, edit app).contains("Merged into T1")
   expect not app.has_unsaved_rules()
+}
+
+// Two lines that merge. Wherever their words differ, the first difference is Q against Z, and
+// nothing else on the screen has those letters.
+data LongLines { old_words: List<Text>, new_words: List<Text>, size: (Int, Int) }
+
+fn filler(edit rng: random.Rng) -> Text {
+  pieces = ["x", "x", "/ab", "a.b-", "世", "e\u{301}"]
+  pieces[rng.below(pieces.size)].repeat(rng.below([4, 20, 40, 150][rng.below(4)]))
+}
+
+fn long_lines(seed: u64) -> LongLines {
+  var rng = random.new(seed), old_words = List<Text>(), new_words = List<Text>()
+  count = 1 + rng.below([2, 4, 12][rng.below(3)])
+  always_lost = rng.below(count)
+  for position in 0..count {
+    start = filler(edit rng)
+    is_lost = position == always_lost or rng.below(2) == 0
+    old_words.push(if is_lost { "{start}Q{filler(edit rng)}" } else { "{start}s" })
+    new_words.push(if is_lost { "{start}Z{filler(edit rng)}" } else { "{start}s" })
+  }
+
+  size = if rng.below(2) == 0 { (80, 24) } else { (80 + rng.below(140), 24 + rng.below(20)) }
+  LongLines { old_words, new_words, size }
+}
+
+// Returns the screen at the second line's last step, or the one before, with this position chosen.
+fn LongLines.screen(self, position: Size, is_scoring: Bool = false) -> Text {
+  lines = [@old_words, @new_words].map(words => words.join(" "))
+  var app = App.new(lines, grouping.Rules { threshold: 0 }), session = ui.Session.new(@size, theme)
+  step = if is_scoring { "n\x7f" } else { "n" }
+  press(edit session, edit app, step + left.repeat(@old_words.size) + right.repeat(position))
+}
+
+fn LongLines.losses(self) -> List<(Size, Text, Text)> {
+  List
+    .filled_by(@old_words.size, at => (Size(at), copy @old_words[at], copy @new_words[at]))
+    .filter(((_, old_word, new_word)) => old_word != new_word)
+}
+
+// The words in a row of the table, after its lead.
+fn table_words(screen: Str, lead: Str) -> List<Text> {
+  (_, rest) = row_with(screen, lead).cut_text(lead)
+  (rest else panic("the row has its lead")).replace("│", "").words().map(word => copy word)
+}
+
+test "a table shows where its words differ, and cuts none that it has room for" (seed: u64) {
+  lines = long_lines(seed)
+  is_scoring = each(false, true)
+  (lead, lead_columns) = if is_scoring { ("% best", 21) } else { ("T1 was", 11) }
+  room = lines.size.0 - 4 - lead_columns
+  widths = List.filled_by(
+    lines.old_words.size,
+    at => max(tui.display_width(lines.old_words[at]), tui.display_width(lines.new_words[at])),
+  )
+
+  for (position, old_word, new_word) in lines.losses() {
+    screen = lines.screen(position, is_scoring)
+    (above, below) = (table_words(screen, "this line"), table_words(screen, lead))
+    expect above.size == below.size and above.any(word => word.contains("Z"))
+    for at, word in above {
+      expect word.contains("Z") == below[at].contains("Q")
+
+      // Only the words that the lines share can look the same.
+      if word == below[at] and word.size > "……".size {
+        pieces = word.split_text("…")
+        expect lines.old_words.any(
+          own => own.ends_with("s") and pieces.all(piece => own.contains(piece))
+        )
+      }
+    }
+
+    if widths[position] + 4 <= room { expect above.has(new_word) and below.has(old_word) }
+    if widths.sum() + widths.size - 1 <= room {
+      expect above == lines.new_words and below == lines.old_words
+    }
+  }
+}
+
+// The ▲ sentence, with its rows joined and its spaces left out.
+fn loss_sentence(screen: Str) -> Text {
+  (_, rest) = screen.cut_text("▲")
+  (sentence, _) = (rest else panic("no ▲ in\n{screen}")).cut_text("╰")
+  sentence.replace("│", "").words().list().join("")
+}
+
+test "a sentence shows where its words differ, and cuts none that it has room for" (seed: u64) {
+  lines = long_lines(seed)
+  losses = lines.losses()
+  for (position, old_word, new_word) in losses {
+    screen = lines.screen(position)
+    status = row_with(screen, "” became a wildcard at line 2, which has “")
+    expect status.contains("Q") and status.contains("Z") and status.trim().ends_with("”.")
+    whole = " “{old_word}” became a wildcard at line 2, which has “{new_word}”."
+    if tui.display_width(whole) <= lines.size.0 { expect status.starts_with(whole) }
+
+    // Every loss is either named legibly or counted.
+    sentence = loss_sentence(screen)
+    named = sentence.count("waslostto")
+    expect named > 0 and sentence.count("Q") == named and sentence.count("Z") == named
+    expect sentence.ends_with(if named < losses.size { "{losses.size - named}more." } else { "”." })
+
+    // It has at least three rows, and a word that fits a row can have one to itself.
+    fits_a_row = [old_word, new_word].all(word => tui.display_width(word) + 10 <= lines.size.0)
+    if losses.size == 1 and fits_a_row { expect sentence == "“{old_word}”waslostto“{new_word}”." }
+  }
 }
 
 test "no keys can break the screen, at any size" (
