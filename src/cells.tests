@@ -23,3 +23,21 @@ test "words line up, and numbers are squeezed only if there's no room" {
     == ["line  2027-01-06T10:00 paid     ok", "T1    <#>              refunded ok"]
   expect aligned_text(30) == ["line  2027-01… paid     ok", "T1    <#>      refunded ok"]
 }
+
+fn aligned_pair(above: Str, below: Str, focus: Size, room: Int) -> List<Text> {
+  rows = [above, below].map(words => TableRow {
+    lead: cell(">"),
+    words: words.words().map(word => cell(word)),
+  })
+
+  aligned(rows, focus, room).map(runs => runs.map(run => run.text).join(""))
+}
+
+test "only as many numbers are squeezed as have to be" {
+  expect aligned_pair("2027-01-06 10:00:00.123 ok", "<#> <#> no", 2, 25)[0]
+    == ">  2027-01-06 10:00:0… ok"
+}
+
+test "a word at the edge is left out, and isn't shown in part" {
+  expect aligned_pair("ok payment.succeeded", "no payment.failed", 0, 14) == [">  ok …", ">  no …"]
+}

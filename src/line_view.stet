@@ -28,10 +28,11 @@ fn line_row(app: App) -> TableRow {
   TableRow { lead: cell("this line", muted), words }
 }
 
-// The table scrolls with the chosen word, if that's in a template of the same length.
-fn show_table(app: App, rows: [TableRow], columns: Size) {
+// The table scrolls with the chosen word, if that's in a template of the same length. `rival`
+// is the row that this line is chiefly set against.
+fn show_table(app: App, rows: [TableRow], rival: Size, columns: Size) {
   follows = app.chosen_slots().size == rows[0].words.size
-  for runs in cells.aligned(rows, if follows { app.position } else { 0 }, columns) {
+  for runs in cells.aligned(rows, if follows { app.position } else { 0 }, columns, rival) {
     ui.styled_text(runs, wraps: false)
   }
 }
@@ -68,7 +69,9 @@ fn score_step(app: App, columns: Size, rows: Size) {
     style: strong,
   )
   ui.label("")
-  show_table(app, [line_row(app)] + shown.map(candidate => candidate_row(app, candidate)), columns)
+  chosen = shown.find_where(candidate => candidate.template == app.selected) else 0
+  table_rows = [line_row(app)] + shown.map(candidate => candidate_row(app, candidate))
+  show_table(app, table_rows, rival: chosen + 1, columns)
 }
 
 fn no_candidates(app: App) -> Text {
@@ -115,7 +118,7 @@ fn place_step(app: App, columns: Size) {
   }
 
   ui.label("")
-  show_table(app, rows, columns)
+  show_table(app, rows, rival: 1, columns)
   ui.label("")
   show_losses(app)
   if why_not_best(app, candidates) is some(reason) { ui.text(reason) }

@@ -143,6 +143,18 @@ test "words that have no room still show where they first differ" {
   expect sentence.contains("xok") and sentence.contains("xno")
 }
 
+test "the score table sets this line against whichever template is chosen" {
+  x = "x".repeat(100)
+  lines = ["a b c Q{x}ok{x}ok", "a d e Z{x}ok{x}Q", "a b c Z{x}ok{x}Z"].join("\n")
+  against_first = screen_after("G\x7f", lines)
+  expect row_with(against_first, "this line").contains("Zx")
+  expect row_with(against_first, "best").contains("Qx")
+
+  against_second = screen_after("G\x7f{down}", lines)
+  expect row_with(against_second, "this line").contains("xZ")
+  expect row_with(against_second, "low").contains("xQ")
+}
+
 test "a line that gets its own template says why" {
   screen = screen_after("G", "job has passed\njob was lost")
   expect screen.contains("Given its own template, T2.")

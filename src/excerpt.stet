@@ -1,0 +1,46 @@
+// Shortens a word so that it can still be told from its rival, the word that it's set against.
+import printf
+import unicode
+import extra/tui
+
+// With this many columns, there's room for the first difference between two ellipses.
+pub const min_columns = 8
+
+pub type Excerpt {
+  pub readonly whole: Text,
+  pub readonly width: Size,
+  // The word is cut in two where it first differs from its rival.
+  shared: Text,
+  rest: Text,
+  // The wider of the two words' rests. Both words are cut by this, so both keep the same part of
+  // what they share. Otherwise a run of x's could look the same as a longer one.
+  rest_width: Size,
+}
+
+// With no rival, or one that looks the same, it's the start of the word that's kept.
+pub fn Excerpt.new(word: Str, rival: Str = "") -> Excerpt {
+  whole = printf.replace_control_chars(word)
+  (own, other) = (visible(whole), visible(printf.replace_control_chars(rival)))
+  common = if own == other { 0 } else { own.common_prefix(other).size }
+  at = min(unicode.grapheme_start(own, common), unicode.grapheme_start(other, common))
+  Excerpt {
+    whole,
+    width: tui.display_width(whole),
+    shared: own[..at],
+    rest: own[at..],
+    rest_width: max(tui.display_width(own[at..]), tui.display_width(other[at..])),
+  }
+}
+
+// Leaves out what takes no room, since a difference there wouldn't tell two words apart.
+fn visible(text: Str) -> Text {
+  if text.is_ascii() { return text }
+  unicode.graphemes(text).filter(grapheme => tui.display_width(grapheme) > 0).join("")
+}
+
+// Returns the whole word if it fits, and otherwise the part around its first difference.
+pub fn Excerpt.within(self, columns: Size) -> Text {
+  if @width <= columns { return @whole }
+  start = unicode.truncate_start(@shared, columns - min(@rest_width, columns / 2))
+  start + tui.truncate(@rest, columns - tui.display_width(start))
+}
