@@ -15,6 +15,7 @@ None.
 7. Saving never harms the log.
 8. Every `<*>` in the finished templates was made by a line at which `n` stops, and that line is
    among its template's saved examples.
+9. The screen never says that a word was lost to one that looks the same because both were shortened.
 
 ## Other rules that a user would notice
 - A word is whatever lies between spaces or tabs, exactly as it's spelled. So protecting `failed`
@@ -33,6 +34,13 @@ None.
 - `--protect` takes one word at a time. If no line has it, the first screen says so.
 - A template's examples are its first line, its last, and each line that changed a position's form.
 - A saved wildcard's `at_line` made it as it's finished, and `replaced` is the first line's word.
+- A word is shortened only if it has no room. In the tables, the ▲ sentence and the status line, on
+  a terminal of 80 by 24 or more, two words that are set against each other keep in view the first
+  place where they differ. A difference that can't be seen, as of two control characters, is passed
+  over.
+- A table that's short of room squeezes numbers first, then other words, and the chosen one last. A
+  position with no room at either edge is left out, and … stands there.
+- If the ▲ sentence has no room for every loss, it starts from the chosen one and counts the others.
 - A log's own `<*>` or `<#>` is an ordinary word. The saved `wildcards` list tells them apart.
 - A save asks before it replaces a file that this session didn't write. `q` asks if the rules have
   changed since the last save, but Ctrl-C doesn't.

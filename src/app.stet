@@ -1,7 +1,7 @@
 // Where the user is in the log, and what she can do there. This module draws nothing, and reads no
 // keys.
-import ./cells { quoted }
 import ./grouping { Grouping, Rules, WordCount }
+import ./sentence { Sentence }
 import ./template { Percent, Slot }
 
 // Each line takes three steps.
@@ -25,7 +25,7 @@ pub type App {
   pub readonly selected: Size = 0,
   pub readonly position: Size = 0,
   // What the last key did, or why it did nothing.
-  pub notice: Text = "",
+  pub notice: Sentence = Sentence(),
   pub dialog: Dialog? = none,
   pub is_running: Bool = false,
   pub readonly has_saved: Bool = false,
@@ -176,14 +176,14 @@ pub fn App.run_step(edit self) {
     @is_running = false
   } else if @chosen_slots().any(slot => slot.is_word_lost_at(@line)) {
     @is_running = false
-    @notice = "Paused at a lost word. Press p to protect it, or r to run on."
+    @notice = Sentence("Paused at a lost word. Press p to protect it, or r to run on.")
   }
 }
 
 // Runs back to the line that made the chosen word a wildcard.
 pub fn App.run_back(edit self) {
   line = @chosen_wildcard_line() else {
-    @notice = "Choose a wildcard first, with the arrow keys."
+    @notice = Sentence("Choose a wildcard first, with the arrow keys.")
     return
   }
 
@@ -200,14 +200,14 @@ pub fn App.visit(edit self, line: Size) {
 pub fn App.next_loss(edit self) {
   match @grouping.losses().first_where(line => line >= @lines_read()) {
     some(line) => @go_to(line, :place)
-    none => @notice = "No later line turns a word into a wildcard."
+    none => @notice = Sentence("No later line turns a word into a wildcard.")
   }
 }
 
 pub fn App.previous_loss(edit self) {
   match @grouping.losses().last_where(line => line < @line) {
     some(line) => @go_to(line, :place)
-    none => @notice = "No earlier line turns a word into a wildcard."
+    none => @notice = Sentence("No earlier line turns a word into a wildcard.")
   }
 }
 
@@ -231,7 +231,7 @@ pub fn App.can_cancel_replay(self) -> Bool {
 
 pub fn App.cancel_replay(edit self) {
   rules = @replay?.rules_before else return
-  @notice = "Went back to the earlier rules."
+  @notice = Sentence("Went back to the earlier rules.")
   @replay_by(rules)
 }
 
@@ -239,10 +239,10 @@ pub fn App.toggle_protection(edit self, word: Str, anchor: Size? = none) {
   var rules = @grouping.rules
   if rules.protected.has(word) {
     rules.protected.retain(other => other != word)
-    @notice = "Replayed without protecting {quoted(word)}."
+    @notice = Sentence("Replayed without protecting ").quote(word).add(".")
   } else {
     rules.protected.add(word)
-    @notice = "Replayed with {quoted(word)} protected."
+    @notice = Sentence("Replayed with ").quote(word).add(" protected.")
   }
 
   @replay_by(rules, anchor)
@@ -252,7 +252,7 @@ pub fn App.toggle_protection(edit self, word: Str, anchor: Size? = none) {
 // replaced <#>, so there it's the word that made the <*>.
 pub fn App.toggle_chosen_word(edit self) {
   slot = @chosen_slot() else {
-    @notice = "There's no word to protect here."
+    @notice = Sentence("There's no word to protect here.")
     return
   }
 
@@ -265,7 +265,7 @@ pub fn App.toggle_chosen_word(edit self) {
 
 pub fn App.list_words(edit self) {
   if @chosen_slot() is none {
-    @notice = "There's no word to look behind here."
+    @notice = Sentence("There's no word to look behind here.")
     return
   }
 

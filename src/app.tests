@@ -86,7 +86,7 @@ test "n, N and a run stop at just the lines that make a <*>" (seed: u64, thresho
   }
 
   app.next_loss()
-  expect app.notice.starts_with("No later line")
+  expect app.notice.whole().starts_with("No later line")
 
   // N looks before the current line, and a run always pauses at the last.
   earlier = stops.filter(((line, _)) => line < app.last_line())

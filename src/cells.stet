@@ -18,9 +18,6 @@ pub fn cell(text: Str, style: Style = plain) -> Run {
   Run { text: printf.replace_control_chars(text), style }
 }
 
-// For a word in a sentence, which has to leave room for the rest.
-pub fn quoted(word: Str) -> Text { "“{tui.truncate(cell(word).text, 24)}”" }
-
 pub fn template_name(id: Size) -> Text { "T{id + 1}" }
 
 pub fn slot_cell(slot: Slot, lines_read: Size, protected_words: Set<Text>) -> Run {

@@ -34,13 +34,28 @@ pub fn Excerpt.new(word: Str, rival: Str = "") -> Excerpt {
 
 // Leaves out what takes no room, since a difference there wouldn't tell two words apart.
 fn visible(text: Str) -> Text {
-  if text.is_ascii() { return text }
+  if text.is_ascii() or text.chars.all(char => unicode.char_width(char) > 0) { return text }
   unicode.graphemes(text).filter(grapheme => tui.display_width(grapheme) > 0).join("")
 }
 
 // Returns the whole word if it fits, and otherwise the part around its first difference.
 pub fn Excerpt.within(self, columns: Size) -> Text {
   if @width <= columns { return @whole }
-  start = unicode.truncate_start(@shared, columns - min(@rest_width, columns / 2))
+
+  // An ending that leaves a little room for what leads up to it is kept whole.
+  rest_columns = if @rest_width + min_columns / 2 <= columns { @rest_width } else { columns / 2 }
+  start = keep_end(@shared, columns - rest_columns)
   start + tui.truncate(@rest, columns - tui.display_width(start))
+}
+
+// `unicode.truncate_start` would read all of a huge word, at each width that a sentence tries.
+fn keep_end(text: Str, columns: Size) -> Text {
+  var at = text.size, used = 0
+  while at > 0 and used <= columns {
+    start = unicode.grapheme_start(text, at - 1)
+    used += tui.display_width(text[start..at])
+    at = start
+  }
+
+  unicode.truncate_start(text[at..], columns)
 }

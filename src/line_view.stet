@@ -2,9 +2,10 @@
 import extra/term_ui as ui
 import extra/tui { Run }
 import ./app { App }
-import ./cells { TableRow, cell, muted, quoted, strong, template_name }
+import ./cells { TableRow, cell, muted, strong, template_name }
 import ./grouping { Candidate }
 import ./log
+import ./sentence { Sentence }
 
 pub fn show(app: App) {
   title = "Line {(app.line + 1).with_commas()} of {app.grouping.lines.size.with_commas()}"
@@ -13,7 +14,7 @@ pub fn show(app: App) {
     ui.with_size((columns, rows) => match app.phase {
       :split => split_step(app, columns * rows)
       :score => score_step(app, columns, rows)
-      :place => place_step(app, columns)
+      :place => place_step(app, columns, rows)
     })
   })
 }
@@ -106,22 +107,29 @@ fn candidate_row(app: App, candidate: Candidate) -> TableRow {
   TableRow { lead: cell("{name} {points} {verdict}", style), words }
 }
 
-fn place_step(app: App, columns: Size) {
+fn place_step(app: App, columns: Size, rows: Size) {
   name = template_name(app.home())
   candidates = app.grouping.candidates(app.line)
-  var rows: List<TableRow> = [line_row(app), home_row(app, "{name} now", app.line + 1)]
+  var table_rows: List<TableRow> = [line_row(app), home_row(app, "{name} now", app.line + 1)]
   if candidates.first_where(candidate => candidate.template == app.home()) is some(winner) {
     ui.label("Merged into {name}, with a score of {winner.score.percent()}%.", style: strong)
-    rows.insert(1, home_row(app, "{name} was", app.line))
+    table_rows.insert(1, home_row(app, "{name} was", app.line))
   } else {
     ui.label("Given its own template, {name}.", style: strong)
   }
 
   ui.label("")
-  show_table(app, rows, rival: 1, columns)
+  show_table(app, table_rows, rival: 1, columns)
   ui.label("")
-  show_losses(app)
-  if why_not_best(app, candidates) is some(reason) { ui.text(reason) }
+
+  // The losses may take all the rows that are left, apart from one for the reason.
+  reason = why_not_best(app, candidates)
+  rows_left = rows - 3 - table_rows.size
+  losses = describe_losses(app, columns, max(rows_left - if reason is none { 0 } else { 1 }, 1))
+  for row in losses { ui.label(row, style: cells.wildcard) }
+  if reason is some(text) {
+    for row in text.paragraph(columns, max(rows_left - losses.size, 1)) { ui.label(row) }
+  }
 }
 
 // The line's template at that moment, with whatever this line changes in it underlined.
@@ -135,37 +143,63 @@ fn home_row(app: App, lead: Str, lines_read: Size) -> TableRow {
   TableRow { lead: cell(lead, muted), words }
 }
 
-fn show_losses(app: App) {
-  words = app.grouping.words(app.line)
-  var losses = List<Text>()
+// Returns the rows of the ▲ sentence. If it has no room for every loss, it starts from the chosen
+// one, so that the arrows reach them all, and counts those that it leaves out.
+fn describe_losses(app: App, columns: Size, rows: Size) -> List<Text> {
+  var lost = List<Size>()
   for position, slot in app.grouping.templates[app.home()].slots {
-    if slot.is_word_lost_at(app.line) {
-      lost = if slot.has_lost_number(app.line + 1) { "<#>" } else { quoted(slot.word) }
-      losses.push("{lost} was lost to {quoted(words[position])}")
+    if slot.is_word_lost_at(app.line) { lost.push(position) }
+  }
+
+  if lost.is_empty() { return [] }
+
+  // No loss is told in less than a column, so there's no need to try more than this many.
+  max_count = max(columns * rows, 1)
+  if lost.size <= max_count {
+    all = loss_sentence(app, lost, lost.size).paragraph(columns, rows)
+    if all.size <= rows { return all }
+  }
+
+  rest = lost[(lost.find_last_where(position => position <= app.position) else 0)..]
+  count = sentence.largest(1, min(rest.size, max_count), it => {
+    loss_sentence(app, rest[..it], lost.size).paragraph(columns, rows).size <= rows
+  })
+
+  loss_sentence(app, rest[..count], lost.size).paragraph(columns, rows)
+}
+
+fn loss_sentence(app: App, positions: [Size], total: Size) -> Sentence {
+  slots = app.grouping.templates[app.home()].slots
+  words = app.grouping.words(app.line)
+  var text = Sentence("▲ ")
+  for index, position in positions {
+    if index > 0 { text = text.add(", and ") }
+    (lost, brought) = (slots[position].word[..], words[position])
+    text = if slots[position].has_lost_number(app.line + 1) {
+      text.add("<#> was lost to ").quote(brought)
+    } else {
+      text.quote(lost, brought).add(" was lost to ").quote(brought, lost)
     }
   }
 
-  if not losses.is_empty() { ui.text("▲ {losses.join(", and ")}.", style: cells.wildcard) }
+  hidden = total - positions.size
+  text.add(if hidden > 0 { ", and {hidden.with_commas()} more." } else { "." })
 }
 
 // Explains why the line didn't go to the template that scored highest.
-fn why_not_best(app: App, candidates: [Candidate]) -> Text? {
-  best = candidates.first() else return no_candidates(app)
+fn why_not_best(app: App, candidates: [Candidate]) -> Sentence? {
+  best = candidates.first() else return Sentence(no_candidates(app))
   if best.template == app.home() { return none }
 
   scored = "{template_name(best.template)} scored {best.score.percent()}%"
   threshold = app.grouping.rules.threshold
   if best.score.percent() < threshold {
-    return "{scored}, the highest, but a merge takes {threshold}%."
+    return Sentence("{scored}, the highest, but a merge takes {threshold}%.")
   }
 
   position = best.conflict else panic("only a protected word keeps a line out of the best template")
-  own = app.grouping.templates[best.template].slots[position].word
-  word = if app.grouping.rules.protected.has(own) {
-    own[..]
-  } else {
-    app.grouping.words(app.line)[position]
-  }
-
-  "{scored}, but {quoted(word)} is protected."
+  own = app.grouping.templates[best.template].slots[position].word[..]
+  other = app.grouping.words(app.line)[position]
+  (word, rival) = if app.grouping.rules.protected.has(own) { (own, other) } else { (other, own) }
+  Sentence("{scored}, but ").quote(word, rival).add(" is protected.")
 }

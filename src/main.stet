@@ -7,10 +7,10 @@ import screen_io { ScreenIo }
 import terminal
 import extra/term_ui as ui
 import ./app { App }
-import ./cells
 import ./grouping { Rules, default_threshold }
 import ./log
 import ./saving { Files }
+import ./sentence { Sentence }
 import ./template { Percent }
 import ./view
 
@@ -61,7 +61,7 @@ fn main() -> u8 {
   protected = Set.of(options.protect.map(word => copy word[..]))
   var app = App.new(lines, Rules { threshold: options.threshold, protected })
   if unused is some(word) {
-    app.notice = "No line has {cells.quoted(word)} as a whole word."
+    app.notice = Sentence("No line has ").quote(word).add(" as a whole word.")
   }
 
   out: Path = if options.out is some(file) { file.path() } else { "templates.json" }

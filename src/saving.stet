@@ -2,6 +2,7 @@
 import io
 import ./app { App }
 import ./report
+import ./sentence { Sentence }
 
 pub data Files { log: Path, out: Path }
 
@@ -14,7 +15,8 @@ pub fn save(edit app: App, files: Files, may_replace: Bool) {
   contents = report.of(app.grouping).to_json()
   {
     if io.is_same_file(files.log, files.out) {
-      app.notice = "Not saved: that would overwrite the log. Choose another file with --out."
+      app.notice =
+        Sentence("Not saved: that would overwrite the log. Choose another file with --out.")
       return
     }
 
@@ -24,12 +26,17 @@ pub fn save(edit app: App, files: Files, may_replace: Bool) {
       io.save_new(files.out, contents)
     }
   } catch e {
-    if e.reason is :exists { app.dialog = :replace_file } else { app.notice = "Not saved: {e}" }
+    if e.reason is :exists {
+      app.dialog = :replace_file
+    } else {
+      app.notice = Sentence("Not saved: {e}")
+    }
+
     return
   }
 
   app.mark_saved()
   templates = app.grouping.templates.size.with_noun("template", "templates")
   lines = app.grouping.lines.size.with_noun("line", "lines")
-  app.notice = "Saved {templates} from {lines} in {files.out.display()}."
+  app.notice = Sentence("Saved {templates} from {lines} in {files.out.display()}.")
 }

@@ -3,7 +3,8 @@
 import extra/term_ui as ui
 import extra/tui { Run, Style }
 import ./app { App }
-import ./cells { cell, muted, quoted, strong, template_name }
+import ./cells { cell, muted, strong, template_name }
+import ./sentence { Sentence }
 
 pub fn show(edit app: App) {
   lines_read = app.lines_read()
@@ -39,15 +40,20 @@ fn template_row(app: App, id: Size, columns: Size) -> List<Run> {
   [lead] + cells.row(words, if is_selected { app.position } else { 0 }, room)
 }
 
-pub fn describe_chosen_word(app: App) -> Text {
-  slot = app.chosen_slot() else return ""
-  line = app.chosen_wildcard_line() else return "Every line here has {quoted(slot.word)}."
+pub fn describe_chosen_word(app: App) -> Sentence {
+  slot = app.chosen_slot() else return Sentence()
+  line = app.chosen_wildcard_line()
+    else return Sentence("Every line here has ").quote(slot.word).add(".")
+
   other = app.grouping.words(line)[app.position]
-  change = if slot.has_lost_number(app.lines_read()) {
-    "<#> became <*>"
-  } else {
-    "{quoted(slot.word)} became a wildcard"
+  at_line = "at line {(line + 1).with_commas()}, which has "
+  if slot.has_lost_number(app.lines_read()) {
+    return Sentence("<#> became <*> {at_line}").quote(other).add(".")
   }
 
-  "{change} at line {(line + 1).with_commas()}, which has {quoted(other)}."
+  Sentence()
+    .quote(slot.word, other)
+    .add(" became a wildcard {at_line}")
+    .quote(other, slot.word)
+    .add(".")
 }

@@ -6,6 +6,7 @@ import ./cells { cell, muted }
 import ./dialogs
 import ./line_view
 import ./saving { Files }
+import ./sentence { Sentence }
 import ./template_view
 
 const threshold_step = 5
@@ -45,7 +46,7 @@ fn progress(edit app: App) {
 fn steps(edit app: App, files: Files) {
   // Any key clears the notice, and pauses a run. That's all that r does during one.
   ui.intercept_keys(event => {
-    app.notice.clear()
+    app.notice = Sentence()
     was_running = replace(edit app.is_running, false)
     was_running and event is :key(:char('r'), :plain)
   })
@@ -76,11 +77,14 @@ fn header(app: App) {
 }
 
 fn status_line(app: App) {
-  if app.notice.is_empty() {
-    return ui.label(" {template_view.describe_chosen_word(app)}")
-  }
+  ui.with_size(height: :fixed(1), (columns, _) => {
+    room = max(columns - 1, 0)
+    if app.notice.is_empty() {
+      return ui.label(" {template_view.describe_chosen_word(app).line(room)}")
+    }
 
-  ui.label(cell(" {app.notice}").text, style: cells.strong)
+    ui.label(" {app.notice.line(room)}", style: cells.strong)
+  })
 }
 
 fn stepping_keys(edit app: App) {

@@ -143,6 +143,25 @@ test "words that have no room still show where they first differ" {
   expect sentence.contains("xok") and sentence.contains("xno")
 }
 
+test "a notice and a reason name a long word whole" {
+  screen = screen_after("np", billing_log(), (90, 24))
+  expect screen.contains("Replayed with “{succeeded_class}” protected.")
+  expect screen.contains("T1 scored 80%, but “{succeeded_class}” is protected.")
+  expect screen_after(".{right.repeat(4)}", billing_log())
+    .contains("Every line here has “{succeeded_class}”.")
+}
+
+test "the arrows reach the losses that the ▲ sentence has no room for" {
+  letters = "a b c d e f g h i j k l".words().list()
+  lines = ["old", "new"].map(
+    age => "same ".repeat(20) + letters.map(letter => "{age}-{letter}").join(" ")
+  )
+  first = loss_sentence(screen_after("n", lines.join("\n")))
+  expect first.starts_with("“old-a”waslostto“new-a”,") and first.ends_with("“new-f”,and6more.")
+  expect loss_sentence(screen_after("n{right.repeat(11)}", lines.join("\n")))
+    == "“old-l”waslostto“new-l”,and11more."
+}
+
 test "the score table sets this line against whichever template is chosen" {
   x = "x".repeat(100)
   lines = ["a b c Q{x}ok{x}ok", "a d e Z{x}ok{x}Q", "a b c Z{x}ok{x}Z"].join("\n")
@@ -230,7 +249,7 @@ test "a run steps by itself, and pauses at a lost word and at the end" {
   expect after_waiting("r", 3).line == 1
 
   paused = after_waiting(each("r", "GR"), 40)
-  expect paused.lines_read() == 4 and paused.notice.starts_with("Paused")
+  expect paused.lines_read() == 4 and paused.notice.whole().starts_with("Paused")
 
   finished = after_waiting("nr", 40)
   expect finished.lines_read() == 6 and not finished.is_running
@@ -238,7 +257,9 @@ test "a run steps by itself, and pauses at a lost word and at the end" {
 
 test "a run pauses at a word that follows two numbers" {
   paused = after_waiting("GR", 40, backup_log)
-  expect paused.lines_read() == 3 and paused.position == 5 and paused.notice.starts_with("Paused")
+  expect paused.lines_read() == 3
+    and paused.position == 5
+    and paused.notice.whole().starts_with("Paused")
 }
 
 test "any key pauses a run" { expect after_waiting(each("rr", "rx", "r?"), 9).line == 0 }
@@ -306,8 +327,11 @@ fn long_lines(seed: u64) -> LongLines {
 fn LongLines.screen(self, position: Size, is_scoring: Bool = false) -> Text {
   lines = [@old_words, @new_words].map(words => words.join(" "))
   var app = App.new(lines, grouping.Rules { threshold: 0 }), session = ui.Session.new(@size, theme)
-  step = if is_scoring { "n\x7f" } else { "n" }
-  press(edit session, edit app, step + left.repeat(@old_words.size) + right.repeat(position))
+  app.next_loss()
+  if is_scoring { app.step_back() }
+  while app.position > position { app.select_previous_word() }
+  while app.position < position { app.select_next_word() }
+  render(edit session, edit app).text()
 }
 
 fn LongLines.losses(self) -> List<(Size, Text, Text)> {
