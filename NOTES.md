@@ -41,6 +41,8 @@ None.
 - A table that's short of room squeezes numbers first, then other words, and the chosen one last. A
   position with no room at either edge is left out, and … stands there.
 - If the ▲ sentence has no room for every loss, it starts from the chosen one and counts the others.
+- The list that `w` opens widens for long words. One that still has no room shows where it differs
+  from the most similar word near it.
 - A log's own `<*>` or `<#>` is an ordinary word. The saved `wildcards` list tells them apart.
 - A save asks before it replaces a file that this session didn't write. `q` asks if the rules have
   changed since the last save, but Ctrl-C doesn't.

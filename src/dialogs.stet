@@ -3,6 +3,7 @@ import extra/term_ui as ui
 import extra/tui
 import ./app { App, WordList }
 import ./cells { cell, muted, strong, template_name }
+import ./excerpt { Excerpt }
 import ./saving { Files }
 
 const keys: [(Str, Str)] = [
@@ -24,7 +25,7 @@ pub fn show(edit app: App, files: Files) {
   dialog = app.dialog else return
   match dialog {
     :help => help(edit app)
-    :words(_) => word_list(edit app)
+    :words(list) => word_list(edit app, list_width(list))
     :replace_file => replace_file(edit app, files)
     :unsaved_rules => unsaved_rules(edit app, files)
   }
@@ -52,18 +53,32 @@ fn help(edit app: App) {
   })
 }
 
-fn word_list(edit app: App) {
+const max_listed_words = 12
+
+// Wide enough for the longest word, whose bytes are no fewer than its columns, beside the border,
+// a count and a line number. The screen's edge limits it.
+fn list_width(list: WordList) -> Size {
+  var longest = 0, last_line = 0
+  for entry in list.words {
+    longest = max(longest, entry.word.size)
+    last_line = max(last_line, entry.first_line + 1)
+  }
+
+  max(64, longest + list.words[0].count.with_commas().size + last_line.with_commas().size + 18)
+}
+
+fn word_list(edit app: App, width: Size) {
   ui.dialog(
     "words",
     "Word {app.position + 1} of {template_name(app.selected)}",
-    width: :fixed(64),
+    width: :fixed(width),
     () => {
       some(:words(list)) = edit app.dialog else return
       list.selected = ui.list(
         "words",
         list.words.size,
         list.selected,
-        height: :fixed(min(list.words.size, 12)),
+        height: :fixed(min(list.words.size, max_listed_words)),
         index => { word_row(list, index) },
       )
 
@@ -89,9 +104,24 @@ fn word_row(list: WordList, index: Size) {
   count = entry.count.with_commas().pad_start(list.words[0].count.with_commas().size)
   ui.row(() => {
     style = tui.Style { reverse: index == list.selected }
-    ui.label(cell("{count}× {entry.word}").text, style: style, width: :fill)
+    ui.with_size(height: :fixed(1), (columns, _) => {
+      word = Excerpt(entry.word, most_alike(list, index)).within(max(columns - count.size - 2, 0))
+      ui.label("{count}× {word}", style: style)
+    })
+
     ui.label(" from line {(entry.first_line + 1).with_commas()}", style: muted)
   })
+}
+
+// Of the words that can be on the screen with this one, returns the one that starts most like it.
+fn most_alike(list: WordList, index: Size) -> Text {
+  word = list.words[index].word
+  nearby = list.words[max(index - max_listed_words, 0)..].first_items(2 * max_listed_words)
+  closest = nearby.max_by(other => {
+    if other.word == word { -1 } else { word.common_prefix(other.word).size }
+  })
+
+  closest?.word else ""
 }
 
 fn replace_file(edit app: App, files: Files) {

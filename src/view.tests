@@ -228,6 +228,16 @@ test "a word in that list can be protected, or followed to its first line" {
   expect screen_after("nGw{down}{down}\r").contains("Line 5 of 6")
 }
 
+test "that list shows long words whole if it can, and otherwise where they differ" {
+  start = "x".repeat(100)
+  lines = ["{start}ok", "other", "{start}no"].map(word => "job has ended {word}").join("\n")
+  wide = screen_after("nGw", lines, (160, 24))
+  expect wide.contains("1× {start}ok") and wide.contains("1× {start}no")
+
+  narrow = screen_after("nGw", lines)
+  expect narrow.contains("xok from line 1") and narrow.contains("xno from line 3")
+}
+
 test "? lists the keys" {
   expect screen_after("?").contains("raise or lower the threshold")
 }
