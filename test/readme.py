@@ -1,0 +1,63 @@
+#!/usr/bin/env python3
+"""Follows README.md in a fresh checkout, with the built program."""
+import contextlib
+import fcntl
+import os
+import pathlib
+import pty
+import re
+import select
+import shutil
+import struct
+import subprocess
+import termios
+
+PROJECT = pathlib.Path(__file__).resolve().parent.parent
+ESCAPE = re.compile(r"\x1b\[[0-?]*[ -/]*[@-~]")
+REDRAW = "\x0c"
+
+
+def check_out():
+    """Copies the project here, without the files that git doesn't track."""
+    if (PROJECT / ".git").exists():
+        names = subprocess.check_output(["git", "ls-files"], cwd=PROJECT, text=True).splitlines()
+    else:
+        names = [path.name for path in PROJECT.iterdir() if path.is_file()]
+    for name in names:
+        if (PROJECT / name).is_file():
+            pathlib.Path(name).parent.mkdir(parents=True, exist_ok=True)
+            shutil.copy(PROJECT / name, name)
+
+
+def squeezed(text):
+    """The terminal is sent cursor moves in place of some spaces, so neither is compared."""
+    return "".join(ESCAPE.sub("", text).split())
+
+
+@contextlib.contextmanager
+def started(arguments):
+    """Gives a function that types keys, and waits until the screen has each of some texts."""
+    keyboard, terminal = pty.openpty()
+    fcntl.ioctl(terminal, termios.TIOCSWINSZ, struct.pack("4H", 24, 80, 0, 0))
+    program = subprocess.Popen([os.environ["PROGRAM"], *arguments], stdin=terminal, stdout=terminal)
+    os.close(terminal)
+
+    def type_and_wait(keys, *texts):
+        os.write(keyboard, (keys + REDRAW if keys else "").encode())
+        output = b""
+        for text in texts:
+            while squeezed(text) not in squeezed(output.decode(errors="replace")):
+                assert select.select([keyboard], [], [], 20)[0], f"it didn't show {text}: {output}"
+                output += os.read(keyboard, 65536)
+
+    try:
+        type_and_wait("", "Line 1 of")
+        yield type_and_wait
+    finally:
+        program.kill()
+        program.wait()
+
+
+check_out()
+with started(["sample.log"]) as type_and_wait:
+    type_and_wait("nnnn", "Line 12 of 30", "“succeeded” was lost to “failed”.")
