@@ -2,11 +2,13 @@
 """Follows README.md in a fresh checkout, with the built program."""
 import contextlib
 import fcntl
+import json
 import os
 import pathlib
 import pty
 import re
 import select
+import shlex
 import shutil
 import struct
 import subprocess
@@ -59,5 +61,23 @@ def started(arguments):
 
 
 check_out()
-with started(["sample.log"]) as type_and_wait:
-    type_and_wait("nnnn", "Line 12 of 30", "“succeeded” was lost to “failed”.")
+readme = pathlib.Path("README.md").read_text()
+commands = [shlex.split(line) for line in re.findall(r"^    tmp/main (.*)$", readme, re.M)]
+screen = re.findall(r"^    [╭│](.*?)[─ ]*[╮│]$", readme, re.M)
+assert len(commands) >= 2 and len(screen) >= 2, (commands, screen)
+
+# Every command line starts, protects only words that its log has, and can save.
+for arguments in commands:
+    out = arguments[arguments.index("--out") + 1] if "--out" in arguments else "templates.json"
+    with started(arguments) as type_and_wait:
+        type_and_wait("s", "Saved", out)
+    words = pathlib.Path(arguments[0]).read_text().split()
+    assert all(word in words for word in json.loads(pathlib.Path(out).read_text())["protected"])
+    os.remove(out)
+
+# The walk-through reaches the screen that's shown, and ends as it says.
+assert squeezed("press `n` four times to reach the screen above") in squeezed(readme)
+with started(commands[0]) as type_and_wait:
+    type_and_wait("nnnn", *screen)
+    type_and_wait("pG", "protected: succeeded", "payment <#> by <*> failed in <#>")
+    type_and_wait("s", "Saved")
