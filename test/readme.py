@@ -16,7 +16,7 @@ import termios
 
 PROJECT = pathlib.Path(__file__).resolve().parent.parent
 ESCAPE = re.compile(r"\x1b\[[0-?]*[ -/]*[@-~]")
-REDRAW = "\x0c"
+REDRAW = "\x0c"  # Ctrl-L sends the whole screen again. Like any key, it clears a notice.
 
 
 def check_out():
@@ -45,7 +45,7 @@ def started(arguments):
     os.close(terminal)
 
     def type_and_wait(keys, *texts):
-        os.write(keyboard, (keys + REDRAW if keys else "").encode())
+        os.write(keyboard, keys.encode())
         output = b""
         for text in texts:
             while squeezed(text) not in squeezed(output.decode(errors="replace")):
@@ -78,6 +78,6 @@ for arguments in commands:
 # The walk-through reaches the screen that's shown, and ends as it says.
 assert squeezed("press `n` four times to reach the screen above") in squeezed(readme)
 with started(commands[0]) as type_and_wait:
-    type_and_wait("nnnn", *screen)
-    type_and_wait("pG", "protected: succeeded", "payment <#> by <*> failed in <#>")
+    type_and_wait("nnnn" + REDRAW, *screen)
+    type_and_wait("pG" + REDRAW, "protected: succeeded", "payment <#> by <*> failed in <#>")
     type_and_wait("s", "Saved")
