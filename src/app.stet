@@ -9,7 +9,8 @@ pub type Phase = split | score | place
 
 pub type Dialog = help | words(WordList) | replace_file | unsaved_rules
 
-pub data WordList { words: List<WordCount>, selected: Size = 0 }
+// `longest` is the size of the longest word, in bytes.
+pub data WordList { words: List<WordCount>, longest: Size, selected: Size = 0 }
 
 // A grouping that's under way. `anchor` is the line whose template will be chosen at the end.
 data Replay { anchor: Size, rules_before: Rules }
@@ -269,7 +270,9 @@ pub fn App.list_words(edit self) {
     return
   }
 
-  @dialog = :words(WordList { words: @grouping.words_behind(@selected, @position, @lines_read()) })
+  words = @grouping.words_behind(@selected, @position, @lines_read())
+  longest = words.map(entry => entry.word.size).max() else panic("a template has a line")
+  @dialog = :words(WordList { words, longest })
 }
 
 pub fn App.change_threshold(edit self, change: Int) {

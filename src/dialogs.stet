@@ -25,7 +25,7 @@ pub fn show(edit app: App, files: Files) {
   dialog = app.dialog else return
   match dialog {
     :help => help(edit app)
-    :words(list) => word_list(edit app, list_width(list))
+    :words(list) => word_list(edit app, list_width(list, app.lines_read()))
     :replace_file => replace_file(edit app, files)
     :unsaved_rules => unsaved_rules(edit app, files)
   }
@@ -57,14 +57,8 @@ const max_listed_words = 12
 
 // Wide enough for the longest word, whose bytes are no fewer than its columns, beside the border,
 // a count and a line number. The screen's edge limits it.
-fn list_width(list: WordList) -> Size {
-  var longest = 0, last_line = 0
-  for entry in list.words {
-    longest = max(longest, entry.word.size)
-    last_line = max(last_line, entry.first_line + 1)
-  }
-
-  max(64, longest + list.words[0].count.with_commas().size + last_line.with_commas().size + 18)
+fn list_width(list: WordList, lines_read: Size) -> Size {
+  max(64, list.longest + 2 * lines_read.with_commas().size + 18)
 }
 
 fn word_list(edit app: App, width: Size) {
