@@ -26,8 +26,8 @@ None.
 - A wildcard earns no points. A line with nothing to compare, since it's all numbers, scores 100%.
 - A line that turns a position into `<*>` is a loss, whether that held a word or `<#>`. `n`, `N` and
   a run stop at it, with its leftmost lost position chosen.
-- `n`, `N` and a run don't stop where one number gave way to another, as when 200 meets 500. Enter
-  and `w` still reach those lines.
+- `n`, `N` and a run don't stop where one number gave way to another, as when 200 meets 500. `w`
+  still reaches those lines, and so does Enter while the position is `<#>`.
 - After `p` on a `<*>` that replaced `<#>`, the choice moves to the protected word in its new
   template, so a second `p` undoes it.
 - A protection applies to the whole log, in every position. Templates are renumbered by a replay.
