@@ -3,7 +3,7 @@ import json
 import sockets { FakeSignals }
 import system { FakeDisk, FakeEnv, FakeLog, FakeStdin, FakeStdout }
 import unix { FakeTerminal }
-import ./helpers { backup_log, job_log, nightly_log }
+import ./helpers { Line, backup_log, grouped, job_log, line_text, nightly_log }
 import ./report
 
 fn disk_with_log() -> FakeDisk {
@@ -95,6 +95,41 @@ fn saved_after(keys: Str, text: Str) -> report.Report {
   Fs.files["jobs.log"] = copy text.bytes
   expect run_with_keys("{keys}sq") == 0
   json.decode<report.Report>(Fs.files["templates.json"])
+}
+
+test "--threshold decides which lines merge" {
+  (threshold, count) = each((0, 2), (66, 2), (67, 4), (100, 4))
+  Env.arguments = ["jobs.log", each("-t", "--threshold"), "{threshold}"]
+  saved = saved_after("", job_log)
+  expect saved.threshold == threshold and saved.templates.size == count
+}
+
+test "each --protect keeps its own word apart" {
+  Env.arguments = ["jobs.log", "-p", "failed", "--protect", "2", "--protect=stalled"]
+  expect saved_after("", job_log).protected == ["2", "failed", "stalled"]
+  expect saved_templates("templates.json") == [
+    "2 job <#> has passed",
+    "1 job 2 has passed",
+    "1 disk is full",
+    "1 job 3 has failed",
+    "1 job 4 has stalled",
+  ]
+}
+
+test "any log is grouped by just the options that were given" (
+  first: Line,
+  rest: List<Line>,
+  protected: List<helpers.Word>,
+  threshold: Percent,
+) {
+  Env.arguments = ["jobs.log", "--threshold", "{threshold}"]
+  for word in protected { Env.arguments.append(["--protect", "{word.text}"]) }
+  lines = ([first] + rest).map(line_text)
+  words = protected.map(word => word.text)
+  saved = saved_after("", lines.join("\n") + "\n")
+  expect saved.threshold == threshold
+    and Set.of(saved.protected.map(word => word[..])) == Set.of(words)
+  expect saved == report.of(grouped(lines.map(line => line[..]), words, threshold))
 }
 
 test "the line that turned <#> into <*> is saved, also once a second p has undone the first" {

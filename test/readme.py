@@ -36,6 +36,10 @@ def squeezed(text):
     return "".join(ESCAPE.sub("", text).split())
 
 
+def values(arguments, option):
+    return [value for name, value in zip(arguments, arguments[1:]) if name == option]
+
+
 @contextlib.contextmanager
 def started(arguments):
     """Gives a function that types keys, and waits until the screen has each of some texts."""
@@ -66,13 +70,16 @@ commands = [shlex.split(line) for line in re.findall(r"^    tmp/main (.*)$", rea
 screen = re.findall(r"^    [╭│](.*?)[─ ]*[╮│]$", readme, re.M)
 assert len(commands) >= 2 and len(screen) >= 2, (commands, screen)
 
-# Every command line starts, protects only words that its log has, and can save.
+# Every command line starts, protects only words that its log has, and saves by the rules it gave.
 for arguments in commands:
-    out = arguments[arguments.index("--out") + 1] if "--out" in arguments else "templates.json"
+    out = (values(arguments, "--out") or ["templates.json"])[-1]
     with started(arguments) as type_and_wait:
         type_and_wait("s", "Saved", out)
     words = pathlib.Path(arguments[0]).read_text().split()
-    assert all(word in words for word in json.loads(pathlib.Path(out).read_text())["protected"])
+    saved = json.loads(pathlib.Path(out).read_text())
+    assert all(word in words for word in saved["protected"])
+    assert saved["protected"] == sorted(values(arguments, "--protect")), saved
+    assert saved["threshold"] == int((values(arguments, "--threshold") or [60])[-1]), saved
     os.remove(out)
 
 # The walk-through reaches the screen that's shown, and ends as it says.
