@@ -2,7 +2,7 @@
 // keys.
 import ./grouping { Grouping, Rules, WordCount }
 import ./sentence { Sentence }
-import ./template { Percent, Slot }
+import ./template { Percent, Slot, word_at }
 
 // Each line takes three steps.
 pub type Phase = split | score | place
@@ -34,9 +34,21 @@ pub type App {
   recorded_rules: Rules,
   replay: Replay?,
 }
+  // Whenever there's something to step through or save, it's of the whole log.
+  claim @replay is not none or @grouping.is_finished()
+  claim every method { @grouping.lines == old @grouping.lines }
+  // The rules change only when the user changes them. Each of these methods says how.
+  claim every method except [
+    replay_by,
+    cancel_replay,
+    toggle_protection,
+    toggle_chosen_word,
+    change_threshold,
+  ] { identical(@grouping.rules, old @grouping.rules) }
 
 pub fn App.new(take lines: List<Text>, take rules: Rules) -> App {
   require lines.size > 0
+  claim result.grouping.lines == old lines and identical(result.grouping.rules, old rules)
 
   var app = App {
     grouping: Grouping.new(lines, rules),
@@ -53,6 +65,8 @@ pub fn App.new(take lines: List<Text>, take rules: Rules) -> App {
 pub fn App.is_grouping(self) -> Bool { @replay is not none }
 
 pub fn App.group_a_slice(edit self) {
+  claim @replay is none or identical(@replay, old @replay)
+
   anchor = @replay?.anchor else return
   var work = 0
   while not @grouping.is_finished() {
@@ -212,9 +226,17 @@ pub fn App.previous_loss(edit self) {
   }
 }
 
+// The rules of the last grouping that was finished, or else those from the command line.
+pub spec fn App.settled_rules(self) -> Rules {
+  if @replay is some(replay) { replay.rules_before } else { @grouping.rules }
+}
+
 // Replays the whole log by new rules, and stays at the same step. The choice follows `anchor`, or
 // else the chosen template's first line, so that the same key can undo a protection.
 fn App.replay_by(edit self, take rules: Rules, anchor: Size? = none) {
+  claim identical(@grouping.rules, old rules)
+  claim if @replay is some(replay) { identical(replay.rules_before, (old self).settled_rules()) }
+
   if @replay is none {
     @replay = Replay {
       anchor: anchor else @grouping.templates[@selected].lines[0],
@@ -231,12 +253,16 @@ pub fn App.can_cancel_replay(self) -> Bool {
 }
 
 pub fn App.cancel_replay(edit self) {
+  claim identical(@grouping.rules, (old self).settled_rules())
+
   rules = @replay?.rules_before else return
   @notice = Sentence("Went back to the earlier rules.")
   @replay_by(rules)
 }
 
 pub fn App.toggle_protection(edit self, word: Str, anchor: Size? = none) {
+  claim @grouping.rules.toggles(word, old @grouping.rules)
+
   var rules = @grouping.rules
   if rules.protected.has(word) {
     rules.protected.retain(other => other != word)
@@ -252,6 +278,17 @@ pub fn App.toggle_protection(edit self, word: Str, anchor: Size? = none) {
 // For a wildcard, that's the word that it replaced. But no one number was lost to a <*> that
 // replaced <#>, so there it's the word that made the <*>.
 pub fn App.toggle_chosen_word(edit self) {
+  spec was = old self
+  claim if was.chosen_slot() is some(slot) {
+    if slot.has_lost_number(was.lines_read()) and slot.made_at(was.lines_read()) is some(line) {
+      @grouping.rules.toggles(word_at(was.grouping.lines, line, was.position), was.grouping.rules)
+    } else {
+      @grouping.rules.toggles(slot.word, was.grouping.rules)
+    }
+  } else {
+    identical(@grouping.rules, was.grouping.rules)
+  }
+
   slot = @chosen_slot() else {
     @notice = Sentence("There's no word to protect here.")
     return
@@ -276,6 +313,9 @@ pub fn App.list_words(edit self) {
 }
 
 pub fn App.change_threshold(edit self, change: Int) {
+  claim @grouping.rules.threshold == max(0, min(old @grouping.rules.threshold + change, 100))
+  claim identical(@grouping.rules.protected, old @grouping.rules.protected)
+
   threshold: Percent = (@grouping.rules.threshold + change).clamp(0, 100)
   if threshold != @grouping.rules.threshold { @replay_by(Rules { ..@grouping.rules, threshold }) }
 }

@@ -7,6 +7,13 @@ pub const default_threshold = 60
 
 pub data Rules { threshold: Percent = default_threshold, protected: Set<Text> = Set() }
 
+// These rules differ from the earlier ones in whether this word is protected, and in nothing else.
+pub spec fn Rules.toggles(self, word: [u8], earlier: Rules) -> Bool {
+  @threshold == earlier.threshold and every other: Text {
+    (@protected.has(other) != earlier.protected.has(other)) == (other == word)
+  }
+}
+
 // How a line fared against one template. `conflict` is where a protected word kept it out.
 pub data Candidate { template: Size, score: Score, conflict: Size? }
 

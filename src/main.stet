@@ -31,11 +31,37 @@ Options is cli.Cli {
   threshold as "-t --threshold PERCENT"
 }
 
+// The session starts with just the rules that the command line gave, and the lines of its log.
+claim before run_on_screen(app, files) {
+  any cli.read<Options>(_, _, _, _, _) returned options {
+    options.asks_for(app.grouping.rules)
+      and files.log == options.log.path()
+      and if options.out is some(out) { files.out == out.path() }
+  }
+}
+
+claim before run_on_screen(app, files) {
+  any io.read(path, _) returned bytes {
+    path == files.log and app.grouping.lines == log.read_lines(bytes)
+  }
+}
+
+spec fn Options.asks_for(self, rules: Rules) -> Bool {
+  rules.threshold == @threshold
+    and (every word in @protect { rules.protected.has(word) })
+    and every word in rules.protected {
+      any asked in @protect { asked == word }
+    }
+}
+
 // How long the program has to finish after a signal such as SIGTERM.
 const time_to_stop = 5s
 
 // `ui.run` would copy the whole log at every key, so this runs the view without its undo.
 fn run_on_screen(edit app: App, files: Files) -> ui.Ending {
+  // Nothing swaps the session for one with other lines or rules.
+  claim never uses App.new
+
   (ending, received) = terminal.full_screen(time_to_stop, screen => with ScreenIo = screen.io() {
     options = ui.Options { theme: view.theme, uses_mouse: false }
     ui.run_without_undo(options, (edit provider) => with ui.View = edit provider {

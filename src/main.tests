@@ -116,6 +116,12 @@ test "each --protect keeps its own word apart" {
   ]
 }
 
+test "the keys change the rules from where the options left them" {
+  Env.arguments = ["jobs.log", "-t", "50", "-p", "disk", "-p", "stalled"]
+  saved = saved_after("np++-", job_log)
+  expect saved.threshold == 55 and saved.protected == ["disk", "passed", "stalled"]
+}
+
 test "any log is grouped by just the options that were given" (
   first: Line,
   rest: List<Line>,
