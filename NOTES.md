@@ -31,7 +31,7 @@ None.
 - After `p` on a `<*>` that replaced `<#>`, the choice moves to the protected word in its new
   template, so a second `p` undoes it.
 - A protection applies to the whole log, in every position. Templates are renumbered by a replay.
-- `--protect` takes one word at a time. If no line has it, the first screen says so.
+- `--protect` takes one word at a time. The first screen names each one that no line has.
 - A template's examples are its first line, its last, and each line that changed a position's form.
 - A saved wildcard's `at_line` made it as it's finished, and `replaced` is the first line's word.
 - A word is shortened only if it has no room. In the tables, the ▲ sentence and the status line, on

@@ -7,7 +7,7 @@ import screen_io { ScreenIo }
 import terminal
 import extra/term_ui as ui
 import ./app { App }
-import ./grouping { Rules, default_threshold }
+import ./grouping { Grouping, Rules, default_threshold }
 import ./log
 import ./saving { Files }
 import ./sentence { Sentence }
@@ -74,6 +74,21 @@ fn run_on_screen(edit app: App, files: Files) -> ui.Ending {
   ending
 }
 
+// A misspelled word would protect nothing, and look as if it did. The sentence is empty if every
+// protected word is in the log.
+fn warn_of_unused_words(grouping: Grouping) -> Sentence {
+  unused = grouping.rules.protected.filter(word => not log.has_word(grouping.lines, word))
+  if unused.is_empty() { return Sentence() }
+
+  var warning = Sentence("No line has ")
+  for index, word in unused {
+    if index > 0 { warning = warning.add(" or ") }
+    warning = warning.quote(word)
+  }
+
+  warning.add(" as a whole word.")
+}
+
 fn main() -> u8 {
   options = cli.read<Options>("logshape") catch e { return cli.report(e) }
   lines = log.read_lines(io.read(options.log.path())) catch e {
@@ -82,13 +97,9 @@ fn main() -> u8 {
 
   if lines.is_empty() { return io.report(1, "logshape: the log has no lines") }
 
-  // A misspelled word would protect nothing, and look as if it did.
-  unused = options.protect.first_where(word => not log.has_word(lines, word))
   protected = Set.of(options.protect.map(word => copy word[..]))
   var app = App.new(lines, Rules { threshold: options.threshold, protected })
-  if unused is some(word) {
-    app.notice = Sentence("No line has ").quote(word).add(" as a whole word.")
-  }
+  app.notice = warn_of_unused_words(app.grouping)
 
   out: Path = if options.out is some(file) { file.path() } else { "templates.json" }
   ending = run_on_screen(edit app, Files { log: options.log.path(), out }) catch e {

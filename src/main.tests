@@ -64,6 +64,12 @@ test "it warns of a protected word that no line has" {
   expect main() == 0 and Stdout.out.contains("No line has “fail” as a whole word.")
 }
 
+test "it warns of each such word, once" {
+  Env.arguments = ["jobs.log", "-p", "fail", "-p", "passed", "-p", "stall", "-p", "fail"]
+  expect run_with_keys("q") == 0
+  expect Stdout.out.contains("No line has “fail” or “stall” as a whole word.")
+}
+
 test "it refuses a phrase to protect, and a threshold that isn't a percentage" {
   Env.arguments = ["jobs.log", each("--protect=has failed", "--protect=", "--threshold=101")]
   expect main() == 2
