@@ -36,6 +36,7 @@ pub type App {
 }
   // Whenever there's something to step through or save, it's of the whole log.
   claim @replay is not none or @grouping.is_finished()
+  claim @line < @grouping.lines.size
   claim every method { @grouping.lines == old @grouping.lines }
   // The rules change only when the user changes them. Each of these methods says how.
   claim every method except [
@@ -86,7 +87,14 @@ pub fn App.lines_read(self) -> Size {
 
 pub fn App.last_line(self) -> Size { @grouping.lines.size - 1 }
 
-pub fn App.template_count(self) -> Size { @grouping.template_count(@lines_read()) }
+// How many templates the screen lists.
+pub fn App.template_count(self) -> Size {
+  claim if not @is_grouping() {
+    @grouping.templates[..result].sum(template => template.count(@lines_read())) == @lines_read()
+  }
+
+  @grouping.template_count(@lines_read())
+}
 
 // The template in which the current line is placed.
 pub fn App.home(self) -> Size { @grouping.homes[@line] }
@@ -126,6 +134,8 @@ pub fn App.select_next_word(edit self) {
 
 // Each step chooses the word that matters in it, which also scrolls a long line to that word.
 fn App.go_to(edit self, line: Size, phase: Phase) {
+  require line <= @last_line()
+
   (@line, @phase) = (line, phase)
   match phase {
     :split => @select(@selected)

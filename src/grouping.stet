@@ -22,7 +22,6 @@ pub data WordCount { word: Text, count: Size, first_line: Size }
 pub type Grouping {
   pub readonly lines: List<Text>,
   pub readonly rules: Rules,
-  // In the order of their first lines.
   pub readonly templates: List<Template> = [],
   // The template of each line that has been grouped so far.
   pub readonly homes: List<Size> = [],
@@ -36,14 +35,21 @@ pub type Grouping {
     every line in template.lines { line < @homes.size and @homes[line] == id }
   }
   claim every template in @templates { template.is_in_order() }
+  // The templates are in the order of their first lines.
+  claim every later in 0..@templates.size {
+    every earlier in 0..later { @templates[earlier].lines[0] < @templates[later].lines[0] }
+  }
   // The counts add up to the lines read.
   claim @templates.sum(template => template.lines.size) == @homes.size
   // They did at every earlier moment too.
-  claim every lines_read in 0..=@homes.size {
-    @templates.sum(template => template.lines_before(lines_read)) == lines_read
-  }
+  claim every lines_read in 0..=@homes.size { total_before(@templates, lines_read) == lines_read }
   claim every template in @templates { template.summarizes(@lines) }
   claim every template in @templates { template.respects(@rules.protected, @lines) }
+
+// The sum of these templates' counts at that moment.
+pub spec fn total_before(templates: [Template], lines_read: Int) -> Int {
+  templates.sum(template => template.lines_before(lines_read))
+}
 
 pub fn Grouping.new(take lines: List<Text>, take rules: Rules) -> Grouping {
   Grouping { lines, rules }
@@ -101,7 +107,30 @@ pub fn Grouping.group_next_line(edit self) {
 
 // How many templates there were at that moment.
 pub fn Grouping.template_count(self, lines_read: Size) -> Size {
-  @templates.partition_point(template => template.lines[0] < lines_read)
+  // It takes in each template that had a line by then, and no other.
+  claim result <= @templates.size
+  claim every id, template in @templates {
+    (id < result) == (template.lines_before(lines_read) > 0)
+  }
+
+  claim every line, id in @homes {
+    if line < lines_read { id < result }
+  }
+
+  // So the counts of just those templates add up.
+  claim if lines_read <= @homes.size {
+    total_before(@templates[..result], lines_read) == lines_read
+  }
+
+  count = @templates.partition_point(template => template.lines[0] < lines_read)
+  proof later_templates_add_nothing(@templates, count, lines_read)
+  count
+}
+
+proof fn later_templates_add_nothing(templates: [Template], count: Size, lines_read: Size) {
+  require count <= templates.size
+  require every id in count..templates.size { templates[id].lines_before(lines_read) == 0 }
+  claim total_before(templates[..count], lines_read) == total_before(templates, lines_read)
 }
 
 // Returns the lines that turned a position into <*>, in order.

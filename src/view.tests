@@ -3,7 +3,7 @@ import random
 import system { FakeDisk }
 import ./grouping
 import ./helpers {
-  Line, app_for, backup_log, billing_log, failed_class, job_log, line_text, nightly_log,
+  Line, Word, app_for, backup_log, billing_log, failed_class, job_log, line_text, nightly_log,
   succeeded_class,
 }
 
@@ -47,6 +47,53 @@ test "the templates are shown as they were at each line" {
   expect screen_after("G,,,,").contains("2× job <#> has passed")
   expect screen_after("G\x7f").contains("2 templates from 5 lines")
   expect screen_after("Gg") == screen_after("")
+}
+
+// Ten short lines that often merge, under some threshold and at most one protected word.
+fn random_app(seed: u64) -> App {
+  var rng = random.new(seed), lines = List<Text>(), protected = Set<Text>()
+  for _ in 0..10 {
+    size = [0, 2, 3, 3, 3][rng.below(5)]
+    lines.push(line_text(List.filled_by(size, _ => Word.all[rng.below(Word.all.size)])))
+  }
+
+  if rng.below(2) == 0 { protected.add(Word.all[rng.below(Word.all.size)].text) }
+  App.new(lines, grouping.Rules { threshold: 10 * rng.below(7), protected })
+}
+
+// The rows of the lower panel, with single spaces and no mark on the chosen one.
+fn listed_templates(screen: Str) -> List<Text> {
+  screen.lines()
+    .filter(row => row.contains("×"))
+    .map(row => row.replace("│", "").replace("›", "").words().list().join(" "))
+}
+
+// Works those rows out from the words of the lines that have been read.
+fn expected_templates(app: App, lines_read: Size) -> List<Text> {
+  var groups = Map<Size, List<List<Str>>>()
+  for line, id in app.grouping.homes[..lines_read] {
+    groups.get_or_insert(id, []).push(app.grouping.lines[line].words().list())
+  }
+
+  groups.map((id, members) => {
+    words = List.filled_by(members[0].size, position => {
+      column = members.map(member => member[position])
+      if column.all(word => word == column[0]) { return column[0] }
+      if column.all(word => word is "200" | "500") { "<#>" } else { "<*>" }
+    })
+
+    "T{id + 1} {members.size}× {if words.is_empty() { "(blank)" } else { words.join(" ") }}"
+  })
+}
+
+test "at every step, the screen lists each line that's been read under a template that fits" (
+  seed: u64,
+) {
+  var app = random_app(seed), session = ui.Session.new((80, 40))
+  for steps in 1..3 * app.grouping.lines.size {
+    screen = press(edit session, edit app, " ")
+    expect listed_templates(screen) == expected_templates(app, (steps + 1) / 3)
+  }
 }
 
 test "the arrows choose a word, and stop at the template's ends" {
