@@ -1,7 +1,9 @@
 // Groups a log's lines into templates, in order. Nothing that's recorded here is ever taken back,
 // so one grouping holds every moment of its own history.
+part proofs/fit
+
 import ./log { has_digit }
-import ./template { Percent, Score, Template, word_at, words_of }
+import ./template { Percent, Score, Template, line_fits, word_at, word_fits, words_of }
 
 pub const default_threshold = 60
 

@@ -1,4 +1,5 @@
 // Turns the bytes of a log into lines, and a line into words.
+part proofs/words
 
 // Returns every line, including the blank ones.
 pub fn read_lines(bytes: [u8]) -> List<Text> {
@@ -33,6 +34,10 @@ pub fn split(line: Str) -> List<Str> {
 
 pub spec fn has_digit(word: [u8]) -> Bool {
   any byte in word { '0' <= byte <= '9' }
+}
+
+pub spec fn is_word(word: [u8]) -> Bool {
+  word.size > 0 and every byte in word { not byte.is_space() }
 }
 
 pub fn is_one_word(text: Str) -> Bool { text.words().first() == text }

@@ -3,7 +3,7 @@
 // A template only ever gains lines, and it records the line at which each word gave way. So it also
 // says how it looked at any earlier moment. A moment is given as `lines_read`, and a line as its
 // index in the log.
-import ./log { has_digit, is_number }
+import ./log { has_digit, is_number, is_word }
 
 pub type Percent = Int where 0 <= it <= 100
 
@@ -76,6 +76,17 @@ pub spec fn Template.respects(self, protected: Set<Text>, lines: [Text]) -> Bool
       }
     }
   }
+}
+
+// `shown` is one word of a template's text.
+pub spec fn word_fits(word: [u8], shown: [u8]) -> Bool {
+  shown == word or shown == "<*>" or (shown == "<#>" and has_digit(word))
+}
+
+// This reads a template's text as its user would, and knows nothing of slots.
+pub spec fn line_fits(line: [u8], text: [u8]) -> Bool {
+  line.word_list().size == text.word_list().size
+    and every position, shown in text.word_list() { word_fits(line.word_list()[position], shown) }
 }
 
 fn has_happened(line: Size?, lines_read: Int) -> Bool { line is some(at) and at < lines_read }
@@ -221,5 +232,12 @@ pub fn Template.count(self, lines_read: Size) -> Size {
 }
 
 pub fn Template.text(self, lines_read: Size) -> Text {
-  @slots.map(slot => slot.text(lines_read)).join(" ")
+  claim if every slot in @slots { is_word(slot.word) } {
+    result.word_list().size == @slots.size
+      and every position, slot in @slots { result.word_list()[position] == slot.text(lines_read) }
+  }
+
+  words = @slots.map(slot => slot.text(lines_read))
+  proof if every slot in @slots { is_word(slot.word) } { log.joined_words_split(words) }
+  words.join(" ")
 }

@@ -1,5 +1,6 @@
 // The lower panel, which lists the templates as they are at this step, and describes the chosen
 // word.
+import printf
 import extra/term_ui as ui
 import extra/tui { Run, Style }
 import ./app { App }
@@ -23,6 +24,14 @@ pub fn show(edit app: App) {
 }
 
 fn template_row(app: App, id: Size, columns: Size) -> List<Run> {
+  // The row is laid out from the template's words as they were at this step.
+  claim before cells.row(words, _, _) {
+    slots = app.grouping.templates[id].slots
+    words.size == slots.size and every position, slot in slots {
+      words[position].text == printf.replace_control_chars(slot.text(app.lines_read()))
+    }
+  }
+
   template = app.grouping.templates[id]
   lines_read = app.lines_read()
   is_selected = id == app.selected
