@@ -1,7 +1,9 @@
 // The finished templates, as they're saved.
+part proofs/saved
+
 import json { Json }
-import ./grouping { Grouping }
-import ./template { Template }
+import ./grouping { Grouping, line_fits_the_text, slots_hold_words }
+import ./template { Template, line_fits, word_at }
 
 // Lines and positions count from 1 here, as they do on the screen.
 pub data Report is Json {
@@ -22,10 +24,69 @@ pub data Entry {
 pub data Wildcard { position: Int, replaced: Text, at_line: Int }
 pub data Example { line: Int, text: Text }
 
+// The report has the grouping's rules, and a true entry for each of its templates.
+pub spec fn Report.describes(self, grouping: Grouping) -> Bool {
+  @threshold == grouping.rules.threshold
+    and (every word: Text { @protected.has(word) == grouping.rules.protected.has(word) })
+    and @templates.size == grouping.templates.size
+    and every id, saved in @templates {
+      saved.id == id + 1 and saved.describes(grouping.templates[id], grouping.lines)
+    }
+}
+
+pub spec fn Entry.describes(self, template: Template, lines: [Text]) -> Bool {
+  @count == template.lines.size
+    and template.is_spelled_by(@template, lines.size)
+    and (every line in template.lines { line < lines.size and line_fits(lines[line], @template) })
+    and are_wildcards_of(@wildcards, template, lines.size)
+    and are_examples_of(@examples, template, lines)
+}
+
+// Each wildcard is listed once, with the first line's word and the line that gave it its last form.
+pub spec fn are_wildcards_of(listed: [Wildcard], template: Template, lines_read: Size) -> Bool {
+  listed.strictly_sorted((a, b) => a.position < b.position)
+    and (every wildcard in listed { wildcard.is_in(template, lines_read) })
+    and every position, slot in template.slots {
+      slot.form(lines_read) is :literal
+        or any wildcard in listed { wildcard.position == position + 1 }
+    }
+}
+
+pub spec fn Wildcard.is_in(self, template: Template, lines_read: Size) -> Bool {
+  template.slots.get(@position - 1) is some(slot)
+    and slot.form(lines_read) is not :literal
+    and @replaced == slot.word
+    and 1 <= @at_line <= lines_read
+    and slot.is_made_by(@at_line - 1, slot.form(lines_read))
+}
+
+// The examples are just the lines that are worth showing, in order, each as the log has it.
+pub spec fn are_examples_of(listed: [Example], template: Template, lines: [Text]) -> Bool {
+  listed.strictly_sorted((a, b) => a.line < b.line)
+    and (every example in listed {
+      1 <= example.line <= lines.size
+        and template.lines.has(example.line - 1)
+        and is_worth_showing(template, example.line - 1)
+        and example.text == lines[example.line - 1]
+    })
+    and every line in template.lines {
+      if is_worth_showing(template, line) {
+        any example in listed { example.line == line + 1 }
+      }
+    }
+}
+
+pub spec fn is_worth_showing(template: Template, line: Size) -> Bool {
+  line == template.lines.first()
+    or line == template.lines.last()
+    or any slot in template.slots { slot.is_changed_by(line) }
+}
+
 pub fn of(grouping: Grouping) -> Report {
   require grouping.is_finished()
   claim result.lines_read == grouping.lines.size
   claim result.templates.sum(entry => entry.count) == grouping.lines.size
+  claim result.describes(grouping)
 
   Report {
     lines_read: grouping.lines.size,
@@ -36,20 +97,28 @@ pub fn of(grouping: Grouping) -> Report {
 }
 
 fn entry(grouping: Grouping, id: Size) -> Entry {
-  claim result.count == grouping.templates[id].lines.size
+  require grouping.is_finished()
+  claim result.id == id + 1 and result.describes(grouping.templates[id], grouping.lines)
 
   template = grouping.templates[id]
+  text = template.text(grouping.lines.size)
+  proof slots_hold_words(grouping, id)
+  prove every line in template.lines { line_fits(grouping.lines[line], text) } by {
+    line_fits_the_text(grouping, line, grouping.lines.size)
+  }
+
   Entry {
     id: id + 1,
-    template: template.text(grouping.lines.size),
+    template: text,
     count: template.lines.size,
     wildcards: wildcards(template, grouping.lines.size),
-    examples: example_lines(template, grouping.lines.size)
-      .map(line => Example { line: line + 1, text: grouping.lines[line] }),
+    examples: examples(template, grouping.lines),
   }
 }
 
 fn wildcards(template: Template, lines_read: Size) -> List<Wildcard> {
+  claim are_wildcards_of(result, template, lines_read)
+
   var found = List<Wildcard>()
   for position, slot in template.slots {
     if slot.made_at(lines_read) is some(line) {
@@ -60,9 +129,31 @@ fn wildcards(template: Template, lines_read: Size) -> List<Wildcard> {
   found
 }
 
+fn examples(template: Template, lines: [Text]) -> List<Example> {
+  proved require template.summarizes(lines) and every line in template.lines { line < lines.size }
+  claim are_examples_of(result, template, lines)
+
+  example_lines(template, lines.size).map(line => Example { line: line + 1, text: lines[line] })
+}
+
 // The first line and the last, and each that changed a position's form, since those show how the
 // lines vary. A position changes at most twice: from a word to <#>, and from that to <*>.
 fn example_lines(template: Template, lines_read: Size) -> List<Size> {
+  proved require every line in template.lines { line < lines_read }
+  proved require every slot in template.slots {
+    (if slot.differs_at is some(line) { template.lines.has(line) })
+      and if slot.plain_at is some(line) { template.lines.has(line) }
+  }
+
+  claim result.strictly_sorted((a, b) => a < b)
+  claim every line in result {
+    template.lines.has(line) and is_worth_showing(template, line)
+  }
+
+  claim every line in template.lines {
+    if is_worth_showing(template, line) { result.has(line) }
+  }
+
   var lines = template.slots.filter_map(slot => slot.differs_at)
   lines.append(template.slots.filter_map(slot => slot.made_at(lines_read)))
   lines.append([template.lines[0], template.lines[template.lines.size - 1]])

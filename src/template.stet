@@ -101,6 +101,10 @@ pub spec fn Slot.is_made_by(self, line: Size, form: Form) -> Bool {
   line < Size.largest() and @form(line) != form and @form(line + 1) == form
 }
 
+pub spec fn Slot.is_changed_by(self, line: Size) -> Bool {
+  line < Size.largest() and @form(line) != @form(line + 1)
+}
+
 // Returns the line that made the wildcard as it's shown at that moment, if there is one.
 pub fn Slot.made_at(self, lines_read: Size) -> Size? {
   claim match result {
@@ -231,11 +235,13 @@ pub fn Template.count(self, lines_read: Size) -> Size {
   @lines.partition_point(line => line < lines_read)
 }
 
+pub spec fn Template.is_spelled_by(self, text: [u8], lines_read: Size) -> Bool {
+  text.word_list().size == @slots.size
+    and every position, slot in @slots { text.word_list()[position] == slot.text(lines_read) }
+}
+
 pub fn Template.text(self, lines_read: Size) -> Text {
-  claim if every slot in @slots { is_word(slot.word) } {
-    result.word_list().size == @slots.size
-      and every position, slot in @slots { result.word_list()[position] == slot.text(lines_read) }
-  }
+  claim if every slot in @slots { is_word(slot.word) } { @is_spelled_by(result, lines_read) }
 
   words = @slots.map(slot => slot.text(lines_read))
   proof if every slot in @slots { is_word(slot.word) } { log.joined_words_split(words) }
