@@ -46,6 +46,11 @@ claim before run_on_screen(app, files) {
   }
 }
 
+// Only a save writes anything, and only the screen starts one.
+claim never uses files except [files.read, saving.save]
+
+claim never uses saving.save except [run_on_screen]
+
 spec fn Options.asks_for(self, rules: Rules) -> Bool {
   rules.threshold == @threshold
     and (every word in @protect { rules.protected.has(word) })
@@ -59,7 +64,8 @@ const time_to_stop = 5s
 
 // `ui.run` would copy the whole log at every key, so this runs the view without its undo.
 fn run_on_screen(edit app: App, files: Files) -> ui.Ending {
-  // Nothing swaps the session for one with other lines or rules.
+  // Nothing swaps the session or its files for others.
+  claim never uses Files.new
   claim never uses App.new
 
   (ending, received) = terminal.full_screen(time_to_stop, screen => with ScreenIo = screen.io() {
@@ -102,7 +108,7 @@ fn main() -> u8 {
   app.notice = warn_of_unused_words(app.grouping)
 
   out: Path = if options.out is some(file) { file.path() } else { "templates.json" }
-  ending = run_on_screen(edit app, Files { log: options.log.path(), out }) catch e {
+  ending = run_on_screen(edit app, Files(options.log.path(), out)) catch e {
     return io.report(1, "logshape: can't use the terminal: {e}")
   }
 

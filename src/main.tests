@@ -1,4 +1,5 @@
 // These tests run the real main on a fake terminal. Time is simulated, so waiting takes no time.
+import file_details
 import json
 import sockets { FakeSignals }
 import system { FakeDisk, FakeEnv, FakeLog, FakeStdin, FakeStdout }
@@ -180,6 +181,21 @@ test "the log is never overwritten" {
   Env.arguments = ["jobs.log", "--out", each("jobs.log", "./jobs.log")]
   expect run_with_keys("syq") == 0 and Fs.files["jobs.log"] == job_log
   expect Stdout.out.contains("would overwrite the log")
+}
+
+test "nor is it overwritten through a link, from either side" {
+  file_details.make_symlink("jobs.log", "link")
+  (read, written) = each(("jobs.log", "link"), ("link", "jobs.log"))
+  Env.arguments = [read, "--out", written]
+  expect run_with_keys("sysyq") == 0 and Fs.files["jobs.log"] == job_log
+  expect Stdout.out.contains("would overwrite the log")
+}
+
+test "a save that fails leaves the older file as it was" {
+  Fs.files["templates.json"] = copy "older".bytes
+  Fs.free_bytes = 0
+  expect run_with_keys("syq") == 0 and Stdout.out.contains("Not saved")
+  expect Fs.files["templates.json"] == "older" and Fs.files["jobs.log"] == job_log
 }
 
 test "q asks before it drops a protection, and s there saves it" {

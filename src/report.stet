@@ -26,7 +26,8 @@ pub data Example { line: Int, text: Text }
 
 // The report has the grouping's rules, and a true entry for each of its templates.
 pub spec fn Report.describes(self, grouping: Grouping) -> Bool {
-  @threshold == grouping.rules.threshold
+  @lines_read == grouping.lines.size
+    and @threshold == grouping.rules.threshold
     and (every word: Text { @protected.has(word) == grouping.rules.protected.has(word) })
     and @templates.size == grouping.templates.size
     and every id, saved in @templates {
@@ -162,4 +163,8 @@ fn example_lines(template: Template, lines_read: Size) -> List<Size> {
   lines
 }
 
-pub fn Report.to_json(self) -> Text { json.pretty(json.encode(self)) + "\n" }
+pub fn Report.to_json(self) -> Text {
+  claim json.means(result, self)
+
+  json.pretty(json.encode(self)) + "\n"
+}

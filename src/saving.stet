@@ -1,15 +1,37 @@
 // Writes the finished templates to a file.
 import io
+import json
 import ./app { App }
-import ./report
+import ./grouping { Grouping }
+import ./report { Report }
 import ./sentence { Sentence }
 
-pub data Files { log: Path, out: Path }
+pub type Files { pub readonly log: Path, pub readonly out: Path }
+
+pub fn Files.new(take log: Path, take out: Path) -> Files { Files { log, out } }
+
+spec fn is_report(contents: [u8], grouping: Grouping) -> Bool {
+  any saved: Report {
+    json.means(contents, saved) and grouping.is_finished() and saved.describes(grouping)
+  }
+}
 
 // Saves the templates of the whole log, wherever the user is in it. If the file is one that this
 // session didn't write, it asks first, unless `may_replace` is true.
 pub fn save(edit app: App, files: Files, may_replace: Bool) {
   claim before io.save(path, _, _) { last io.is_same_file(files.log, path) returned false }
+
+  // No file is replaced unless the user agreed, or this session wrote it.
+  claim before io.save(_, _, _) { may_replace or old app.has_saved }
+
+  // What's written is JSON for a true report of the session's grouping, and goes to the --out file.
+  claim before io.save(path, data, _) { path == files.out and is_report(data, old app.grouping) }
+  claim before io.save_new(path, data, _) {
+    path == files.out and is_report(data, old app.grouping)
+  }
+
+  // It counts as saved only once it has been.
+  claim app.has_saved == (old app.has_saved or io.save returned _ or io.save_new returned _)
   claim never uses files except [files.read, io.save, io.save_new]
 
   contents = report.of(app.grouping).to_json()

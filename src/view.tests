@@ -16,7 +16,7 @@ const left = "\x1b[D"
 
 fn render(edit session: ui.Session, edit app: App) -> tui.Frame {
   session.render((edit provider) => with ui.View = edit provider {
-    show(edit app, Files { log: "jobs.log", out: "templates.json" })
+    show(edit app, Files("jobs.log", "templates.json"))
   })
 }
 
