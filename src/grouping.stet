@@ -1,9 +1,9 @@
 // Groups a log's lines into templates, in order. Nothing that's recorded here is ever taken back,
 // so one grouping holds every moment of its own history.
-part proofs/fit
+part proofs/fit, proofs/history
 
 import ./log { has_digit }
-import ./template { Percent, Score, Template, line_fits, word_at, word_fits, words_of }
+import ./template { Percent, Score, Slot, Template, line_fits, word_at, word_fits, words_of }
 
 pub const default_threshold = 60
 
@@ -47,6 +47,8 @@ pub type Grouping {
   claim every lines_read in 0..=@homes.size { total_before(@templates, lines_read) == lines_read }
   claim every template in @templates { template.summarizes(@lines) }
   claim every template in @templates { template.respects(@rules.protected, @lines) }
+  // Nothing is taken back, unless the rules change.
+  claim every method except [restart] { @goes_on_from(old self) }
 
 // The sum of these templates' counts at that moment.
 pub spec fn total_before(templates: [Template], lines_read: Int) -> Int {

@@ -247,3 +247,21 @@ pub fn Template.text(self, lines_read: Size) -> Text {
   proof if every slot in @slots { is_word(slot.word) } { log.joined_words_split(words) }
   words.join(" ")
 }
+
+// At that moment it has the lines that `was` has in all, and its slots look like those of `was`.
+pub spec fn Template.looks_like(self, was: Template, moment: Size) -> Bool {
+  @lines[..@count(moment)] == was.lines
+    and @slots.size == was.slots.size
+    and every position, slot in @slots { slot.looks_like(was.slots[position], moment) }
+}
+
+// This is all that the screen asks of a slot.
+pub spec fn Slot.looks_like(self, was: Slot, moment: Size) -> Bool {
+  @word == was.word
+    and @form(moment) == was.form(moment)
+    and @text(moment) == was.text(moment)
+    and @made_at(moment) == was.made_at(moment)
+    and @has_lost_number(moment) == was.has_lost_number(moment)
+    and (every line in 0..moment { @is_word_lost_at(line) == was.is_word_lost_at(line) })
+    and every word: Text { @compare(word, moment) == was.compare(word, moment) }
+}

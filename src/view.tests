@@ -96,6 +96,34 @@ test "at every step, the screen lists each line that's been read under a templat
   }
 }
 
+// Steps forward to where `app` is, in a log whose later lines are all blank.
+fn without_later_lines(app: App) -> App {
+  lines = app.grouping.lines
+  var other = App.new(
+    lines[..=app.line] + List.filled(app.last_line() - app.line, Text()),
+    app.grouping.rules,
+  )
+  while (other.line, other.phase) != (app.line, app.phase) { other.step() }
+  other.select(app.selected)
+  while other.position > app.position { other.select_previous_word() }
+  while other.position < app.position { other.select_next_word() }
+  other
+}
+
+test "running back shows nothing of the later lines, in any word or color" (seed: u64) {
+  var app = random_app(seed), session = ui.Session.new((80, 40), theme), rng = random.new(seed)
+  _ = press(edit session, edit app, "G")
+  for _ in 1..3 * app.grouping.lines.size {
+    _ = press(edit session, edit app, "\x7f" + [up, down, left, right][rng.below(4)])
+    var other = without_later_lines(app), other_session = ui.Session.new((80, 40), theme)
+    expect render(edit session, edit app).runs() == render(edit other_session, edit other).runs()
+
+    // The same goes for the words behind a wildcard.
+    expect press(edit session, edit app, "w") == press(edit other_session, edit other, "w")
+    _ = press(edit session, edit app, "\x1b")
+  }
+}
+
 test "the arrows choose a word, and stop at the template's ends" {
   expect ui.highlighted_text(frame_after("G{left}{right}")).ends_with("<#>")
   expect ui.highlighted_text(frame_after("G{right.repeat(9)}{down}")).ends_with("full")
