@@ -47,6 +47,14 @@ pub type Grouping {
   claim every lines_read in 0..=@homes.size { total_before(@templates, lines_read) == lines_read }
   claim every template in @templates { template.summarizes(@lines) }
   claim every template in @templates { template.respects(@rules.protected, @lines) }
+  // The index lists each template once, in order, under its number of words.
+  claim every id, template in @templates {
+    @by_size.get(template.slots.size) is some(ids) and ids.has(id)
+  }
+  claim every size, ids in @by_size {
+    ids.strictly_sorted((a, b) => a < b)
+      and every id in ids { id < @templates.size and @templates[id].slots.size == size }
+  }
   // Nothing is taken back, unless the rules change.
   claim every method except [restart] { @goes_on_from(old self) }
 
@@ -169,6 +177,19 @@ pub fn Grouping.losses(self) -> List<Size> {
 // Returns the templates that this line was scored against, with the highest score first.
 pub fn Grouping.candidates(self, line: Size) -> List<Candidate> {
   require line < @homes.size
+
+  // They're just those of its length that there were then, each scored as it was then.
+  claim every candidate in result {
+    candidate.template < @template_count(line)
+      and @templates[candidate.template].slots.size == @words(line).size
+      and candidate.score == @templates[candidate.template].score(@words(line), line)
+  }
+
+  claim every id in 0..@template_count(line) {
+    if @templates[id].slots.size == @words(line).size {
+      any candidate in result { candidate.template == id }
+    }
+  }
 
   words = @words(line)
   existing = @template_count(line)

@@ -197,8 +197,16 @@ pub fn Template.merge(edit self, line: Size, words: [Str]) {
   @lines.push(line)
 }
 
+// How many of the line's words compare with their slots in this way.
+pub spec fn Template.tally(self, words: [Str], lines_read: Size, likeness: Likeness) -> Int {
+  range_list(0, min(words.size, @slots.size))
+    .count(position => @slots[position].compare(words[position], lines_read) == likeness)
+}
+
 pub fn Template.score(self, words: [Str], lines_read: Size) -> Score {
   require words.size == @slots.size
+  claim result.same == @tally(words, lines_read, :same)
+  claim result.compared == result.same + @tally(words, lines_read, :different)
 
   var same = 0, different = 0
   for position, word in words {
@@ -219,6 +227,13 @@ pub fn Template.conflict(self, words: [Str], protected: Set<Text>) -> Size? {
     every position, slot in @slots {
       every word in protected { (words[position] == word) == (slot.word == word) }
     }
+  }
+
+  // Nothing else keeps a line out.
+  claim if result is some(position) {
+    position < words.size
+      and words[position] != @slots[position].word
+      and (protected.has(words[position]) or protected.has(@slots[position].word))
   }
 
   for position, word in words {

@@ -102,3 +102,22 @@ proof fn slot_is_as_it_was(
     == if slot.differs_at is some(at) and at < moment { slot.differs_at } else { none }
   prove was.plain_at == if slot.plain_at is some(at) and at < moment { slot.plain_at } else { none }
 }
+
+// So a line's score against a template is the one that it had when it was first read.
+pub proof fn scores_are_as_they_were(
+  template: Template,
+  was: Template,
+  moment: Size,
+  words: [Str],
+) {
+  require template.looks_like(was, moment) and words.size == was.slots.size
+  claim template.score(words, moment) == was.score(words, moment)
+
+  prove every position in 0..words.size {
+    template.slots[position].compare(words[position], moment)
+      == was.slots[position].compare(words[position], moment)
+  }
+
+  prove template.tally(words, moment, :same) == was.tally(words, moment, :same)
+  prove template.tally(words, moment, :different) == was.tally(words, moment, :different)
+}
