@@ -78,6 +78,33 @@ pub fn Grouping.is_finished(self) -> Bool { @homes.size == @lines.size }
 
 pub fn Grouping.words(self, line: Size) -> List<Str> { log.split(@lines[line]) }
 
+pub spec fn Grouping.may_take(self, id: Size, line: Size, words: [Str]) -> Bool {
+  id < @templates.size
+    and @templates[id].slots.size == words.size
+    and @templates[id].score(words, line).percent() >= @rules.threshold
+    and @templates[id].conflict(words, @rules.protected) is none
+}
+
+// `home` is the best template that may take the line, or a new one if none may.
+pub spec fn Grouping.is_best_home(self, home: Size, line: Size, words: [Str]) -> Bool {
+  if home == @templates.size {
+    every id in 0..@templates.size { not @may_take(id, line, words) }
+  } else {
+    @may_take(home, line, words) and every id in 0..@templates.size {
+      if @may_take(id, line, words) { @beats(home, id, line, words) }
+    }
+  }
+}
+
+pub spec fn Grouping.beats(self, id: Size, rival: Size, line: Size, words: [Str]) -> Bool {
+  require id < @templates.size and @templates[id].slots.size == words.size
+  require rival < @templates.size and @templates[rival].slots.size == words.size
+
+  own = @templates[id].score(words, line).percent()
+  other = @templates[rival].score(words, line).percent()
+  own > other or (own == other and id <= rival)
+}
+
 // Returns the template that scores highest among those that may take the line, or the oldest of
 // several that tie.
 fn Grouping.best_template(self, line: Size, words: [Str]) -> Size? {
@@ -87,8 +114,22 @@ fn Grouping.best_template(self, line: Size, words: [Str]) -> Size? {
       and @templates[id].conflict(words, @rules.protected) is none
   }
 
+  claim @is_best_home(result else @templates.size, line, words)
+
   var best: Size? = none, needed: Int = @rules.threshold
-  for id in try @by_size.get(words.size) {
+  ids = try @by_size.get(words.size)
+  for done, id in ids {
+    invariant match best {
+      none => needed == @rules.threshold
+        and every rival in ids[..done] { not @may_take(rival, line, words) }
+      some(leader) => ids[..done].has(leader)
+        and @may_take(leader, line, words)
+        and needed == @templates[leader].score(words, line).percent() + 1
+        and every rival in ids[..done] {
+          if @may_take(rival, line, words) { @beats(leader, rival, line, words) }
+        }
+    }
+
     percent = @templates[id].score(words, line).percent()
     if percent >= needed and @templates[id].conflict(words, @rules.protected) is none {
       best = id
@@ -103,6 +144,11 @@ pub fn Grouping.group_next_line(edit self) {
   require not @is_finished()
   claim @homes.size == old @homes.size + 1 and (old @homes).is_prefix_of(@homes)
   claim @lines == old @lines and identical(@rules, old @rules)
+  claim (old self).is_best_home(
+    @homes[old @homes.size],
+    old @homes.size,
+    (old self).words(old @homes.size),
+  )
 
   line = @homes.size
   words = log.split(@lines[line])
