@@ -135,6 +135,7 @@ pub fn App.select_next_word(edit self) {
 // Each step chooses the word that matters in it, which also scrolls a long line to that word.
 fn App.go_to(edit self, line: Size, phase: Phase) {
   require line <= @last_line()
+  claim @line == line and @phase == phase and identical(@grouping, old @grouping)
 
   (@line, @phase) = (line, phase)
   match phase {
@@ -207,6 +208,11 @@ pub fn App.run_step(edit self) {
 
 // Runs back to the line that made the chosen word a wildcard.
 pub fn App.run_back(edit self) {
+  claim @selected == old @selected and @position == old @position
+  claim if (old self).chosen_wildcard_line() is some(made_at) {
+    @line == made_at and @phase is :place
+  }
+
   line = @chosen_wildcard_line() else {
     @notice = Sentence("Choose a wildcard first, with the arrow keys.")
     return
@@ -223,6 +229,16 @@ pub fn App.visit(edit self, line: Size) {
 }
 
 pub fn App.next_loss(edit self) {
+  spec from = (old self).lines_read()
+  claim if any line in from..@grouping.homes.size { @grouping.is_loss(line) } {
+    @phase is :place
+      and @line >= from
+      and @grouping.is_loss(@line)
+      and every line in from..@line { not @grouping.is_loss(line) }
+  } else {
+    @line == old @line and @phase == old @phase
+  }
+
   match @grouping.losses().first_where(line => line >= @lines_read()) {
     some(line) => @go_to(line, :place)
     none => @notice = Sentence("No later line turns a word into a wildcard.")
@@ -230,6 +246,17 @@ pub fn App.next_loss(edit self) {
 }
 
 pub fn App.previous_loss(edit self) {
+  claim if any line in 0..min(old @line, @grouping.homes.size) { @grouping.is_loss(line) } {
+    @phase is :place
+      and @line < old @line
+      and @grouping.is_loss(@line)
+      and every line in @line + 1..min(old @line, @grouping.homes.size) {
+        not @grouping.is_loss(line)
+      }
+  } else {
+    @line == old @line and @phase == old @phase
+  }
+
   match @grouping.losses().last_where(line => line < @line) {
     some(line) => @go_to(line, :place)
     none => @notice = Sentence("No earlier line turns a word into a wildcard.")

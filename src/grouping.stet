@@ -191,6 +191,12 @@ proof fn later_templates_add_nothing(templates: [Template], count: Size, lines_r
   claim total_before(templates[..count], lines_read) == total_before(templates, lines_read)
 }
 
+pub spec fn Grouping.is_loss(self, line: Size) -> Bool {
+  any template in @templates {
+    any slot in template.slots { slot.is_made_by(line, :any_word) }
+  }
+}
+
 // Returns the lines that turned a position into <*>, in order.
 pub fn Grouping.losses(self) -> List<Size> {
   // No <*> comes about without a stop, and no stop is without one.
@@ -207,6 +213,10 @@ pub fn Grouping.losses(self) -> List<Size> {
       any slot in template.slots { slot.is_made_by(line, :any_word) }
     }
   }
+
+  claim every line in 0..@homes.size { result.has(line) == @is_loss(line) }
+  claim every line in result { line < @homes.size }
+  claim result.strictly_sorted((a, b) => a < b)
 
   var lines = List<Size>()
   for template in @templates {
