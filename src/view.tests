@@ -493,6 +493,22 @@ test "a sentence shows where its words differ, and cuts none that it has room fo
   }
 }
 
+test "even on a small terminal, no word is said to be lost to one that looks the same" (
+  seed: u64,
+  columns: u8,
+  rows: u8,
+) {
+  lines = LongLines { ..long_lines(seed), size: (20 + columns % 60, 8 + rows % 24) }
+  for (position, _, _) in lines.losses() {
+    // A sentence may run off the screen, but each word that it quotes to its end has its
+    // difference.
+    for piece in lines.screen(position).split_text("“")[1..] {
+      (quoted, rest) = piece.cut_text("”")
+      if rest is not none { expect quoted.contains("Q") or quoted.contains("Z") }
+    }
+  }
+}
+
 test "no keys can break the screen, at any size" (
   lines: List<Line>,
   keys: List<u8>,
