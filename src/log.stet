@@ -1,5 +1,4 @@
 // Turns the bytes of a log into lines, and a line into words.
-part proofs/words
 
 // Returns every line, including the blank ones.
 pub fn read_lines(bytes: [u8]) -> List<Text> {

@@ -2,7 +2,7 @@
 part proofs/saved
 
 import json { Json }
-import ./grouping { Grouping, line_fits_the_text, slots_hold_words }
+import ./grouping { Grouping, line_fits_the_text }
 import ./template { Template, line_fits, word_at }
 
 // Lines and positions count from 1 here, as they do on the screen.
@@ -103,7 +103,6 @@ fn entry(grouping: Grouping, id: Size) -> Entry {
 
   template = grouping.templates[id]
   text = template.text(grouping.lines.size)
-  proof slots_hold_words(grouping, id)
   prove every line in template.lines { line_fits(grouping.lines[line], text) } by {
     line_fits_the_text(grouping, line, grouping.lines.size)
   }

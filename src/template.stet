@@ -258,9 +258,7 @@ pub spec fn Template.is_spelled_by(self, text: [u8], lines_read: Size) -> Bool {
 pub fn Template.text(self, lines_read: Size) -> Text {
   claim if every slot in @slots { is_word(slot.word) } { @is_spelled_by(result, lines_read) }
 
-  words = @slots.map(slot => slot.text(lines_read))
-  proof if every slot in @slots { is_word(slot.word) } { log.joined_words_split(words) }
-  words.join(" ")
+  @slots.map(slot => slot.text(lines_read)).join(" ")
 }
 
 // At that moment it has the lines that `was` has in all, and its slots look like those of `was`.

@@ -12,9 +12,6 @@ pub proof fn line_fits_the_text(grouping: Grouping, line: Size, lines_read: Size
   }
 
   claim line_fits(grouping.lines[line], template.text(lines_read))
-
-  line_still_fits(grouping, line, lines_read)
-  slots_hold_words(grouping, grouping.homes[line])
 }
 
 // The text is no vaguer than it has to be. It has a wildcard only where the lines read so far
@@ -36,11 +33,4 @@ pub proof fn wildcards_are_needed(grouping: Grouping, id: Size, position: Size, 
   } else {
     slot.text(lines_read) == "<*>"
   }
-}
-
-pub proof fn slots_hold_words(grouping: Grouping, id: Size) {
-  require id < grouping.templates.size
-  claim every slot in grouping.templates[id].slots { log.is_word(slot.word) }
-
-  log.splits_into_words(grouping.lines[grouping.templates[id].lines[0]])
 }

@@ -21,18 +21,6 @@ pub proof fn running_back_shows_the_past(now: Grouping, then: Grouping) {
   } by {
     template_is_as_it_was(now, then, id)
   }
-
-  count = now.template_count(moment)
-  if count > then.templates.size {
-    first = now.templates[then.templates.size].lines[0]
-    prove first < moment
-    prove then.homes[first] == then.templates.size
-  }
-
-  if count < then.templates.size {
-    first = then.templates[count].lines[0]
-    prove now.homes[first] == count
-  }
 }
 
 proof fn template_is_as_it_was(now: Grouping, then: Grouping, id: Size) {
@@ -44,12 +32,8 @@ proof fn template_is_as_it_was(now: Grouping, then: Grouping, id: Size) {
   was = then.templates[id]
   prove now.homes[was.lines[0]] == id
   template = now.templates[id]
-  prove every line in was.lines { line < moment and template.lines.has(line) }
-  prove every line in template.lines { line >= moment or was.lines.has(line) }
   prove every line in was.lines { words_of(now.lines, line) == words_of(then.lines, line) }
   lines_are_as_they_were(template, was, moment)
-  prove template.lines[0] == was.lines[0]
-  prove template.slots.size == was.slots.size
   prove every position in 0..was.slots.size {
     template.slots[position].looks_like(was.slots[position], moment)
   } by {
@@ -97,7 +81,6 @@ proof fn slot_is_as_it_was(
   require every line in members { line >= moment or members_then.has(line) }
   claim slot.looks_like(was, moment)
 
-  prove slot.word == was.word
   prove was.differs_at
     == if slot.differs_at is some(at) and at < moment { slot.differs_at } else { none }
   prove was.plain_at == if slot.plain_at is some(at) and at < moment { slot.plain_at } else { none }
@@ -113,11 +96,11 @@ pub proof fn scores_are_as_they_were(
   require template.looks_like(was, moment) and words.size == was.slots.size
   claim template.score(words, moment) == was.score(words, moment)
 
+  // The slots compare alike one by one, so their tallies agree.
   prove every position in 0..words.size {
     template.slots[position].compare(words[position], moment)
       == was.slots[position].compare(words[position], moment)
   }
 
   prove template.tally(words, moment, :same) == was.tally(words, moment, :same)
-  prove template.tally(words, moment, :different) == was.tally(words, moment, :different)
 }

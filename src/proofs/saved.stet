@@ -18,17 +18,10 @@ pub proof fn each_loss_is_a_stop_and_an_example(
   }
 
   template = grouping.templates[id]
-  slot = template.slots[position]
   prove saved.templates[id].describes(template, grouping.lines)
   if saved.templates[id].wildcards.first_where(each => each.position == position + 1)
       is some(wildcard) {
-    prove wildcard.is_in(template, grouping.lines.size)
-    made_by = wildcard.at_line - 1
-    prove slot.is_made_by(made_by, :any_word)
-    prove if grouping.losses() returns stops { stops.has(made_by) }
-    prove template.lines.has(made_by)
-    prove slot.is_changed_by(made_by)
-    prove is_worth_showing(template, made_by)
+    prove template.lines.has(wildcard.at_line - 1)
   }
 }
 
@@ -40,7 +33,6 @@ pub proof fn no_protected_word_is_hidden(saved: Report, grouping: Grouping, line
   }
 
   template = grouping.templates[grouping.homes[line]]
-  prove saved.templates[grouping.homes[line]].describes(template, grouping.lines)
   prove every word in saved.protected { grouping.rules.protected.has(word) }
   prove every position, slot in template.slots {
     slot.differs_at is none
