@@ -2,6 +2,10 @@
 
 // Returns every line, including the blank ones.
 pub fn read_lines(bytes: [u8]) -> List<Text> {
+  // Nothing is cut from a line or changed in it. std's `lines` drops only the line endings, and a
+  // byte order mark.
+  claim if bytes.utf8() is some(whole) { result == whole.lines() }
+
   if bytes.utf8() is some(text) { return owned_lines(text) }
   owned_lines(escape_invalid_bytes(bytes))
 }

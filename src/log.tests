@@ -8,6 +8,11 @@ test "bytes that aren't UTF-8 stay distinct" {
   expect read_lines(concat(["é", [0xe9], "\n", [0xe8]])) == [`é\xe9`, `\xe8`]
 }
 
+test "a line keeps its spaces and its case, beside bad bytes too" {
+  other = each([u8('x')], [u8(0xff)])
+  expect read_lines(concat(["\u{feff} Job\t OK \r\n", other]))[0] == " Job\t OK "
+}
+
 test "no line is lost, whatever its bytes" (bytes: List<u8>) {
   expect read_lines(concat([bytes, "\n"])).size == bytes.count(byte => byte == '\n') + 1
 }

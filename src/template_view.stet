@@ -8,6 +8,8 @@ import ./cells { cell, muted, strong, template_name }
 import ./sentence { Sentence }
 
 pub fn show(edit app: App) {
+  claim before ui.list(_, count) { count == (old app).template_count() }
+
   lines_read = app.lines_read()
   count = app.template_count()
   title = "{count.with_noun("template", "templates")} from {lines_read.with_noun("line", "lines")}"

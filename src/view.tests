@@ -96,6 +96,13 @@ test "at every step, the screen lists each line that's been read under a templat
   }
 }
 
+test "the arrows reach the last of more templates than the panel holds" {
+  text = List.filled_by(120, size => "word ".repeat(size + 1)).join("\n")
+  screen = screen_after("G{up}{down}", text)
+  expect screen.contains("120 templates from 120 lines") and screen.contains("› T120   1×")
+  expect screen_after("G{up.repeat(119)}", text).contains("› T1     1×")
+}
+
 // Steps forward to where `app` is, in a log whose later lines are all blank.
 fn without_later_lines(app: App) -> App {
   lines = app.grouping.lines
