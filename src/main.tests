@@ -123,6 +123,14 @@ test "each --protect keeps its own word apart" {
   ]
 }
 
+test "an option, p and the list behind a wildcard each protect a word just as it's spelled" {
+  (keys, arguments) = each(("", ["-p", "Failed:"]), ("np", List<Text>()), ("nwp", List<Text>()))
+  Env.arguments.append(arguments)
+  saved = saved_after(keys, "job has Failed:\njob has failed:\njob has Failed\njob has a=Failed:")
+  expect saved.protected == ["Failed:"]
+  expect saved_templates("templates.json") == ["1 job has Failed:", "3 job has <*>"]
+}
+
 test "the keys change the rules from where the options left them" {
   Env.arguments = ["jobs.log", "-t", "50", "-p", "disk", "-p", "stalled"]
   saved = saved_after("np++-", job_log)
@@ -201,6 +209,11 @@ test "a save that fails leaves the older file as it was" {
 test "q asks before it drops a protection, and s there saves it" {
   expect run_with_keys("npqsq") == 0 and Stdout.out.contains("Quit without saving?")
   expect saved_templates("templates.json").size == 3
+}
+
+test "s in that question still asks before it replaces a file" {
+  Fs.files["templates.json"] = copy "older".bytes
+  expect run_with_keys("npqsnqy") == 0 and Fs.files["templates.json"] == "older"
 }
 
 test "a save that fails says so, and doesn't count as saved" {

@@ -22,6 +22,44 @@ test "a template is saved with its count, its wildcards and the lines that made 
   expect report.templates[1].examples == [Example { line: 3, text: "disk is full" }]
 }
 
+// Other programs read this file. Decoding it by our own types wouldn't notice a change of names.
+test "the saved file's names and layout" {
+  expect of(grouped(["job ok", `job "x"`], ["disk"], 50)).to_json() == """
+    \{
+      "lines_read": 2,
+      "threshold": 50,
+      "protected": [
+        "disk"
+      ],
+      "templates": [
+        \{
+          "id": 1,
+          "template": "job <*>",
+          "count": 2,
+          "wildcards": [
+            \{
+              "position": 2,
+              "replaced": "ok",
+              "at_line": 2
+            }
+          ],
+          "examples": [
+            \{
+              "line": 1,
+              "text": "job ok"
+            },
+            \{
+              "line": 2,
+              "text": "job \\"x\\""
+            }
+          ]
+        }
+      ]
+    }
+
+    """
+}
+
 test "the saved counts add up, and each example fits its saved template" (lines: List<Line>) {
   texts = lines.map(line_text)
   saved = json.decode<Report>(of(grouped(texts.map(text => text[..]), ["ok"], 30)).to_json())

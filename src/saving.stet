@@ -21,7 +21,7 @@ spec fn is_report(contents: [u8], grouping: Grouping) -> Bool {
 pub fn save(edit app: App, files: Files, may_replace: Bool) {
   claim before io.save(path, _, _) { last io.is_same_file(files.log, path) returned false }
 
-  // No file is replaced unless the user agreed, or this session wrote it.
+  // No file is replaced unless the caller allows it, or this session has saved before.
   claim before io.save(_, _, _) { may_replace or old app.has_saved }
 
   // What's written is JSON for a true report of the session's grouping, and goes to the --out file.

@@ -382,6 +382,12 @@ test "a large log shows its progress, and a replay of it comes back to the same 
     .contains("T1 scored 66%, but “passed” is protected.")
 }
 
+test "half a grouping can't be saved, even from the question that q asks" {
+  var app = app_for(large_log()), session = ui.Session.new((80, 24))
+  expect press(edit session, edit app, "+sqs").contains("Quit without saving?")
+  expect app.is_grouping() and Fs.files.is_empty()
+}
+
 test "Escape undoes every change since the grouping was last finished" {
   var app = app_for(large_log()), session = ui.Session.new((80, 24))
   _ = finish_grouping(edit session, edit app)
