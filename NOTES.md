@@ -1,7 +1,9 @@
 # Notes
 
 ## Open questions about the spec
-None.
+- Should the digits of an escaped byte make a word a number? Today they do. In a Latin-1 log,
+  `r\xe9ussi` and `\xe9chec` both count as numbers, so they merge into `<#>` and `n` doesn't stop
+  there. Protecting either one still keeps them apart.
 
 ## Rules that must always hold
 1. Every line belongs to exactly one template.
@@ -20,6 +22,8 @@ None.
 ## Other rules that a user would notice
 - A word is whatever lies between spaces or tabs, exactly as it's spelled. So protecting `failed`
   doesn't protect `failed:`, `Failed` or `status=failed`.
+- A form feed or a lone carriage return separates words too. A byte order mark at the start of the
+  log is dropped.
 - A blank line is a line. Blank lines are counted, and share a template with no words.
 - Scores are rounded down to a whole percent, and the oldest template wins a tie.
 - A line that's barred from its best template goes to the next best that reaches the threshold.
