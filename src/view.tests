@@ -388,6 +388,15 @@ test "half a grouping can't be saved, even from the question that q asks" {
   expect app.is_grouping() and Fs.files.is_empty()
 }
 
+test "a second save asks before it replaces what another session has saved since" {
+  var jobs = app_for(job_log), jobs_session = ui.Session.new((80, 24))
+  var backups = app_for(backup_log), backups_session = ui.Session.new((80, 24))
+  expect press(edit jobs_session, edit jobs, "s").contains("Saved")
+  expect press(edit backups_session, edit backups, "sy").contains("Saved")
+  expect press(edit jobs_session, edit jobs, "nps").contains("Replace the file?")
+  expect Fs.files["templates.json"].contains("backup of db")
+}
+
 test "Escape undoes every change since the grouping was last finished" {
   var app = app_for(large_log()), session = ui.Session.new((80, 24))
   _ = finish_grouping(edit session, edit app)
