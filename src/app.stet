@@ -29,7 +29,8 @@ pub type App {
   pub notice: Sentence = Sentence(),
   pub dialog: Dialog? = none,
   pub is_running: Bool = false,
-  pub readonly has_saved: Bool = false,
+  // What the last save wrote.
+  pub readonly saved: Text? = none,
   // The rules as of the last save, or from the command line.
   recorded_rules: Rules,
   replay: Replay?,
@@ -357,6 +358,8 @@ pub fn App.change_threshold(edit self, change: Int) {
   if threshold != @grouping.rules.threshold { @replay_by(Rules { ..@grouping.rules, threshold }) }
 }
 
-pub fn App.mark_saved(edit self) { (@has_saved, @recorded_rules) = (true, @grouping.rules) }
+pub fn App.mark_saved(edit self, take contents: Text) {
+  (@saved, @recorded_rules) = (contents, @grouping.rules)
+}
 
 pub fn App.has_unsaved_rules(self) -> Bool { @grouping.rules != @recorded_rules }

@@ -21,8 +21,13 @@ spec fn is_report(contents: [u8], grouping: Grouping) -> Bool {
 pub fn save(edit app: App, files: Files, may_replace: Bool) {
   claim before io.save(path, _, _) { last io.is_same_file(files.log, path) returned false }
 
-  // No file is replaced unless the caller allows it, or this session has saved before.
-  claim before io.save(_, _, _) { may_replace or old app.has_saved }
+  // No file is replaced unless the caller allows it, or it was found to hold this session's last
+  // save.
+  claim before io.save(path, _, _) {
+    may_replace or any io.read(read_path, _) returned found {
+      read_path == path and (old app).saved is some(own) and found == own
+    }
+  }
 
   // What's written is JSON for a true report of the session's grouping, and goes to the --out file.
   claim before io.save(path, data, _) { path == files.out and is_report(data, old app.grouping) }
@@ -30,8 +35,15 @@ pub fn save(edit app: App, files: Files, may_replace: Bool) {
     path == files.out and is_report(data, old app.grouping)
   }
 
-  // It counts as saved only once it has been.
-  claim app.has_saved == (old app.has_saved or io.save returned _ or io.save_new returned _)
+  // It counts as saved only once it has been, and the session remembers just what was written.
+  claim if io.save returned _ or io.save_new returned _ {
+    app.saved is some(own)
+      and ((any io.save(_, data, _) returned _ { data == own })
+        or any io.save_new(_, data, _) returned _ { data == own })
+  } else {
+    app.saved == old app.saved
+  }
+
   claim never uses files except [files.read, io.save, io.save_new]
 
   contents = report.of(app.grouping).to_json()
@@ -42,7 +54,7 @@ pub fn save(edit app: App, files: Files, may_replace: Bool) {
       return
     }
 
-    if may_replace or app.has_saved {
+    if may_replace or app.saved is not none {
       io.save(files.out, contents)
     } else {
       io.save_new(files.out, contents)
@@ -57,7 +69,7 @@ pub fn save(edit app: App, files: Files, may_replace: Bool) {
     return
   }
 
-  app.mark_saved()
+  app.mark_saved(contents)
   templates = app.grouping.templates.size.with_noun("template", "templates")
   lines = app.grouping.lines.size.with_noun("line", "lines")
   app.notice = Sentence("Saved {templates} from {lines} in {files.out.display()}.")

@@ -397,6 +397,46 @@ test "a second save asks before it replaces what another session has saved since
   expect Fs.files["templates.json"].contains("backup of db")
 }
 
+// What can happen to templates.json while two sessions are open.
+type Turn = save(is_first: Bool, agrees: Bool) | edit_by_hand | cut_short | remove
+
+test "whoever else uses the file, a save asks just when it would replace their work" (
+  turns: List<Turn>,
+) {
+  var apps = [app_for(job_log), app_for(backup_log)]
+  var sessions = [ui.Session.new((80, 24)), ui.Session.new((80, 24))], author: Size? = none
+  for turn in turns.first_items(12) {
+    before = copy Fs.files.get("templates.json")
+    match turn {
+      :save(is_first, agrees) => {
+        who = if is_first { 0 } else { 1 }
+        asks = press(edit sessions[who], edit apps[who], "s").contains("Replace the file?")
+        expect asks == (before is not none and author != who)
+        if asks {
+          _ = press(edit sessions[who], edit apps[who], if agrees { "y" } else { "n" })
+        }
+
+        if asks and not agrees {
+          expect Fs.files.get("templates.json") == before
+        } else {
+          expect Fs.files["templates.json"].contains(apps[who].grouping.lines[0])
+          author = who
+        }
+      }
+      // This keeps the file's size.
+      :edit_by_hand => if before is some(contents) {
+        Fs.files["templates.json"] = contents.replace("<", "[")
+        author = none
+      }
+      :cut_short => if before is some(contents) {
+        Fs.files["templates.json"] = copy contents[..contents.size / 2]
+        author = none
+      }
+      :remove => _ = Fs.files.swap_remove("templates.json")
+    }
+  }
+}
+
 test "Escape undoes every change since the grouping was last finished" {
   var app = app_for(large_log()), session = ui.Session.new((80, 24))
   _ = finish_grouping(edit session, edit app)
