@@ -48,8 +48,8 @@
 - The list that `w` opens widens for long words. One that still has no room shows where it differs
   from the most similar word near it.
 - A log's own `<*>` or `<#>` is an ordinary word. The saved `wildcards` list tells them apart.
-- A save asks before it replaces a file that this session didn't write. `q` asks if the rules have
-  changed since the last save, but Ctrl-C doesn't.
+- A save asks before it replaces a file, unless that holds just what this session last saved. `q` asks
+  if the rules have changed since the last save, but Ctrl-C doesn't.
 - While a large log is being grouped, only `+`, `-`, `q` and Escape work. Escape undoes the change.
 - A byte that isn't UTF-8 is read as `\xNN`. A control character is shown as �, and saved as it was.
 - An empty log is refused. The log is read once, so lines that are added later aren't seen.

@@ -16,6 +16,15 @@ spec fn is_report(contents: [u8], grouping: Grouping) -> Bool {
   }
 }
 
+// A file that can't be read may be anyone's. A device isn't read, since that could wait forever.
+fn still_holds(path: Path, contents: Str) -> Bool {
+  {
+    io.stat(path)?.kind == :file and io.read(path, max_bytes: contents.size) == contents
+  } catch _ {
+    false
+  }
+}
+
 // Saves the templates of the whole log, wherever the user is in it. If the file is one that this
 // session didn't write, it asks first, unless `may_replace` is true.
 pub fn save(edit app: App, files: Files, may_replace: Bool) {
@@ -54,7 +63,7 @@ pub fn save(edit app: App, files: Files, may_replace: Bool) {
       return
     }
 
-    if may_replace or app.saved is not none {
+    if may_replace or (app.saved is some(own) and still_holds(files.out, own)) {
       io.save(files.out, contents)
     } else {
       io.save_new(files.out, contents)
