@@ -1,5 +1,6 @@
 import random
 import ./helpers { Word, app_for, job_app, line_text }
+import ./log
 import ./report
 
 test "a line is split, scored and placed, and only then counts as read" {
@@ -149,4 +150,12 @@ test "p takes back any loss, and a second p undoes that" (seed: u64, threshold: 
     app.toggle_chosen_word()
     expect app.grouping.rules == start.grouping.rules and app.line == line
   }
+}
+
+test "n stops at a word that's lost in a Latin-1 log" {
+  bytes = concat(["paiement 1 a r", [0xe9], "ussi\npaiement 2 a ", [0xe9], "chou", [0xe9]])
+  var app = App.new(log.read_lines(bytes), Rules {})
+  app.next_loss()
+  expect (app.line, app.position) == (1, 3)
+  expect app.grouping.templates[0].text(2) == "paiement <#> a <*>"
 }
