@@ -26,3 +26,17 @@ test "any word with a digit is a number" {
   expect is_number(each("7", "10.0.0.1", "31ms", "sshd[88]:"))
   expect not is_number(each("failed", "-", "status=ok"))
 }
+
+// With a backslash, a log could spell a whole escape itself, and that reads like the byte.
+test "whatever its bytes, a word is a number just if the log has a digit in it" (bytes: List<u8>) {
+  line = concat(["a ", bytes.filter(byte => byte is not '\n' | '\\')])
+  expect split(read_lines(line)[0]).map(is_number)
+    == line.words().map(word => word.any(byte => byte.is_digit()))
+}
+
+test "no byte's escape is a number, or hides a digit beside it" {
+  byte = u8(each(0x80..=0xff))
+  (before, after, has_own_digit) =
+    each(("", "", false), (`\x`, "a", false), ("1", "", true), ("", "1", true), (`\x9`, "", true))
+  expect is_number(read_lines(concat([before, [byte], after]))[0]) == has_own_digit
+}
