@@ -1,9 +1,7 @@
 # Notes
 
 ## Open questions about the spec
-- Should the digits of an escaped byte make a word a number? Today they do. In a Latin-1 log,
-  `r\xe9ussi` and `\xe9chec` both count as numbers, so they merge into `<#>` and `n` doesn't stop
-  there. Protecting either one still keeps them apart.
+None.
 
 ## Rules that must always hold
 1. Every line belongs to exactly one template.
@@ -51,5 +49,7 @@
 - A save asks before it replaces a file, unless that holds just what this session last saved. `q` asks
   if the rules have changed since the last save, but Ctrl-C doesn't.
 - While a large log is being grouped, only `+`, `-`, `q` and Escape work. Escape undoes the change.
-- A byte that isn't UTF-8 is read as `\xNN`. A control character is shown as �, and saved as it was.
+- A byte that isn't UTF-8 is read as `\xNN`. The digits in `\x80` to `\xff` don't make a word a
+  number, even where the log spells those out itself.
+- A control character is shown as �, and saved as it was.
 - An empty log is refused. The log is read once, so lines that are added later aren't seen.

@@ -35,8 +35,22 @@ pub fn split(line: Str) -> List<Str> {
   line.words().list()
 }
 
+// Returns true if the escape of a byte from 0x80 to 0xff starts here.
+fn is_escape_at(word: [u8], at: Int) -> Bool {
+  0 <= at <= word.size - 4
+    and word[at] == '\\'
+    and word[at + 1] == 'x'
+    and word[at + 2] is '8' | '9' | 'a'..='f'
+    and word[at + 3] is '0'..='9' | 'a'..='f'
+}
+
+// An escape stands for a letter or a sign of some other encoding, so its digits aren't the word's.
+fn is_own_digit(word: [u8], at: Size) -> Bool {
+  word[at].is_digit() and not is_escape_at(word, at - 2) and not is_escape_at(word, at - 3)
+}
+
 pub spec fn has_digit(word: [u8]) -> Bool {
-  any byte in word { '0' <= byte <= '9' }
+  any at in 0..word.size { is_own_digit(word, at) }
 }
 
 pub spec fn is_word(word: [u8]) -> Bool {
@@ -48,8 +62,24 @@ pub fn is_one_word(text: Str) -> Bool { text.words().first() == text }
 pub fn has_word(lines: [Text], word: Str) -> Bool { lines.any(line => line.words().has(word)) }
 
 // Times, ids, addresses and sizes all count as numbers, since they all have a digit.
-pub fn is_number(word: Str) -> Bool {
+pub inline fn is_number(word: Str) -> Bool {
   claim result == has_digit(word)
 
-  word.bytes.any(byte => byte.is_digit())
+  // This runs for each word against each template, so it looks for escapes only after a backslash.
+  for byte in word.bytes {
+    if byte.is_digit() { return true }
+    if byte == '\\' { return find_own_digit(word) }
+  }
+
+  false
+}
+
+fn find_own_digit(word: [u8]) -> Bool {
+  claim result == has_digit(word)
+
+  for at in 0..word.size {
+    if is_own_digit(word, at) { return true }
+  }
+
+  false
 }

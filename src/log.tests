@@ -27,6 +27,11 @@ test "any word with a digit is a number" {
   expect not is_number(each("failed", "-", "status=ok"))
 }
 
+test "a log's own escape counts as the byte that it spells" {
+  expect not is_number(`r\xe9ussi`)
+  expect is_number(each(`\x16`, `\xE9`, `xe9`, `\x9`, `\x9z`))
+}
+
 // With a backslash, a log could spell a whole escape itself, and that reads like the byte.
 test "whatever its bytes, a word is a number just if the log has a digit in it" (bytes: List<u8>) {
   line = concat(["a ", bytes.filter(byte => byte is not '\n' | '\\')])
