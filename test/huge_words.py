@@ -1,0 +1,52 @@
+#!/usr/bin/env python3
+"""Checks that the built program answers each key promptly, however long a word is."""
+import fcntl
+import os
+import pty
+import re
+import select
+import struct
+import subprocess
+import termios
+import time
+
+SIZE = 20_000_000
+SECONDS_PER_KEY = 5
+ESCAPE = re.compile(r"\x1b\[[0-?]*[ -/]*[@-~]")
+REDRAW = "\x0c"  # Ctrl-L sends the whole screen again.
+
+
+def squeezed(text):
+    """The terminal is sent cursor moves in place of some spaces, so neither is compared."""
+    return "".join(ESCAPE.sub("", text).split())
+
+
+def check(name, log, steps):
+    """Each step is a key, and a text that the screen then has to show."""
+    with open("huge.log", "w", encoding="utf-8") as file:
+        file.write(log)
+
+    keyboard, terminal = pty.openpty()
+    fcntl.ioctl(terminal, termios.TIOCSWINSZ, struct.pack("4H", 24, 80, 0, 0))
+    program = subprocess.Popen([os.environ["PROGRAM"], "huge.log"], stdin=terminal, stdout=terminal)
+    os.close(terminal)
+    try:
+        for key, text in [("", "Split into")] + steps:
+            os.write(keyboard, (key and key + REDRAW).encode())
+            deadline, output = time.monotonic() + SECONDS_PER_KEY, b""
+            while squeezed(text) not in squeezed(output.decode(errors="replace")):
+                left = max(deadline - time.monotonic(), 0)
+                assert select.select([keyboard], [], [], left)[0], f"{name}: no {text} after {key!r}"
+                output += os.read(keyboard, 65536)
+    finally:
+        program.kill()
+        program.wait()
+        os.close(keyboard)
+
+
+# A log that was truncated under its writer, as by logrotate's copytruncate, starts with a hole.
+check(
+    "a hole",
+    "\0" * SIZE + "10:01 job has passed\n10:02 job has passed\n10:03 job has failed\n",
+    [("n", "“passed” was lost to “failed”"), ("p", "Given its own template")],
+)
