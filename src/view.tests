@@ -588,3 +588,17 @@ test "no keys can break the screen, at any size" (
     expect app.position < max(app.chosen_slots().size, 1)
   }
 }
+
+test "words that are far larger than any screen still show where they differ" {
+  run = each("\x00", "x", "世", "e\u{301}").repeat(40_000)
+  (start, end) = each(("", run[..]), (run[..], ""), (run[..], run[..]))
+  lines = "job has ended {start}Q{end}\njob has ended {start}Z{end}"
+  screen = screen_after("n", lines)
+  expect row_with(screen, "this line").contains("Z") and row_with(screen, "T1 was").contains("Q")
+  for sentence in [loss_sentence(screen), row_with(screen, "became a wildcard")] {
+    expect sentence.contains("Q") and sentence.contains("Z")
+  }
+
+  list = screen_after("nw", lines)
+  expect row_with(list, "from line 1").contains("Q") and row_with(list, "from line 2").contains("Z")
+}

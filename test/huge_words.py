@@ -50,3 +50,20 @@ check(
     "\0" * SIZE + "10:01 job has passed\n10:02 job has passed\n10:03 job has failed\n",
     [("n", "“passed” was lost to “failed”"), ("p", "Given its own template")],
 )
+
+# Each kind of text is measured in a way of its own, and every screen draws words in its own way.
+for filler in ["\0", "x", "世", "e\u0301"]:
+    run = filler * (SIZE // len(filler.encode()))
+    for place, start, end in [("start", "", run), ("end", run, "")]:
+        check(
+            f"{filler!r}, with the difference at the {place}",
+            f"job has ended {start}Q{end}\njob has ended {start}Z{end}\n",
+            [
+                ("n", "was lost to"),
+                ("\x7f", "Scored against"),
+                ("\x7f", "Split into"),
+                (".", "became a wildcard at line 2"),
+                ("w", "from line 2"),
+                ("p", "is protected"),
+            ],
+        )
