@@ -36,10 +36,10 @@ None.
 - `--protect` takes one word at a time. The first screen names each one that no line has.
 - A template's examples are its first line, its last, and each line that changed a position's form.
 - A saved wildcard's `at_line` made it as it's finished, and `replaced` is the first line's word.
-- A word is shortened only if it has no room. In the tables, the ▲ sentence and the status line, on
-  a terminal of 80 by 24 or more, two words that are set against each other keep in view the first
-  place where they differ. A difference that can't be seen, as of two control characters, is passed
-  over.
+- A word is shortened only if it has no room, or has more than 8,000 bytes. In the tables, the ▲
+  sentence and the status line, on a terminal of 80 by 24 or more, two words that are set against
+  each other keep in view the first place where they differ. A difference that can't be seen is
+  passed over, as is one between two control characters, or in an accent on one.
 - A table that's short of room squeezes numbers first, then other words, and the chosen one last. A
   position with no room at either edge is left out, and … stands there.
 - If the ▲ sentence has no room for every loss, it starts from the chosen one and counts the others.

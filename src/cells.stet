@@ -1,5 +1,4 @@
 // Lays out rows of words. A log is other people's text, so every word is cleaned before it's shown.
-import printf
 import extra/tui { Run, Style }
 import ./excerpt { Excerpt }
 import ./log
@@ -14,47 +13,54 @@ pub const differing = Style { color: :red, bold: true }
 pub const protected = Style { color: :magenta, bold: true, italic: true }
 pub const wildcard = Style { color: :yellow, bold: true }
 
-pub fn cell(text: Str, style: Style = plain) -> Run {
-  Run { text: printf.replace_control_chars(text), style }
-}
+pub fn cell(text: Str, style: Style = plain) -> Run { Run { text: excerpt.printable(text), style } }
+
+// A word as the log has it. It's cleaned and cut only once it has its place on the screen.
+pub data Word { text: Str, style: Style = plain }
+
+pub fn Word.cell(self) -> Run { cell(@text, @style) }
+
+fn Word.width(self) -> Size { tui.display_width(excerpt.printable(@text)) }
 
 pub fn template_name(id: Size) -> Text { "T{id + 1}" }
 
-pub fn slot_cell(slot: Slot, lines_read: Size, protected_words: Set<Text>) -> Run {
-  cell(slot.text(lines_read), match slot.form(lines_read) {
+pub fn slot_word(slot: Slot, lines_read: Size, protected_words: Set<Text>) -> Word {
+  style = match slot.form(lines_read) {
     :literal => if protected_words.has(slot.word) { protected } else { plain }
     :any_number => number
     :any_word => wildcard
-  })
+  }
+
+  Word { text: slot.text(lines_read), style }
 }
 
 fn blank() -> Run { cell("(blank)", muted) }
 
-// Joins the cells with spaces. If the one at `focus` would fall beyond `room` columns, the row
+// Joins the words with spaces. If the one at `focus` would fall beyond `room` columns, the row
 // starts later, and begins with an ellipsis.
-pub fn row(cells: [Run], focus: Size, room: Int) -> List<Run> {
-  if cells.is_empty() { return [blank()] }
+pub fn row(words: [Word], focus: Size, room: Int) -> List<Run> {
+  if words.is_empty() { return [blank()] }
 
   // This leaves room for an ellipsis at each end.
-  var first = focus, used = 4 + tui.display_width(cells[focus].text)
+  var first = focus, used = 4 + words[focus].width()
   while first > 0 {
-    used += 1 + tui.display_width(cells[first - 1].text)
+    used += 1 + words[first - 1].width()
     if used > room { break }
     first -= 1
   }
 
   var runs = List<Run>()
   if first > 0 { runs.push(cell("… ", muted)) }
-  for position, shown in cells[first..].first_items(max(room, 1)) {
+  for position, word in words[first..].first_items(max(room, 1)) {
     if position > 0 { runs.push(cell(" ")) }
-    runs.push(shown)
+    runs.push(word.cell())
   }
 
   runs
 }
 
 // One line of a table of words. `lead` stays in place when the words scroll.
-pub data TableRow { lead: Run, words: List<Run> }
+pub data TableRow { lead: Run, words: List<Word> }
 
 // What a word or a number is cut to if the table is short of room.
 const squeezed_word_columns = 24
@@ -80,7 +86,7 @@ fn window(widths: [Size], focus: Size, room: Int) -> (Size, Size) {
 // Returns the first position to show, and the widths from there on. The other positions give up
 // their room for the focus, and those where `words` has a number do so first, since a timestamp can
 // take a third of a screen.
-fn share_room(words: [Run], wanted: [Size], focus: Size, room: Int) -> (Size, List<Size>) {
+fn share_room(words: [Word], wanted: [Size], focus: Size, room: Int) -> (Size, List<Size>) {
   gives_way = List.filled_by(words.size, at => at != focus and log.is_number(words[at].text))
   var widths: List<Size> = List.filled_by(words.size, at => {
     min(wanted[at], if gives_way[at] { squeezed_number_columns } else { squeezed_word_columns })
@@ -108,7 +114,8 @@ fn share_room(words: [Run], wanted: [Size], focus: Size, room: Int) -> (Size, Li
 // or failing that any that differs from it, and the others are set against the first.
 fn rival_of(word: Str, rows: [TableRow], position: Size, rival: Size) -> Str {
   for index in [0, rival] + List.filled_by(rows.size, index => index) {
-    if rows[index].words[position].text != word { return rows[index].words[position].text }
+    other = rows[index].words[position].text
+    if not excerpt.look_the_same(word, other) { return other }
   }
 
   ""
@@ -123,9 +130,7 @@ pub fn aligned(rows: [TableRow], focus: Size, room: Int, rival: Size = 0) -> Lis
   var lead_width = 0, wanted = List.filled(rows[0].words.size, Size(0))
   for each_row in rows {
     lead_width = max(lead_width, tui.display_width(each_row.lead.text) + 2)
-    for position, word in each_row.words {
-      wanted[position] = max(wanted[position], tui.display_width(word.text))
-    }
+    for position, word in each_row.words { wanted[position] = max(wanted[position], word.width()) }
   }
 
   leads = rows.map(each_row => padded(each_row.lead.text, each_row.lead.style, lead_width))

@@ -1,5 +1,5 @@
 fn row_text(words: Str, focus: Size, room: Int) -> Text {
-  row(words.words().map(word => cell(word)), focus, room).map(run => run.text).join("")
+  row(words.words().map(text => Word { text }), focus, room).map(run => run.text).join("")
 }
 
 test "a row scrolls only as far as its focus needs" {
@@ -12,7 +12,7 @@ test "a log can't send escapes to the terminal" { expect cell("\x1b[2J").text ==
 
 fn aligned_text(room: Int) -> List<Text> {
   rows = [("line", "2027-01-06T10:00 paid ok"), ("T1", "<#> refunded ok")].map(((lead, words)) => {
-    TableRow { lead: cell(lead), words: words.words().map(word => cell(word)) }
+    TableRow { lead: cell(lead), words: words.words().map(text => Word { text }) }
   })
 
   aligned(rows, 1, room).map(runs => runs.map(run => run.text).join(""))
@@ -27,7 +27,7 @@ test "words line up, and numbers are squeezed only if there's no room" {
 fn aligned_pair(above: Str, below: Str, focus: Size, room: Int) -> List<Text> {
   rows = [above, below].map(words => TableRow {
     lead: cell(">"),
-    words: words.words().map(word => cell(word)),
+    words: words.words().map(text => Word { text }),
   })
 
   aligned(rows, focus, room).map(runs => runs.map(run => run.text).join(""))

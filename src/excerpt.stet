@@ -6,8 +6,22 @@ import extra/tui
 // With this many columns, there's room for the first difference between two ellipses.
 pub const min_columns = 8
 
+// No more of a text than this is cleaned or measured, on either side of the place that matters in
+// it. That fills a large screen, and a word can have many megabytes.
+const max_bytes = 8_000
+
+// Returns the start of a log's text, made safe to show.
+pub fn printable(text: Str) -> Text {
+  start = printf.replace_control_chars(text.first_bytes(max_bytes))
+  if text.size > max_bytes { start + "…" } else { start }
+}
+
+fn printable_end(text: Str) -> Text {
+  end = printf.replace_control_chars(text.last_bytes(max_bytes))
+  if text.size > max_bytes { "…" + end } else { end }
+}
+
 pub type Excerpt {
-  pub readonly whole: Text,
   pub readonly width: Size,
   // The word is cut in two where it first differs from its rival.
   shared: Text,
@@ -19,28 +33,56 @@ pub type Excerpt {
 
 // With no rival, or one that looks the same, it's the start of the word that's kept.
 pub fn Excerpt.new(word: Str, rival: Str = "") -> Excerpt {
-  whole = printf.replace_control_chars(word)
-  (own, other) = (visible(whole), visible(printf.replace_control_chars(rival)))
-  common = if own == other { 0 } else { own.common_prefix(other).size }
-  at = min(unicode.grapheme_start(own, common), unicode.grapheme_start(other, common))
+  (at, rival_at) = first_difference(word, rival) else (0, 0)
+  (shared, rest) = (printable_end(word[..at]), printable(word[at..]))
   Excerpt {
-    whole,
-    width: tui.display_width(whole),
-    shared: own[..at],
-    rest: own[at..],
-    rest_width: max(tui.display_width(own[at..]), tui.display_width(other[at..])),
+    width: tui.display_width(shared + rest),
+    rest_width: max(tui.display_width(rest), tui.display_width(printable(rival[rival_at..]))),
+    shared,
+    rest,
   }
 }
 
-// Leaves out what takes no room, since a difference there wouldn't tell two words apart.
-fn visible(text: Str) -> Text {
-  if text.is_ascii() or text.chars.all(char => unicode.char_width(char) > 0) { return text }
-  unicode.graphemes(text).filter(grapheme => tui.display_width(grapheme) > 0).join("")
+pub fn look_the_same(word: Str, rival: Str) -> Bool { first_difference(word, rival) is none }
+
+// Returns the place in each word where they first look different. It passes over what takes no
+// room, and over one control character against another.
+fn first_difference(word: Str, rival: Str) -> (Size, Size)? {
+  var at: Size = 0, rival_at: Size = 0
+  while at < word.size or rival_at < rival.size {
+    common = word[at..].common_prefix(rival[rival_at..]).size
+    same = min(
+      unicode.grapheme_start(word[at..], common),
+      unicode.grapheme_start(rival[rival_at..], common),
+    )
+    at += same
+    rival_at += same
+
+    (own, other) = (first_grapheme(word[at..]), first_grapheme(rival[rival_at..]))
+    if is_invisible(own) {
+      at += own.size
+    } else if is_invisible(other) {
+      rival_at += other.size
+    } else if printable(own) == printable(other) {
+      at += own.size
+      rival_at += other.size
+    } else {
+      return (at, rival_at)
+    }
+  }
+
+  none
+}
+
+fn first_grapheme(text: Str) -> Str { unicode.graphemes(text).first() else "" }
+
+fn is_invisible(grapheme: Str) -> Bool {
+  not grapheme.is_empty() and tui.display_width(printable(grapheme)) == 0
 }
 
 // Returns the whole word if it fits, and otherwise the part around its first difference.
 pub fn Excerpt.within(self, columns: Size) -> Text {
-  if @width <= columns { return @whole }
+  if @width <= columns { return @shared + @rest }
 
   // An ending that leaves a little room for what leads up to it is kept whole.
   rest_columns = if @rest_width + min_columns / 2 <= columns { @rest_width } else { columns / 2 }

@@ -2,7 +2,7 @@
 import extra/term_ui as ui
 import extra/tui { Run }
 import ./app { App }
-import ./cells { TableRow, cell, muted, strong, template_name }
+import ./cells { TableRow, Word, cell, muted, strong, template_name }
 import ./grouping { Candidate }
 import ./log
 import ./sentence { Sentence }
@@ -19,13 +19,13 @@ pub fn show(app: App) {
   })
 }
 
-fn word_cell(app: App, word: Str) -> Run {
-  if app.grouping.rules.protected.has(word) { return cell(word, cells.protected) }
-  cell(word, if log.is_number(word) { cells.number } else { strong })
+fn styled(app: App, text: Str) -> Word {
+  if app.grouping.rules.protected.has(text) { return Word { text, style: cells.protected } }
+  Word { text, style: if log.is_number(text) { cells.number } else { strong } }
 }
 
 fn line_row(app: App) -> TableRow {
-  words = app.grouping.words(app.line).map(word => word_cell(app, word))
+  words = app.grouping.words(app.line).map(word => styled(app, word))
   TableRow { lead: cell("this line", muted), words }
 }
 
@@ -47,7 +47,7 @@ fn split_step(app: App, max_words: Size) {
 
   var runs = List<Run>()
   for word in words.first_items(max_words) {
-    runs.append([cell("[", muted), word_cell(app, word), cell("] ", muted)])
+    runs.append([cell("[", muted), styled(app, word).cell(), cell("] ", muted)])
   }
 
   ui.label("")
@@ -91,13 +91,15 @@ fn candidate_row(app: App, candidate: Candidate) -> TableRow {
   }
 
   slots = app.grouping.templates[candidate.template].slots
-  var words = List<Run>()
+  var words = List<Word>()
   for position, word in app.grouping.words(app.line) {
-    words.push(cell(slots[position].text(app.line), match slots[position].compare(word, app.line) {
+    word_style = match slots[position].compare(word, app.line) {
       :same => cells.matching
       :different => cells.differing
       :numbers => muted
-    }))
+    }
+
+    words.push(Word { text: slots[position].text(app.line), style: word_style })
   }
 
   if candidate.conflict is some(position) { words[position].style = cells.protected }
@@ -134,8 +136,10 @@ fn place_step(app: App, columns: Size, rows: Size) {
 
 // The line's template at that moment, with whatever this line changes in it underlined.
 fn home_row(app: App, lead: Str, lines_read: Size) -> TableRow {
+  from app
+
   words = app.grouping.templates[app.home()].slots.map(slot => {
-    var shown = cells.slot_cell(slot, lines_read, app.grouping.rules.protected)
+    var shown = cells.slot_word(slot, lines_read, app.grouping.rules.protected)
     shown.style.underline = slot.form(app.line) != slot.form(app.line + 1)
     shown
   })

@@ -1,6 +1,5 @@
 // The lower panel, which lists the templates as they are at this step, and describes the chosen
 // word.
-import printf
 import extra/term_ui as ui
 import extra/tui { Run, Style }
 import ./app { App }
@@ -29,9 +28,8 @@ fn template_row(app: App, id: Size, columns: Size) -> List<Run> {
   // The row is laid out from the template's words as they were at this step.
   claim before cells.row(words, _, _) {
     slots = app.grouping.templates[id].slots
-    words.size == slots.size and every position, slot in slots {
-      words[position].text == printf.replace_control_chars(slot.text(app.lines_read()))
-    }
+    words.size == slots.size
+      and every position, slot in slots { words[position].text == slot.text(app.lines_read()) }
   }
 
   template = app.grouping.templates[id]
@@ -45,7 +43,7 @@ fn template_row(app: App, id: Size, columns: Size) -> List<Run> {
   )
 
   var words =
-    template.slots.map(slot => cells.slot_cell(slot, lines_read, app.grouping.rules.protected))
+    template.slots.map(slot => cells.slot_word(slot, lines_read, app.grouping.rules.protected))
   if is_selected and not words.is_empty() { words[app.position].style.reverse = true }
   room = columns - tui.display_width(lead.text) - 1  // The list may draw a scrollbar.
   [lead] + cells.row(words, if is_selected { app.position } else { 0 }, room)
