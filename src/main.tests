@@ -71,6 +71,18 @@ test "it warns of each such word, once" {
   expect Stdout.out.contains("No line has “fail” or “stall” as a whole word.")
 }
 
+test "it names more such words than fit a row" {
+  words = ["succeeded", "timeout", "refused", "denied", "rejected", "aborted", "crashed"]
+  for word in words { Env.arguments.append(["-p", "{word}"]) }
+  expect run_with_keys("q") == 0
+  expect words.filter(word => not Stdout.out.contains("“{word}”")).is_empty()
+}
+
+test "it says why a save failed, after a long path too" {
+  Env.arguments = ["jobs.log", "--out", "{"reports/".repeat(9)}jobs.json"]
+  expect run_with_keys("sq") == 0 and Stdout.out.contains("no such file or folder")
+}
+
 test "it refuses a phrase to protect, and a threshold that isn't a percentage" {
   Env.arguments = ["jobs.log", each("--protect=has failed", "--protect=", "--threshold=101")]
   expect main() == 2
