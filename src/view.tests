@@ -3,8 +3,8 @@ import random
 import system { FakeDisk }
 import ./grouping
 import ./helpers {
-  Line, Word, app_for, backup_log, billing_log, failed_class, job_log, line_text, nightly_log,
-  succeeded_class,
+  Line, Word, app_for, backup_log, billing_log, failed_class, job_app, job_log, line_text,
+  nightly_log, succeeded_class,
 }
 
 with Fs, Disk, FileInfo, FileControl = FakeDisk.new()
@@ -231,6 +231,23 @@ test "a notice and a reason name a long word whole" {
   expect screen.contains("T1 scored 80%, but “{succeeded_class}” is protected.")
   expect screen_after(".{right.repeat(4)}", billing_log())
     .contains("Every line here has “{succeeded_class}”.")
+}
+
+test "a notice of up to four rows is shown whole, above the keys" (seed: u64) {
+  var rng = random.new(seed), notice = Sentence("Notice"), columns = 80 + rng.below(80)
+  loop {
+    word = filler(edit rng) + "s"
+    longer = if rng.below(2) == 0 { notice.add(" {word}") } else { notice.add(" ").quote(word) }
+
+    // A row can lose a column to its margin, and one where a wide letter doesn't fit.
+    if tui.display_width(longer.whole()) > 4 * (columns - 2) { break }
+    notice = longer
+  }
+
+  var app = job_app(), session = ui.Session.new((columns, 24 + rng.below(20)))
+  app.notice = notice
+  shown = render(edit session, edit app).text().words().list().join("")
+  expect shown.contains("╯{notice.whole().replace(" ", "")}spacestep")
 }
 
 test "the arrows reach the losses that the ▲ sentence has no room for" {
