@@ -33,7 +33,9 @@ None.
 - After `p` on a `<*>` that replaced `<#>`, the choice moves to the protected word in its new
   template, so a second `p` undoes it.
 - A protection applies to the whole log, in every position. Templates are renumbered by a replay.
-- `--protect` takes one word at a time. The first screen names each one that no line has.
+- `--protect` takes one word at a time. The first step's screen names each one that no line has.
+- A notice takes the rows that it needs from the list of templates, until the next key. Its words
+  are shortened if it needs more than four.
 - A template's examples are its first line, its last, and each line that changed a position's form.
 - A saved wildcard's `at_line` made it as it's finished, and `replaced` is the first line's word.
 - A word is shortened only if it has no room, or has more than 8,000 bytes. In the tables, the ▲

@@ -12,6 +12,9 @@ import ./template_view
 const threshold_step = 5
 const time_per_step = 250ms
 
+// A notice's words are shortened only if it would take more rows than this.
+const notice_rows = 4
+
 // A list would otherwise restyle its whole selected row, and hide which word is chosen.
 pub const theme = ui.Theme { focus: Style {}, selection: Style {}, inactive_selection: Style {} }
 
@@ -76,14 +79,15 @@ fn header(app: App) {
   ui.styled_text(runs, wraps: false)
 }
 
+// A notice that needs more than a row takes them from the list of templates.
 fn status_line(app: App) {
-  ui.with_size(height: :fixed(1), (columns, _) => {
+  ui.with_size(height: :fit, (columns, _) => {
     room = max(columns - 1, 0)
     if app.notice.is_empty() {
       return ui.label(" {template_view.describe_chosen_word(app).line(room)}")
     }
 
-    ui.label(" {app.notice.line(room)}", style: cells.strong)
+    for row in app.notice.paragraph(room, notice_rows) { ui.label(" {row}", style: cells.strong) }
   })
 }
 
