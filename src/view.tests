@@ -225,6 +225,13 @@ test "words that have no room still show where they first differ" {
   expect sentence.contains("xok") and sentence.contains("xno")
 }
 
+test "squeezed words show where they differ, in a script with wide letters too" {
+  start = "the job has ended {"x".repeat(34)}"
+  screen = screen_after("n", "{start}ok 2027/users/स्त्री/photos\n{start}no 2027/users/क्ष्मी/photos")
+  expect row_with(screen, "T1 was").contains("स्त्री")
+    and row_with(screen, "this line").contains("क्ष्मी")
+}
+
 test "a notice and a reason name a long word whole" {
   screen = screen_after("np", billing_log(), (90, 24))
   expect screen.contains("Replayed with “{succeeded_class}” protected.")
