@@ -28,6 +28,8 @@ table Piece | text: Str {
   family    | "👨\u{200d}👩\u{200d}👧"
   heart     | "❤\u{fe0f}"
   flag      | "🇳🇴"
+  cluster   | "स्त्री"
+  longest   | "र्त्स्न्या"
 }
 
 test "two words that are both shortened fit, and never look the same" (
@@ -42,4 +44,13 @@ test "two words that are both shortened fit, and never look the same" (
   expect tui.display_width(short_a) <= columns and tui.display_width(short_b) <= columns
   expect (short_a == short_b) == (a == b)
   expect (short_a == a) == (tui.display_width(a) <= columns)
+}
+
+test "the letter that differs stays in view, whatever its width" {
+  (own, other, columns) = (each(Piece.all).text, each(Piece.all).text, each(min_columns..12))
+  if own.starts_with("x") and other.starts_with("x") or own == other { return }
+
+  short = Excerpt("/long/start/{own}/long/end", "/long/start/{other}/long/end").within(columns)
+  expect short.contains(unicode.graphemes(own).first() else panic("a piece isn't empty"))
+  expect tui.display_width(short) <= columns
 }
