@@ -3,7 +3,7 @@ import printf
 import unicode
 import extra/tui
 
-// With this many columns, there's room for the first difference between two ellipses.
+// With this many columns, there's room for a letter of up to six between two ellipses.
 pub const min_columns = 8
 
 // No more of a text than this is cleaned or measured, on either side of the place that matters in
@@ -29,15 +29,22 @@ pub type Excerpt {
   // The wider of the two words' rests. Both words are cut by this, so both keep the same part of
   // what they share. Otherwise a run of x's could look the same as a longer one.
   rest_width: Size,
+  // The wider of the two letters that differ. In some scripts, one takes several columns.
+  letter_width: Size,
 }
 
 // With no rival, or one that looks the same, it's the start of the word that's kept.
 pub fn Excerpt.new(word: Str, rival: Str = "") -> Excerpt {
   (at, rival_at) = first_difference(word, rival) else (0, 0)
   (shared, rest) = (printable_end(word[..at]), printable(word[at..]))
+  rival_rest = printable(rival[rival_at..])
   Excerpt {
     width: tui.display_width(shared + rest),
-    rest_width: max(tui.display_width(rest), tui.display_width(printable(rival[rival_at..]))),
+    rest_width: max(tui.display_width(rest), tui.display_width(rival_rest)),
+    letter_width: max(
+      tui.display_width(first_grapheme(rest)),
+      tui.display_width(first_grapheme(rival_rest)),
+    ),
     shared,
     rest,
   }
@@ -85,7 +92,12 @@ pub fn Excerpt.within(self, columns: Size) -> Text {
   if @width <= columns { return @shared + @rest }
 
   // An ending that leaves a little room for what leads up to it is kept whole.
-  rest_columns = if @rest_width + min_columns / 2 <= columns { @rest_width } else { columns / 2 }
+  rest_columns = if @rest_width + min_columns / 2 <= columns {
+    @rest_width
+  } else {
+    max(columns / 2, min(@letter_width + 1, columns - 1))
+  }
+
   start = keep_end(@shared, columns - rest_columns)
   start + tui.truncate(@rest, columns - tui.display_width(start))
 }
