@@ -1,7 +1,17 @@
 # Notes
 
 ## Open questions about the spec
-None.
+- Should a word with a digit always be a number? Today it is, so an outcome that shares a word with
+  a digit merges into `<#>`, and `n` doesn't stop there. That's so of `status=200` and `status=500`,
+  of `OK` and `FAILED` in color codes, and of JSON lines with no spaces, which all share one
+  template. Color codes could be dropped, and lines split at `=`, `,` and `:` too.
+- Should a byte order mark in the middle of a log be dropped? Today it's part of a word, so where
+  two logs were joined, the screen can say that “INFO” was lost to “INFO”.
+- Should a UTF-16 log be decoded, or refused? Today it's read byte by byte. Its words are full of
+  �, `--protect` matches none of them, and a last byte can count as one more line.
+- Must a log with tens of thousands of templates be quick? Today each line is scored against every
+  template of its length, so 40,000 lines like `login NAME` take 15 seconds at each replay. An
+  index of words could avoid that, but the choice of the best template would need a new proof.
 
 ## Rules that must always hold
 1. Every line belongs to exactly one template.
@@ -48,10 +58,11 @@ None.
 - The list that `w` opens widens for long words. One that still has no room shows where it differs
   from the most similar word near it.
 - A log's own `<*>` or `<#>` is an ordinary word. The saved `wildcards` list tells them apart.
-- A save asks before it replaces a file, unless that holds just what this session last saved. `q` asks
-  if the rules have changed since the last save, but Ctrl-C doesn't.
+- A save asks before it replaces a file, unless that holds just what this session last saved. `q`
+  asks if the rules have changed since the last save, but Ctrl-C doesn't.
 - While a large log is being grouped, only `+`, `-`, `q` and Escape work. Escape undoes the change.
 - A byte that isn't UTF-8 is read as `\xNN`. The digits in `\x80` to `\xff` don't make a word a
   number, even where the log spells those out itself.
 - A control character is shown as �, and saved as it was.
+- The keys come from standard input, so a log can't be piped there. `<(zcat FILE)` works as LOG.
 - An empty log is refused. The log is read once, so lines that are added later aren't seen.
