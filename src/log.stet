@@ -44,13 +44,23 @@ fn is_escape_at(word: [u8], at: Int) -> Bool {
     and word[at + 3] is '0'..='9' | 'a'..='f'
 }
 
-// An escape stands for a letter or a sign of some other encoding, so its digits aren't the word's.
-fn is_own_digit(word: [u8], at: Size) -> Bool {
-  word[at].is_digit() and not is_escape_at(word, at - 2) and not is_escape_at(word, at - 3)
+spec fn is_hex(byte: u8) -> Bool { '0' <= byte <= '9' or 'a' <= byte <= 'f' }
+
+spec fn spells_escape(word: [u8], at: Int) -> Bool {
+  0 <= at
+    and at + 4 <= word.size
+    and word[at] == '\\'
+    and word[at + 1] == 'x'
+    and is_hex(word[at + 2])
+    and word[at + 2] >= '8'
+    and is_hex(word[at + 3])
 }
 
+// An escape stands for a letter or a sign of some other encoding, so its digits aren't the word's.
 pub spec fn has_digit(word: [u8]) -> Bool {
-  any at in 0..word.size { is_own_digit(word, at) }
+  any at in 0..word.size {
+    '0' <= word[at] <= '9' and not spells_escape(word, at - 2) and not spells_escape(word, at - 3)
+  }
 }
 
 pub spec fn is_word(word: [u8]) -> Bool {
@@ -78,7 +88,9 @@ fn find_own_digit(word: [u8]) -> Bool {
   claim result == has_digit(word)
 
   for at in 0..word.size {
-    if is_own_digit(word, at) { return true }
+    if word[at].is_digit() and not is_escape_at(word, at - 2) and not is_escape_at(word, at - 3) {
+      return true
+    }
   }
 
   false
