@@ -4,6 +4,7 @@ import json
 import sockets { FakeSignals }
 import system { FakeDisk, FakeEnv, FakeLog, FakeStdin, FakeStdout }
 import unix { FakeTerminal }
+import extra/tui
 import ./helpers { Line, backup_log, grouped, job_log, line_text, nightly_log }
 import ./report
 
@@ -232,4 +233,50 @@ test "a save that fails says so, and doesn't count as saved" {
   Fs.free_bytes = 0
   expect run_with_keys("npsqy") == 0 and not Fs.files.has("templates.json")
   expect Stdout.out.contains("Not saved") and Stdout.out.contains("Quit without saving?")
+}
+
+// What the terminal showed just before the program put it back.
+fn last_screen() -> Text {
+  var screen = tui.Pane.new(80, 24, 0)
+  (drawn, _) = Stdout.out.cut_last_bytes("\x1b[?1049l")
+  _ = screen.push(drawn)
+  screen.frame(0).text()
+}
+
+fn example_texts(entry: report.Entry) -> List<Text> {
+  entry.examples.map(example => copy example.text)
+}
+
+test "n stops where a green OK is lost to a red FAILED" {
+  start = "nightly backup of db"
+  saved = saved_after("n", "{start} \x1b[32mOK\x1b[0m\n{start} \x1b[1;31mFAILED\x1b[0m\n")
+  for text in ["Line 2 of 2", "with a score of 80%.", "“OK” was lost to “FAILED”."] {
+    expect last_screen().contains(text)
+  }
+
+  expect saved_templates("templates.json") == ["2 {start} <*>"]
+  expect example_texts(saved.templates[0]) == ["{start} OK", "{start} FAILED"]
+}
+
+test "--protect finds a word in any color" {
+  Env.arguments = ["jobs.log", "--protect", "FAILED"]
+  words = ["\x1b[38:5:2mOK\x1b(B\x1b[m", "\x1b[01;31m\x1b[KFAILED\x1b[m\x1b[K", "FAILED"]
+  _ = saved_after("", words.map(word => "nightly backup of db {word}\n").join(""))
+  expect not Stdout.out.contains("No line has")
+  expect saved_templates("templates.json")
+    == ["1 nightly backup of db OK", "2 nightly backup of db FAILED"]
+}
+
+test "a color code doesn't separate words, and a line of only codes is blank" {
+  saved = saved_after("", "[\x1b[32mok\x1b[0m] done\n\x1b[0m\n[ok] done\n\x1b[0m")
+  expect saved.lines_read == 4 and saved_templates("templates.json") == ["2 [ok] done", "2 "]
+  expect saved.templates.map(entry => entry.examples.map(example => example.line))
+    == [[1, 3], [2, 4]]
+}
+
+test "an unfinished code, a spelled-out one and any other escape all stay" {
+  lines = ["job \x1b[31", `job \033[31m x`, "job \x1b[2J x y"]
+  saved = saved_after("", lines.join("\n"))
+  expect saved.templates.size == 3
+  for index, line in lines { expect example_texts(saved.templates[index]) == [line] }
 }
