@@ -17,6 +17,79 @@ test "no line is lost, whatever its bytes" (bytes: List<u8>) {
   expect read_lines(concat([bytes, "\n"])).size == bytes.count(byte => byte == '\n') + 1
 }
 
+// No piece of text ends in a way that the next could make into a code.
+table Piece   | bytes: [u8]    | is_code: Bool {
+  word        | "OK"           | false
+  space       | " "            | false
+  code_ending | "1;2m"         | false
+  wide_letter | "💾"           | false
+  bad_byte    | [0xe9]         | false
+  lone_return | "\r."          | false
+  spelled_out | `\033[31m`     | false
+  unfinished  | "\x1b[31 "     | false
+  clear       | "\x1b[2J"      | false
+  red         | "\x1b[1;31m"   | true
+  green       | "\x1b[38:5:2m" | true
+  reset       | "\x1b[m"       | true
+  erase       | "\x1b[K"       | true
+  charset     | "\x1b(B"       | true
+}
+
+test "a line loses its codes and nothing else, and keeps its number" (lines: List<List<Piece>>) {
+  ending = each("\n", "\r\n")
+  var log = List<u8>(), expected = List<Text>()
+  for pieces in lines {
+    var text = ""
+    for piece in pieces {
+      log.extend(piece.bytes)
+      if not piece.is_code { text.add(piece.bytes.utf8() else `\xe9`) }
+    }
+
+    log.extend(ending)
+    expected.push(text)
+  }
+
+  expect read_lines(log) == expected
+  if lines.last() is some(last) and not last.is_empty() {
+    expect read_lines(log[..log.size - ending.size]) == expected
+  }
+}
+
+test "one other character in a code makes it text, unless that's a code too" {
+  (before, after, allowed) = each(
+    ("", "[1m", "\x1b"),
+    ("\x1b", "1m", "["),
+    ("\x1b[", "m", "0123456789;:"),
+    ("\x1b[1", "", "mK"),
+    ("", "(B", "\x1b"),
+    ("\x1b", "B", "("),
+    ("\x1b(", "", "B"),
+  )
+
+  for number in 0..256 {
+    byte = u8(number)
+    line = "<{before}{Char(byte)}{after}>"
+    if allowed.has(byte) {
+      expect read_lines(line) == ["<>"]
+    } else if before == "\x1b[" and byte is 'm' | 'K' {
+      expect read_lines(line) == ["<m>"]
+    } else {
+      expect read_lines(line).join("\n") == line
+    }
+  }
+}
+
+test "what's left of a line isn't searched again" {
+  (start, end) = each(("\x1b[3", "1m"), ("\x1b", "[m"), ("\x1b(", "B"), ("\x1b", ""))
+  expect read_lines("{start}\x1b[0m{end}") == [start + end]
+}
+
+test "a code can be anywhere, even inside a letter or between CR and LF" {
+  log = "café ok\r\n\r\n💾\r\r\nend\r".bytes
+  at = each(0..=log.size)
+  expect read_lines(concat([log[..at], "\x1b[K", log[at..]])) == ["café ok", "", "💾\r", "end\r"]
+}
+
 test "words lie between runs of spaces and tabs" {
   expect split("  login\tfailed:  user=ann ") == ["login", "failed:", "user=ann"]
   expect split(" ").is_empty()
