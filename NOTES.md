@@ -1,17 +1,10 @@
 # Notes
 
 ## Open questions about the spec
-- Should a word with a digit always be a number? Today it is, so an outcome that shares a word with
-  a digit merges into `<#>`, and `n` doesn't stop there. That's so of `status=200` and `status=500`,
-  of `OK` and `FAILED` in color codes, and of JSON lines with no spaces, which all share one
-  template. Color codes could be dropped, and lines split at `=`, `,` and `:` too.
 - Should a byte order mark in the middle of a log be dropped? Today it's part of a word, so where
   two logs were joined, the screen can say that “INFO” was lost to “INFO”.
 - Should a UTF-16 log be decoded, or refused? Today it's read byte by byte. Its words are full of
   �, `--protect` matches none of them, and a last byte can count as one more line.
-- Must a log with tens of thousands of templates be quick? Today each line is scored against every
-  template of its length, so 40,000 lines like `login NAME` take 15 seconds at each replay. An
-  index of words could avoid that, but the choice of the best template would need a new proof.
 
 ## Rules that must always hold
 1. Every line belongs to exactly one template.
@@ -26,13 +19,18 @@
 8. Every `<*>` in the finished templates was made by a line at which `n` stops, and that line is
    among its template's saved examples.
 9. The screen never says that a word was lost to one that looks the same because both were shortened.
+10. A log gives the same screens and saved file with or without color codes.
+11. Reading a log drops nothing else from a line, and every line keeps its number.
 
 ## Other rules that a user would notice
 - A word is whatever lies between spaces or tabs, exactly as it's spelled. So protecting `failed`
   doesn't protect `failed:`, `Failed` or `status=failed`.
 - A form feed or a lone carriage return separates words too. A byte order mark at the start of the
   log is dropped.
-- A blank line is a line. Blank lines are counted, and share a template with no words.
+- A color code doesn't separate anything: not words, nor a letter's bytes, nor the CR and LF that
+  end a line. What's left of a line isn't searched again.
+- A blank line is a line. Blank lines are counted, and share a template with no words. A line of only
+  color codes is blank, even a last one with no ending.
 - Scores are rounded down to a whole percent, and the oldest template wins a tie.
 - A line that's barred from its best template goes to the next best that reaches the threshold.
 - A wildcard earns no points. A line with nothing to compare, since it's all numbers, scores 100%.

@@ -1,16 +1,42 @@
 // Turns the bytes of a log into lines, and a line into words.
+import ./codes
 
 // Returns every line, including the blank ones.
 pub fn read_lines(bytes: [u8]) -> List<Text> {
-  // Nothing is cut from a line or changed in it. std's `lines` drops only the line endings, and a
-  // byte order mark.
-  claim if bytes.utf8() is some(whole) { result == whole.lines() }
+  claim if bytes.utf8() is some(whole) { are_lines_of(result, whole) }
 
-  if bytes.utf8() is some(text) { return owned_lines(text) }
-  owned_lines(escape_invalid_bytes(bytes))
+  log = bytes.strip_prefix("\u{feff}") else bytes
+  var lines = List<Text>(), start = 0
+  for line in log.lines() {
+    has_bare_lf = log.get(start + line.size) == '\n'
+    lines.push(read_line(line, has_bare_lf))
+    start += line.size + if has_bare_lf { "\n".size } else { "\r\n".size }
+  }
+
+  lines
 }
 
-fn owned_lines(text: Str) -> List<Text> { text.lines().map(line => copy line) }
+// Every line keeps its number. std's `lines` drops only the line endings, and a byte order mark at
+// the start.
+spec fn are_lines_of(lines: [Text], whole: Str) -> Bool {
+  lines.size == whole.lines().size
+    and every index, line in whole.lines() { is_read_as(line, lines[index]) }
+}
+
+// Nothing but codes is cut from a line or changed in it, apart from the CR of a line ending that
+// they had split.
+spec fn is_read_as(line: [u8], text: [u8]) -> Bool {
+  plain = codes.outside_codes(line, line.size)
+  text == plain or (plain.size < line.size and text + ['\r'] == plain)
+}
+
+fn read_line(line: [u8], has_bare_lf: Bool) -> Text {
+  var plain = codes.strip(line)
+
+  // CR LF ends a line even with codes between the two.
+  if has_bare_lf and plain.size < line.size and plain.last() == '\r' { _ = plain.pop() }
+  if plain.utf8() is some(text) { text } else { escape_invalid_bytes(plain) }
+}
 
 // Writes each byte that isn't UTF-8 as \xNN. One replacement character for them all would make
 // different words look the same.

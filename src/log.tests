@@ -109,7 +109,7 @@ test "a log's own escape counts as the byte that it spells" {
 test "whatever its bytes, a word is a number just if the log has a digit in it" (bytes: List<u8>) {
   line = concat(["a ", bytes.filter(byte => byte is not '\n' | '\\')])
   expect split(read_lines(line)[0]).map(is_number)
-    == line.words().map(word => word.any(byte => byte.is_digit()))
+    == codes.strip(line).words().map(word => word.any(byte => byte.is_digit()))
 }
 
 test "no byte's escape is a number, or hides a digit beside it" {

@@ -1,0 +1,56 @@
+// Drops the codes that a log has for a terminal's sake, which are no part of its words.
+
+const escape: u8 = 0x1b
+const parameters = ascii_set("0123456789;:")
+
+// The bytes in start..end are ESC [, any digits, ; and :, and then m or K. Or they're ESC (B.
+spec fn is_code(line: [u8], start: Int, end: Int) -> Bool {
+  if start < 0 or end < start + 3 or end > line.size { return false }
+  if line[start] == 0x1b and line[start + 1] == '[' {
+    line[end - 1] is 'm' | 'K'
+      and every at in start + 2..end - 1 { line[at] is '0'..='9' | ';' | ':' }
+  } else {
+    end == start + 3 and (line[start], line[start + 1], line[start + 2]) is (0x1b, '(', 'B')
+  }
+}
+
+spec fn is_in_code(line: [u8], at: Int) -> Bool {
+  any start in 0..=at {
+    any end in at + 1..=line.size { is_code(line, start, end) }
+  }
+}
+
+// The bytes before `end` that aren't in any code, in order.
+pub spec fn outside_codes(line: [u8], end: Int) -> [u8] {
+  if end <= 0 or end > line.size { return [] }
+  outside_codes(line, end - 1) + if is_in_code(line, end - 1) { [] } else { [line[end - 1]] }
+}
+
+// What's left isn't searched again, so it may spell another code.
+pub fn strip(line: [u8]) -> List<u8> {
+  claim result == outside_codes(line, line.size)
+
+  if not line.has(escape) { return line }
+
+  var plain = List<u8>(), at = 0
+  plain.reserve(line.size)
+  while at < line.size {
+    if code_end(line, at) is some(end) {
+      at = end
+    } else {
+      plain.push(line[at])
+      at += 1
+    }
+  }
+
+  plain
+}
+
+// Returns none unless a code starts here.
+fn code_end(line: [u8], start: Size) -> Size? {
+  rest = line[start..]
+  if rest.starts_with("\x1b(B") { return start + 3 }
+  if not rest.starts_with("\x1b[") { return none }
+  last = line.skip(start + 2, parameters)
+  if line.get(last) is some('m' | 'K') { last + 1 } else { none }
+}
