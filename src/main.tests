@@ -280,3 +280,11 @@ test "an unfinished code, a spelled-out one and any other escape all stay" {
   expect saved.templates.size == 3
   for index, line in lines { expect example_texts(saved.templates[index]) == [line] }
 }
+
+test "two joined logs lose no word to a byte order mark" {
+  line = "INFO backup of db ok"
+  saved = saved_after("n", "\u{feff}{line}\n".repeat(2))
+  expect saved_templates("templates.json") == ["2 {line}"]
+  expect saved.templates[0].wildcards.is_empty() and Stdout.out.contains("No later line")
+  expect example_texts(saved.templates[0]) == [line, line]
+}
