@@ -18,21 +18,23 @@ test "no line is lost, whatever its bytes" (bytes: List<u8>) {
 }
 
 // No piece of text ends in a way that the next could make into a code.
-table Piece   | bytes: [u8]    | is_code: Bool {
-  word        | "OK"           | false
-  space       | " "            | false
-  code_ending | "1;2m"         | false
-  wide_letter | "💾"           | false
-  bad_byte    | [0xe9]         | false
-  lone_return | "\r."          | false
-  spelled_out | `\033[31m`     | false
-  unfinished  | "\x1b[31 "     | false
-  clear       | "\x1b[2J"      | false
-  red         | "\x1b[1;31m"   | true
-  green       | "\x1b[38:5:2m" | true
-  reset       | "\x1b[m"       | true
-  erase       | "\x1b[K"       | true
-  charset     | "\x1b(B"       | true
+table Piece   | bytes: [u8]                | is_code: Bool {
+  word        | "OK"                       | false
+  space       | " "                        | false
+  code_ending | "1;2m"                     | false
+  wide_letter | "💾"                       | false
+  bad_byte    | [0xe9]                     | false
+  lone_return | "\r."                      | false
+  spelled_out | `\033[31m`                 | false
+  unfinished  | "\x1b[31 "                 | false
+  clear       | "\x1b[2J"                  | false
+  like_marks  | "\u{fefe}\u{fffe}\u{200b}" | false
+  red         | "\x1b[1;31m"               | true
+  green       | "\x1b[38:5:2m"             | true
+  reset       | "\x1b[m"                   | true
+  erase       | "\x1b[K"                   | true
+  charset     | "\x1b(B"                   | true
+  mark        | "\u{feff}"                 | true
 }
 
 test "a line loses its codes and nothing else, and keeps its number" (lines: List<List<Piece>>) {
@@ -81,13 +83,20 @@ test "one other character in a code makes it text, unless that's a code too" {
 
 test "what's left of a line isn't searched again" {
   (start, end) = each(("\x1b[3", "1m"), ("\x1b", "[m"), ("\x1b(", "B"), ("\x1b", ""))
-  expect read_lines("{start}\x1b[0m{end}") == [start + end]
+  code = each("\x1b[0m", "\u{feff}")
+  expect read_lines("{start}{code}{end}") == [start + end]
 }
 
 test "a code can be anywhere, even inside a letter or between CR and LF" {
   log = "café ok\r\n\r\n💾\r\r\nend\r".bytes
-  at = each(0..=log.size)
-  expect read_lines(concat([log[..at], "\x1b[K", log[at..]])) == ["café ok", "", "💾\r", "end\r"]
+  (at, code) = (each(0..=log.size), each("\x1b[K", "\u{feff}"))
+  expect read_lines(concat([log[..at], code, log[at..]])) == ["café ok", "", "💾\r", "end\r"]
+}
+
+test "a mark alone is a blank line, unless it's the whole log" {
+  expect read_lines("a\n\u{feff}") == ["a", ""]
+  expect read_lines("\u{feff}\u{feff}") == [""]
+  expect read_lines("\u{feff}").is_empty()
 }
 
 test "words lie between runs of spaces and tabs" {
