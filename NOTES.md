@@ -1,8 +1,6 @@
 # Notes
 
 ## Open questions about the spec
-- Should a byte order mark in the middle of a log be dropped? Today it's part of a word, so where
-  two logs were joined, the screen can say that “INFO” was lost to “INFO”.
 - Should a UTF-16 log be decoded, or refused? Today it's read byte by byte. Its words are full of
   �, `--protect` matches none of them, and a last byte can count as one more line.
 
@@ -19,18 +17,18 @@
 8. Every `<*>` in the finished templates was made by a line at which `n` stops, and that line is
    among its template's saved examples.
 9. The screen never says that a word was lost to one that looks the same because both were shortened.
-10. A log gives the same screens and saved file with or without color codes.
+10. A log gives the same screens and saved file with or without color codes and byte order marks.
 11. Reading a log drops nothing else from a line, and every line keeps its number.
 
 ## Other rules that a user would notice
 - A word is whatever lies between spaces or tabs, exactly as it's spelled. So protecting `failed`
   doesn't protect `failed:`, `Failed` or `status=failed`.
-- A form feed or a lone carriage return separates words too. A byte order mark at the start of the
-  log is dropped.
+- A form feed or a lone carriage return separates words too.
 - A color code doesn't separate anything: not words, nor a letter's bytes, nor the CR and LF that
   end a line. What's left of a line isn't searched again.
 - A blank line is a line. Blank lines are counted, and share a template with no words. A line of only
   color codes is blank, even a last one with no ending.
+- A byte order mark is dropped just as a color code is, but a log of one mark alone is empty.
 - Scores are rounded down to a whole percent, and the oldest template wins a tie.
 - A line that's barred from its best template goes to the next best that reaches the threshold.
 - A wildcard earns no points. A line with nothing to compare, since it's all numbers, scores 100%.

@@ -1,16 +1,20 @@
-// Drops the codes that a log has for a terminal's sake, which are no part of its words.
+// Drops a line's color codes and byte order marks, which are no part of its words. Both are called
+// codes here.
 
+pub const byte_order_mark = "\u{feff}"
 const escape: u8 = 0x1b
 const parameters = ascii_set("0123456789;:")
 
-// The bytes in start..end are ESC [, any digits, ; and :, and then m or K. Or they're ESC (B.
+// The bytes in start..end are ESC [, any digits, ; and :, and then m or K. Or they're ESC (B,
+// or U+FEFF.
 spec fn is_code(line: [u8], start: Int, end: Int) -> Bool {
   if start < 0 or end < start + 3 or end > line.size { return false }
   if line[start] == 0x1b and line[start + 1] == '[' {
     line[end - 1] is 'm' | 'K'
       and every at in start + 2..end - 1 { line[at] is '0'..='9' | ';' | ':' }
   } else {
-    end == start + 3 and (line[start], line[start + 1], line[start + 2]) is (0x1b, '(', 'B')
+    end == start + 3
+      and (line[start], line[start + 1], line[start + 2]) is (0x1b, '(', 'B') | (0xef, 0xbb, 0xbf)
   }
 }
 
@@ -30,7 +34,7 @@ pub spec fn outside_codes(line: [u8], end: Int) -> [u8] {
 pub fn strip(line: [u8]) -> List<u8> {
   claim result == outside_codes(line, line.size)
 
-  if not line.has(escape) { return line }
+  if not line.has(escape) and not line.has(byte_order_mark[0]) { return line }
 
   var plain = List<u8>(), at = 0
   plain.reserve(line.size)
@@ -49,7 +53,7 @@ pub fn strip(line: [u8]) -> List<u8> {
 // Returns none unless a code starts here.
 fn code_end(line: [u8], start: Size) -> Size? {
   rest = line[start..]
-  if rest.starts_with("\x1b(B") { return start + 3 }
+  if rest.starts_with("\x1b(B") or rest.starts_with(byte_order_mark) { return start + 3 }
   if not rest.starts_with("\x1b[") { return none }
   last = line.skip(start + 2, parameters)
   if line.get(last) is some('m' | 'K') { last + 1 } else { none }

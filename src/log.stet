@@ -5,7 +5,8 @@ import ./codes
 pub fn read_lines(bytes: [u8]) -> List<Text> {
   claim if bytes.utf8() is some(whole) { are_lines_of(result, whole) }
 
-  log = bytes.strip_prefix("\u{feff}") else bytes
+  // A log of nothing but its byte order mark has no lines.
+  log = bytes.strip_prefix(codes.byte_order_mark) else bytes
   var lines = List<Text>(), start = 0
   for line in log.lines() {
     has_bare_lf = log.get(start + line.size) == '\n'
