@@ -58,3 +58,13 @@ pub const failed_class = "com.example.billing.events.PaymentFailed"
 pub fn billing_log() -> Text {
   "INFO worker emitted event {succeeded_class}\nINFO worker emitted event {failed_class}"
 }
+
+// The bytes of a UTF-16 file, with its byte order mark.
+pub fn utf16_file(units: [u16], is_big_endian: Bool) -> List<u8> {
+  var bytes = List<u8>()
+  for unit in [u16(0xfeff)] + units {
+    if is_big_endian { bytes.put_be16(unit) } else { bytes.put_le16(unit) }
+  }
+
+  bytes
+}

@@ -5,7 +5,7 @@ import sockets { FakeSignals }
 import system { FakeDisk, FakeEnv, FakeLog, FakeStdin, FakeStdout }
 import unix { FakeTerminal }
 import extra/tui
-import ./helpers { Line, backup_log, grouped, job_log, line_text, nightly_log }
+import ./helpers { Line, backup_log, grouped, job_log, line_text, nightly_log, utf16_file }
 import ./report
 
 fn disk_with_log() -> FakeDisk {
@@ -111,8 +111,8 @@ test "s saves the whole log's templates from any line, and again after a change"
     == ["3 job <#> has passed", "1 disk is full", "2 job <#> has <*>"]
 }
 
-fn saved_after(keys: Str, text: Str) -> report.Report {
-  Fs.files["jobs.log"] = copy text.bytes
+fn saved_after(keys: Str, contents: [u8]) -> report.Report {
+  Fs.files["jobs.log"] = copy contents
   expect run_with_keys("{keys}sq") == 0
   json.decode<report.Report>(Fs.files["templates.json"])
 }
@@ -287,4 +287,36 @@ test "two joined logs lose no word to a byte order mark" {
   expect saved_templates("templates.json") == ["2 {line}"]
   expect saved.templates[0].wildcards.is_empty() and Stdout.out.contains("No later line")
   expect example_texts(saved.templates[0]) == [line, line]
+}
+
+fn utf16_log(is_big_endian: Bool) -> List<u8> {
+  text = "backup 💾 café ok\r\nbackup 💾 café \x1b[31mfailed\x1b[0m\r\n"
+  utf16_file(text.to_utf16(), is_big_endian)
+}
+
+test "n stops at a lost word in a UTF-16 log" {
+  expect saved_after("n", utf16_log(each(false, true))).lines_read == 2
+  for text in ["Line 2 of 2", "with a score of 75%.", "“ok” was lost to “failed”."] {
+    expect last_screen().contains(text)
+  }
+}
+
+test "a colored UTF-16 log is saved just as the plain one in UTF-8 is" {
+  Env.arguments = ["jobs.log", "--protect", "failed"]
+  expect saved_after("", utf16_log(each(false, true))).templates.size == 2
+  from_utf16 = Fs.files.swap_remove("templates.json")
+  _ = saved_after("", "backup 💾 café ok\r\nbackup 💾 café failed\r\n")
+  expect Fs.files.get("templates.json") == from_utf16
+}
+
+test "it refuses UTF-16 with an odd number of bytes, or half a surrogate pair" {
+  whole = utf16_log(each(false, true))
+  half_pair: List<u8> = [0xff, 0xfe, 0x3d, 0xd8, 0x0a, 0x00]
+  Fs.files["jobs.log"] = each(copy whole[..whole.size - 1], half_pair)
+  expect run_with_keys("q") == 1 and Log.lines.any(line => line.contains("UTF-16"))
+}
+
+test "a UTF-16 log of only its mark has no lines" {
+  Fs.files["jobs.log"] = utf16_file([], each(false, true))
+  expect run_with_keys("q") == 1 and Log.lines.any(line => line.contains("the log has no lines"))
 }
