@@ -1,3 +1,5 @@
+import ./helpers { utf16_file }
+
 test "blank lines count, and the last line needs no ending" {
   expect read_lines("a\r\n\nb") == ["a", "", "b"]
   expect read_lines("a\n") == ["a"]
@@ -97,6 +99,34 @@ test "a mark alone is a blank line, unless it's the whole log" {
   expect read_lines("a\n\u{feff}") == ["a", ""]
   expect read_lines("\u{feff}\u{feff}") == [""]
   expect read_lines("\u{feff}").is_empty()
+}
+
+test "any text has the same lines in UTF-16 as in UTF-8" (parts: List<(Text, Piece)>) {
+  ending = each("", "\n", "\r\n")
+  text = parts.map(((other, piece)) => "{other}{piece.bytes.utf8_lossy()}{ending}").join("")
+  expect read_lines(utf16_file(text.to_utf16(), each(false, true))) == read_lines("\u{feff}{text}")
+}
+
+fn is_refused(log: [u8]) -> Bool {
+  _ = read_lines(log) catch _ { return true }
+  false
+}
+
+test "UTF-16 is refused just if it has a byte left over, or a surrogate without its other half" {
+  edges: [u16; 7] = [0x000a, 0xd7ff, 0xd800, 0xdbff, 0xdc00, 0xdfff, 0xe000]
+  (count, is_big_endian) = (each(0..=4), each(false, true))
+  for choice in 0..edges.size.pow(count) {
+    units = List.filled_by(count, at => edges[choice / edges.size.pow(at) % edges.size])
+    log = utf16_file(units, is_big_endian)
+    expect is_refused(log) == (Text.from_utf16(units).to_utf16() != units)
+    expect is_refused(log + [0])
+  }
+}
+
+test "a log is UTF-16 only if it starts with the mark" {
+  expect read_lines("o\x00k\x00\n\x00") == ["o\x00k\x00", "\x00"]
+  expect read_lines(concat(["a\n", [0xff, 0xfe], "b"])) == ["a", `\xff\xfeb`]
+  expect read_lines([0xff]) == [`\xff`] and read_lines([0xfe, 0xfe]) == [`\xfe\xfe`]
 }
 
 test "words lie between runs of spaces and tabs" {
