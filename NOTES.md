@@ -1,8 +1,7 @@
 # Notes
 
 ## Open questions about the spec
-- Should a UTF-16 log be decoded, or refused? Today it's read byte by byte. Its words are full of
-  �, `--protect` matches none of them, and a last byte can count as one more line.
+None.
 
 ## Rules that must always hold
 1. Every line belongs to exactly one template.
@@ -17,7 +16,8 @@
 8. Every `<*>` in the finished templates was made by a line at which `n` stops, and that line is
    among its template's saved examples.
 9. The screen never says that a word was lost to one that looks the same because both were shortened.
-10. A log gives the same screens and saved file with or without color codes and byte order marks.
+10. A log gives the same screens and saved file with or without color codes and byte order marks,
+    in UTF-8 or UTF-16.
 11. Reading a log drops nothing else from a line, and every line keeps its number.
 
 ## Other rules that a user would notice
@@ -57,8 +57,8 @@
 - A save asks before it replaces a file, unless that holds just what this session last saved. `q`
   asks if the rules have changed since the last save, but Ctrl-C doesn't.
 - While a large log is being grouped, only `+`, `-`, `q` and Escape work. Escape undoes the change.
-- A byte that isn't UTF-8 is read as `\xNN`. The digits in `\x80` to `\xff` don't make a word a
-  number, even where the log spells those out itself.
+- Unless the log is UTF-16, a byte that isn't UTF-8 is read as `\xNN`. The digits in `\x80` to `\xff`
+  don't make a word a number, even where the log spells those out itself.
 - A control character is shown as �, and saved as it was.
 - The keys come from standard input, so a log can't be piped there. `<(zcat FILE)` works as LOG.
 - An empty log is refused. The log is read once, so lines that are added later aren't seen.

@@ -1,8 +1,15 @@
 // Turns the bytes of a log into lines, and a line into words.
 import ./codes
+import ./utf16
 
 // Returns every line, including the blank ones.
 pub fn read_lines(bytes: [u8]) -> List<Text> {
+  claim if bytes.utf8() is some(whole) { succeeds and are_lines_of(result, whole) }
+
+  if utf16.has_mark(bytes) { read_utf8(utf16.decode(bytes)) } else { read_utf8(bytes) }
+}
+
+fn read_utf8(bytes: [u8]) -> List<Text> {
   claim if bytes.utf8() is some(whole) { are_lines_of(result, whole) }
 
   // A log of nothing but its byte order mark has no lines.
