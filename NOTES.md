@@ -19,6 +19,8 @@ None.
 10. A log gives the same screens and saved file with or without color codes and byte order marks,
     in UTF-8 or UTF-16.
 11. Reading a log drops nothing else from a line, and every line keeps its number.
+12. Backing out of a question never loses a file or the rules. At “Replace the file?”, only `y`
+    replaces it, and at “Quit without saving?”, only `y` or Ctrl-C drops the unsaved rules.
 
 ## Other rules that a user would notice
 - A word is whatever lies between spaces or tabs, exactly as it's spelled. So protecting `failed`

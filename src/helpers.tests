@@ -37,6 +37,9 @@ pub fn app_for(text: Str) -> App { App.new(log.read_lines(text), Rules {}) }
 
 pub fn job_app() -> App { app_for(job_log) }
 
+// This takes several slices to group, since its lines are so long.
+pub fn large_log() -> Text { job_log.replace("job", "j".repeat(400_000)) }
+
 // Its last position is a number, then <#>, and then <*>.
 pub const backup_log = """
   backup of db finished with 0

@@ -3,8 +3,8 @@ import random
 import system { FakeDisk }
 import ./grouping
 import ./helpers {
-  Line, Word, app_for, backup_log, billing_log, failed_class, job_app, job_log, line_text,
-  nightly_log, succeeded_class,
+  Line, Word, app_for, backup_log, billing_log, failed_class, job_app, job_log, large_log,
+  line_text, nightly_log, succeeded_class,
 }
 
 with Fs, Disk, FileInfo, FileControl = FakeDisk.new()
@@ -379,9 +379,6 @@ test "a run pauses at a word that follows two numbers" {
 }
 
 test "any key pauses a run" { expect after_waiting(each("rr", "rx", "r?"), 9).line == 0 }
-
-// This takes several slices to group, since its lines are so long.
-fn large_log() -> Text { job_log.replace("job", "j".repeat(400_000)) }
 
 fn finish_grouping(edit session: ui.Session, edit app: App) -> Text {
   while app.is_grouping() {

@@ -1,0 +1,102 @@
+// These go through the whole view, since any part of it could take a key from a question.
+import system { FakeDisk }
+import ./app { Dialog }
+import ./helpers { app_for, large_log }
+import ./view
+
+fn disk_with_older_save() -> FakeDisk {
+  var disk = FakeDisk.new()
+  disk.files["templates.json"] = copy "older".bytes
+  disk
+}
+
+with Fs, Disk, FileInfo, FileControl = disk_with_older_save()
+
+const sample_log: Str = embed "../sample.log"
+
+type Program { app: App, session: ui.Session }
+
+fn Program.new(log: Str) -> Program {
+  var app = app_for(log)
+  while app.is_grouping() { app.group_a_slice() }
+  Program { app, session: ui.Session.new((80, 24)) }
+}
+
+fn Program.render(edit self) {
+  _ = @session.render((edit provider) => with ui.View = edit provider {
+    view.show(edit @app, Files("sample.log", "templates.json"))
+  })
+}
+
+fn Program.press(edit self, keys: Str) {
+  @session.send_keys(keys)
+  @render()
+}
+
+fn after_keys(keys: Str, log: Str = sample_log) -> Program {
+  var program = Program(log)
+  program.press(keys)
+  program
+}
+
+test "Escape, q and n close the question about the file, and leave the file alone" {
+  (key, stays_open) =
+    each(("\x1b", false), ("q", false), ("n", false), ("\r", true), (" ", true), ("s", true))
+  program = after_keys("s{key}")
+  expect program.app.dialog == if stays_open { :replace_file } else { none }
+  expect Fs.files["templates.json"] == "older" and not program.session.has_quit()
+}
+
+test "Escape, q and n close the question about quitting, and leave the rules alone" {
+  (key, stays_open) = each(("\x1b", false), ("q", false), ("n", false), ("\r", true), (" ", true))
+  program = after_keys("npq{key}")
+  expect program.app.dialog == if stays_open { :unsaved_rules } else { none }
+  expect program.app.grouping.rules.protected.size == 1 and not program.session.has_quit()
+}
+
+test "Escape from that question doesn't also undo a change that's still being grouped" {
+  program = after_keys("npq\x1b", large_log())
+  expect program.app.is_grouping() and program.app.dialog is none
+  expect program.app.grouping.rules.protected.has("passed") and not program.session.has_quit()
+}
+
+// A whole keyboard, and whatever else the program is listening for.
+fn Program.possible_events(self) -> List<tui.Event> {
+  var keyboard: List<tui.Key> = [:enter, :tab, :backspace, :escape, :up, :down, :left, :right]
+  keyboard.append([:home, :end, :page_up, :page_down, :insert, :delete])
+  for number in 1..=12 { keyboard.push(:function(number)) }
+  for code in 0x20..0x7f { keyboard.push(:char(Char(u8(code)))) }
+
+  var events = @session.active_events()
+  for mods in [tui.Mods.plain, :alt, :ctrl] {
+    for key in keyboard { events.push(:key(key, mods)) }
+  }
+
+  events + [:paste("y")]
+}
+
+test "at a question, only y replaces the file, and only y or Ctrl-C drops the rules" {
+  (opening, question) =
+    each(("nps", Dialog.replace_file), ("npqs", Dialog.replace_file), ("npq", Dialog.unsaved_rules))
+  asking = after_keys(opening)
+  expect asking.app.dialog == question
+  for event in asking.possible_events() {
+    Fs.files["templates.json"] = copy "older".bytes
+    var program = after_keys(opening)
+    program.session.send_event(event)
+    program.render()
+
+    is_yes = event == :key(:char('y'), :plain)
+    replaces = is_yes and question is :replace_file
+    expect (Fs.files["templates.json"] != "older") == replaces
+    quits = (is_yes and question is :unsaved_rules) or event == :key(:char('c'), :ctrl)
+    expect program.session.has_quit() == quits
+    expect program.app.grouping.rules == asking.app.grouping.rules
+
+    // Nor does a refusal count as an answer the next time.
+    if not is_yes and program.app.dialog is none {
+      program.press("qs")
+      expect program.app.dialog == :replace_file and Fs.files["templates.json"] == "older"
+    }
+  }
+}
