@@ -30,11 +30,13 @@ pub spec fn outside_codes(line: [u8], end: Int) -> [u8] {
   outside_codes(line, end - 1) + if is_in_code(line, end - 1) { [] } else { [line[end - 1]] }
 }
 
+pub fn may_be_in(bytes: [u8]) -> Bool { bytes.has(escape) or bytes.contains(byte_order_mark) }
+
 // What's left isn't searched again, so it may spell another code.
 pub fn strip(line: [u8]) -> List<u8> {
   claim result == outside_codes(line, line.size)
 
-  if not line.has(escape) and not line.has(byte_order_mark[0]) { return line }
+  if not may_be_in(line) { return line }
 
   var plain = List<u8>(), at = 0
   plain.reserve(line.size)

@@ -14,6 +14,13 @@ fn read_utf8(bytes: [u8]) -> List<Text> {
 
   // A log of nothing but its byte order mark has no lines.
   log = bytes.strip_prefix(codes.byte_order_mark) else bytes
+
+  // Most logs have nothing to drop or escape, and that's quicker to see of the whole than of each
+  // line.
+  if not codes.may_be_in(log) and bytes.utf8() is some(text) {
+    return text.lines().map(line => copy line)
+  }
+
   var lines = List<Text>(), start = 0
   for line in log.lines() {
     has_bare_lf = log.get(start + line.size) == '\n'
@@ -50,6 +57,7 @@ fn read_line(line: [u8], has_bare_lf: Bool) -> Text {
 // different words look the same.
 fn escape_invalid_bytes(bytes: [u8]) -> Text {
   var text = "", at = 0
+  text.reserve(bytes.size)
   while at < bytes.size {
     if bytes.decode_char(at) is some((char, size)) {
       text.push_char(char)
