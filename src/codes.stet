@@ -1,5 +1,6 @@
 // Drops a line's color codes and byte order marks, which are no part of its words. Both are called
 // codes here.
+part proofs/stripped
 
 pub const byte_order_mark = "\u{feff}"
 const escape: u8 = 0x1b
@@ -30,18 +31,34 @@ pub spec fn outside_codes(line: [u8], end: Int) -> [u8] {
   outside_codes(line, end - 1) + if is_in_code(line, end - 1) { [] } else { [line[end - 1]] }
 }
 
-pub fn may_be_in(bytes: [u8]) -> Bool { bytes.has(escape) or bytes.contains(byte_order_mark) }
+pub fn may_be_in(bytes: [u8]) -> Bool {
+  claim result or is_plain(bytes)
+
+  prove every at in 0..bytes.size - 2 {
+    if bytes[at] == 0xef and bytes[at + 1] == 0xbb and bytes[at + 2] == 0xbf {
+      appears_at(bytes, byte_order_mark, at)
+    }
+  }
+
+  bytes.has(escape) or bytes.contains(byte_order_mark)
+}
 
 // What's left isn't searched again, so it may spell another code.
 pub fn strip(line: [u8]) -> List<u8> {
   claim result == outside_codes(line, line.size)
 
+  proof plain_line_is_kept(line)
   if not may_be_in(line) { return line }
 
   var plain = List<u8>(), at = 0
   plain.reserve(line.size)
   while at < line.size {
+    invariant 0 <= at <= line.size
+      and plain == outside_codes(line, at)
+      and is_between_codes(line, at)
+
     if code_end(line, at) is some(end) {
+      proof codes_are_skipped(line, at, end, end)
       at = end
     } else {
       plain.push(line[at])
@@ -54,6 +71,11 @@ pub fn strip(line: [u8]) -> List<u8> {
 
 // Returns none unless a code starts here.
 fn code_end(line: [u8], start: Size) -> Size? {
+  claim if result is some(end) { is_code(line, start, end) }
+  claim every end in start..=line.size {
+    if is_code(line, start, end) { result == end }
+  }
+
   rest = line[start..]
   if rest.starts_with("\x1b(B") or rest.starts_with(byte_order_mark) { return start + 3 }
   if not rest.starts_with("\x1b[") { return none }

@@ -1,4 +1,6 @@
 // Turns the bytes of a log into lines, and a line into words.
+part proofs/first_line
+
 import ./codes
 import ./utf16
 
@@ -14,15 +16,26 @@ fn read_utf8(bytes: [u8]) -> List<Text> {
 
   // A log of nothing but its byte order mark has no lines.
   log = bytes.strip_prefix(codes.byte_order_mark) else bytes
+  proof first_line_has_the_mark(bytes)
+  prove if bytes.utf8() is some(whole) { whole.lines() == log.line_list() }
+  prove if is_utf8(bytes) {
+    every line in log.line_list() { is_utf8(line) }
+  }
 
   // Most logs have nothing to drop or escape, and that's quicker to see of the whole than of each
   // line.
   if not codes.may_be_in(log) and bytes.utf8() is some(text) {
+    proof codes.plain_log_is_kept(log)
     return text.lines().map(line => copy line)
   }
 
   var lines = List<Text>(), start = 0
-  for line in log.lines() {
+  for index, line in log.lines() {
+    invariant lines.size == index
+    invariant if is_utf8(bytes) {
+      every at, text in lines { is_read_as(log.line_list()[at], text) }
+    }
+
     has_bare_lf = log.get(start + line.size) == '\n'
     lines.push(read_line(line, has_bare_lf))
     start += line.size + if has_bare_lf { "\n".size } else { "\r\n".size }
@@ -46,6 +59,12 @@ spec fn is_read_as(line: [u8], text: [u8]) -> Bool {
 }
 
 fn read_line(line: [u8], has_bare_lf: Bool) -> Text {
+  claim if is_utf8(line) { is_read_as(line, result) }
+
+  prove if is_utf8(line) { is_utf8(codes.outside_codes(line, line.size)) } by {
+    codes.stays_utf8(line, 0)
+  }
+
   var plain = codes.strip(line)
 
   // CR LF ends a line even with codes between the two.
