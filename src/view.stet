@@ -20,6 +20,17 @@ pub const theme = ui.Theme { focus: Style {}, selection: Style {}, inactive_sele
 
 // This runs again after every key or timer, so the state changes only inside a handler.
 pub fn show(edit app: App, files: Files) {
+  // Only y lets a save replace someone else's file, or quits with unsaved rules. Ctrl-C is handled
+  // outside the view.
+  claim before saving.save(_, _, may_replace) {
+    not may_replace or last ui.is_pressed(:char('y'), :plain, _) returned true
+  }
+
+  claim before ui.quit() {
+    last ui.is_pressed(:char('y'), :plain, _) returned true
+      or last App.has_unsaved_rules(_) returned false
+  }
+
   if app.is_grouping() { progress(edit app) } else { steps(edit app, files) }
   if ui.is_pressed(:char('q'), help: "quit") {
     if app.has_unsaved_rules() { app.dialog = :unsaved_rules } else { ui.quit() }
