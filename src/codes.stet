@@ -34,12 +34,6 @@ pub spec fn outside_codes(line: [u8], end: Int) -> [u8] {
 pub fn may_be_in(bytes: [u8]) -> Bool {
   claim result or is_plain(bytes)
 
-  prove every at in 0..bytes.size - 2 {
-    if bytes[at] == 0xef and bytes[at + 1] == 0xbb and bytes[at + 2] == 0xbf {
-      appears_at(bytes, byte_order_mark, at)
-    }
-  }
-
   bytes.has(escape) or bytes.contains(byte_order_mark)
 }
 

@@ -16,6 +16,8 @@ fn read_utf8(bytes: [u8]) -> List<Text> {
 
   // A log of nothing but its byte order mark has no lines.
   log = bytes.strip_prefix(codes.byte_order_mark) else bytes
+
+  // Its lines are those that the claim speaks of, so each is UTF-8 if the whole is.
   proof first_line_has_the_mark(bytes)
   prove if bytes.utf8() is some(whole) { whole.lines() == log.line_list() }
   prove if is_utf8(bytes) {
@@ -31,6 +33,7 @@ fn read_utf8(bytes: [u8]) -> List<Text> {
 
   var lines = List<Text>(), start = 0
   for index, line in log.lines() {
+    // Each line so far has been read, in its own place.
     invariant lines.size == index
     invariant if is_utf8(bytes) {
       every at, text in lines { is_read_as(log.line_list()[at], text) }

@@ -9,9 +9,4 @@ proof fn first_line_has_the_mark(bytes: [u8]) {
       and all[0].starts_with(codes.byte_order_mark)
       and (bytes.size == 3 or bytes[3..].line_list() == [all[0][3..]] + all[1..])
   }
-
-  if bytes.starts_with(codes.byte_order_mark) {
-    prove bytes[0] == 0xef and bytes[1] == 0xbb and bytes[2] == 0xbf
-    skip_to_is(bytes, 3, '\n', bytes.find_or_end('\n'))
-  }
 }

@@ -13,10 +13,7 @@ proof fn codes_are_skipped(line: [u8], start: Int, end: Int, at: Int) {
   decreases at - start
   claim outside_codes(line, at) == outside_codes(line, start)
 
-  if at > start {
-    codes_are_skipped(line, start, end, at - 1)
-    prove is_in_code(line, at - 1)
-  }
+  if at > start { codes_are_skipped(line, start, end, at - 1) }
 }
 
 proof fn text_is_kept(line: [u8], start: Int, end: Int) {
@@ -56,16 +53,8 @@ pub proof fn plain_log_is_kept(log: [u8]) {
   end = log.find_or_end('\n')
   plain_line_is_kept(log)
   part_is_plain(log, 0, end)
-  plain_line_is_kept(log[..end])
-  if end > 0 {
-    part_is_plain(log, 0, end - 1)
-    plain_line_is_kept(log[..end - 1])
-  }
-
-  if end < log.size {
-    part_is_plain(log, end + 1, log.size)
-    plain_log_is_kept(log[end + 1..])
-  }
+  if end > 0 { part_is_plain(log, 0, end - 1) }
+  if end < log.size { plain_log_is_kept(log[end + 1..]) }
 }
 
 // Each character is either dropped whole or kept whole.
@@ -77,14 +66,9 @@ pub proof fn stays_utf8(line: [u8], at: Int) {
 
   if at < line.size {
     next = at + utf8_width(line[at])
-    prove next <= line.size and not is_continuation_byte(line, next)
-    prove every inner in at + 1..next { is_continuation_byte(line, inner) }
     if not is_in_code(line, at) {
       text_is_kept(line, at, next)
-      utf8_part(line, at, next)
       utf8_join(outside_codes(line, at), line[at..next])
-    } else if line[at] >= 0x80 {
-      codes_are_skipped(line, at, next, next)
     }
 
     stays_utf8(line, next)
