@@ -57,7 +57,8 @@ test "a line loses its codes and nothing else, and keeps its number" (lines: Lis
 
   expect read_lines(log) == expected
   if lines.last() is some(last) and not last.is_empty() {
-    expect read_lines(log[..log.size - ending.size]) == expected
+    unended = log[..log.size - ending.size]
+    expect read_lines(unended) == if unended == "\u{feff}" { [] } else { expected }
   }
 }
 
