@@ -1,7 +1,9 @@
 # Notes
 
 ## Open questions about the spec
-None.
+- In a line that ends with CR, a color code and LF, is the CR part of the line? Today it's part of
+  the ending, so the saved example is that of the log without color (rule 10). Rule 11 could be
+  read as keeping it. The grouping is the same either way.
 
 ## Rules that must always hold
 1. Every line belongs to exactly one template.
