@@ -1,11 +1,11 @@
 # Notes
 
 ## Open questions about the spec
-- In a line that ends with CR, a color code and LF, is the CR part of the line? Today it's part of
-  the ending, so the saved example is that of the log without color (rule 10). Rule 11 could be
-  read as keeping it. The grouping is the same either way.
+None.
 
 ## Rules that must always hold
+Each holds with or without `--fields`.
+
 1. Every line belongs to exactly one template.
 2. A line still fits its template after later merges.
 3. The templates' counts add up to the lines read, on the screen and in the saved file.
@@ -20,13 +20,24 @@
 9. The screen never says that a word was lost to one that looks the same because both were shortened.
 10. A log gives the same screens and saved file with or without color codes and byte order marks,
     in UTF-8 or UTF-16.
-11. Reading a log drops nothing else from a line, and every line keeps its number.
+11. Reading a log drops nothing else from a line, and every line keeps its number. A CR before a
+    color code and LF belongs to the line's ending.
 12. Backing out of a question never loses a file or the rules. At “Replace the file?”, only `y`
     replaces it, and at “Quit without saving?”, only `y` or Ctrl-C drops the unsaved rules.
+13. With `--fields`, putting a line's words back in its template's wildcards gives that line, apart
+    from the amount of whitespace. No key or sign is ever lost.
+14. Lines that have different values for a protected key are never merged, even if both are numbers,
+    and wherever the key is in the log.
 
 ## Other rules that a user would notice
-- A word is whatever lies between spaces or tabs, exactly as it's spelled. So protecting `failed`
-  doesn't protect `failed:`, `Failed` or `status=failed`.
+- Without `--fields`, a word is whatever lies between spaces or tabs, exactly as it's spelled. So
+  protecting `failed` doesn't protect `failed:`, `Failed` or `status=failed`.
+- With `--fields`, signs separate words too, and a line is scored only against templates of its own
+  shape. A key is one word, exactly as it's spelled, so the key of `"user name": 7` is `name`.
+- Two values that differ only in the amount of whitespace are the same.
+- A key with no value, such as one before `{` or `[`, can be protected, but that keeps nothing apart.
+- The split step and the tables of the upper panel show a line's words without its signs. A line of
+  nothing but signs is shown there as having no words, and scores 100% against its own shape.
 - A form feed or a lone carriage return separates words too.
 - A color code doesn't separate anything: not words, nor a letter's bytes, nor the CR and LF that
   end a line. What's left of a line isn't searched again.
@@ -43,9 +54,13 @@
 - After `p` on a `<*>` that replaced `<#>`, the choice moves to the protected word in its new
   template, so a second `p` undoes it.
 - A protection applies to the whole log, in every position. Templates are renumbered by a replay.
-- `--protect` takes one word at a time. The first step's screen names each one that no line has.
+- `--protect` and `--protect-field` take one word at a time, and with `--fields` that's one of its
+  words. The first step's screen names each word that no line has, and each key that none has as a key.
+- A protected field is a rule like the others, for Escape and for `q`. If a protected word and a
+  protected field both bar a template, the reason that's given is the leftmost, or else the word.
 - A notice takes the rows that it needs from the list of templates, until the next key. Its words
   are shortened if it needs more than four.
+- The status line names the key of a word that's in a value, and takes a second row if it needs one.
 - A template's examples are its first line, its last, and each line that changed a position's form.
 - A saved wildcard's `at_line` made it as it's finished, and `replaced` is the first line's word.
 - A word is shortened only if it has no room, or has more than 8,000 bytes. In the tables, the ▲
