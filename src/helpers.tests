@@ -71,3 +71,27 @@ pub fn utf16_file(units: [u16], is_big_endian: Bool) -> List<u8> {
 
   bytes
 }
+
+// The pieces of a structured line. There are few, so that keys, quotes and runs of signs are
+// common.
+pub table Scrap | text: Str {
+  a             | "a"
+  b             | "b"
+  digit         | "7"
+  accent        | "é"
+  equals        | "="
+  member        | `":`
+  quote         | `"`
+  apostrophe    | "'"
+  colon         | ":"
+  dot           | "."
+  comma         | ","
+  brace         | "}"
+  backslash     | `\`
+  space         | " "
+  tab           | "\t"
+}
+
+pub fn scrap_text(scraps: [Scrap]) -> Text { scraps.map(scrap => scrap.text).join("") }
+
+pub fn with_single_spaces(line: Str) -> Text { line.words().list().join(" ") }
