@@ -3,11 +3,16 @@
 part proofs/fit, proofs/history
 
 import ./log { has_digit }
+import ./shape { Shape, Splitting }
 import ./template { Percent, Score, Slot, Template, line_fits, word_at, word_fits, words_of }
 
 pub const default_threshold = 60
 
-pub data Rules { threshold: Percent = default_threshold, protected: Set<Text> = Set() }
+pub data Rules {
+  threshold: Percent = default_threshold,
+  protected: Set<Text> = Set(),
+  splitting: Splitting = :at_spaces,
+}
 
 // These rules differ from the earlier ones in whether this word is protected, and in nothing else.
 pub spec fn Rules.toggles(self, word: [u8], earlier: Rules) -> Bool {
@@ -27,8 +32,8 @@ pub type Grouping {
   pub readonly templates: List<Template> = [],
   // The template of each line that has been grouped so far.
   pub readonly homes: List<Size> = [],
-  // The templates that have each number of words.
-  by_size: Map<Size, List<Size>> = Map(),
+  // The templates that have each shape.
+  by_shape: Map<Shape, List<Size>> = Map(),
 }
   // Every line that's been grouped is in its own template, and in no other.
   claim @homes.size <= @lines.size
@@ -47,13 +52,13 @@ pub type Grouping {
   claim every lines_read in 0..=@homes.size { total_before(@templates, lines_read) == lines_read }
   claim every template in @templates { template.summarizes(@lines) }
   claim every template in @templates { template.respects(@rules.protected, @lines) }
-  // The index lists each template once, in order, under its number of words.
+  // The index lists each template once, in order, under its shape.
   claim every id, template in @templates {
-    @by_size.get(template.slots.size) is some(ids) and ids.has(id)
+    @by_shape.get(template.shape) is some(ids) and ids.has(id)
   }
-  claim every size, ids in @by_size {
+  claim every shape, ids in @by_shape {
     ids.strictly_sorted((a, b) => a < b)
-      and every id in ids { id < @templates.size and @templates[id].slots.size == size }
+      and every id in ids { id < @templates.size and @templates[id].shape == shape }
   }
   // Nothing is taken back, unless the rules change.
   claim every method except [restart] { @goes_on_from(old self) }
@@ -76,22 +81,31 @@ pub fn Grouping.restart(edit self, take rules: Rules) {
 
 pub fn Grouping.is_finished(self) -> Bool { @homes.size == @lines.size }
 
-pub fn Grouping.words(self, line: Size) -> List<Str> { log.split(@lines[line]) }
+pub fn Grouping.words(self, line: Size) -> List<Str> { @rules.splitting.words(@lines[line]) }
 
-pub spec fn Grouping.may_take(self, id: Size, line: Size, words: [Str]) -> Bool {
+pub fn Grouping.shape(self, line: Size) -> Shape { @rules.splitting.split(@lines[line]).1 }
+
+pub spec fn Grouping.may_take(self, id: Size, line: Size, words: [Str], shape: Shape) -> Bool {
   id < @templates.size
+    and @templates[id].shape == shape
     and @templates[id].slots.size == words.size
     and @templates[id].score(words, line).percent() >= @rules.threshold
     and @templates[id].conflict(words, @rules.protected) is none
 }
 
 // `home` is the best template that may take the line, or a new one if none may.
-pub spec fn Grouping.is_best_home(self, home: Size, line: Size, words: [Str]) -> Bool {
+pub spec fn Grouping.is_best_home(
+  self,
+  home: Size,
+  line: Size,
+  words: [Str],
+  shape: Shape,
+) -> Bool {
   if home == @templates.size {
-    every id in 0..@templates.size { not @may_take(id, line, words) }
+    every id in 0..@templates.size { not @may_take(id, line, words, shape) }
   } else {
-    @may_take(home, line, words) and every id in 0..@templates.size {
-      if @may_take(id, line, words) { @beats(home, id, line, words) }
+    @may_take(home, line, words, shape) and every id in 0..@templates.size {
+      if @may_take(id, line, words, shape) { @beats(home, id, line, words) }
     }
   }
 }
@@ -107,26 +121,28 @@ pub spec fn Grouping.beats(self, id: Size, rival: Size, line: Size, words: [Str]
 
 // Returns the template that scores highest among those that may take the line, or the oldest of
 // several that tie.
-fn Grouping.best_template(self, line: Size, words: [Str]) -> Size? {
+fn Grouping.best_template(self, line: Size, words: [Str], shape: Shape) -> Size? {
+  require words.size == shape.size()
   claim if result is some(id) {
     id < @templates.size
+      and @templates[id].shape == shape
       and @templates[id].slots.size == words.size
       and @templates[id].conflict(words, @rules.protected) is none
   }
 
-  claim @is_best_home(result else @templates.size, line, words)
+  claim @is_best_home(result else @templates.size, line, words, shape)
 
   var best: Size? = none, needed: Int = @rules.threshold
-  ids = try @by_size.get(words.size)
+  ids = try @by_shape.get(shape)
   for done, id in ids {
     invariant match best {
       none => needed == @rules.threshold
-        and every rival in ids[..done] { not @may_take(rival, line, words) }
+        and every rival in ids[..done] { not @may_take(rival, line, words, shape) }
       some(leader) => ids[..done].has(leader)
-        and @may_take(leader, line, words)
+        and @may_take(leader, line, words, shape)
         and needed == @templates[leader].score(words, line).percent() + 1
         and every rival in ids[..done] {
-          if @may_take(rival, line, words) { @beats(leader, rival, line, words) }
+          if @may_take(rival, line, words, shape) { @beats(leader, rival, line, words) }
         }
     }
 
@@ -148,17 +164,18 @@ pub fn Grouping.group_next_line(edit self) {
     @homes[old @homes.size],
     old @homes.size,
     (old self).words(old @homes.size),
+    (old self).shape(old @homes.size),
   )
 
   line = @homes.size
-  words = log.split(@lines[line])
-  if @best_template(line, words) is some(id) {
+  (words, shape) = @rules.splitting.split(@lines[line])
+  if @best_template(line, words, shape) is some(id) {
     @templates[id].merge(line, words)
     @homes.push(id)
   } else {
     id = @templates.size
-    @templates.push(Template.new(line, words))
-    @by_size.get_or_insert(words.size, []).push(id)
+    @templates.push(Template.new(line, words, shape))
+    @by_shape.get_or_insert(shape, []).push(id)
     @homes.push(id)
   }
 }
@@ -234,15 +251,15 @@ pub fn Grouping.losses(self) -> List<Size> {
 pub fn Grouping.candidates(self, line: Size) -> List<Candidate> {
   require line < @homes.size
 
-  // They're just those of its length that there were then, each scored as it was then.
+  // They're just those of its shape that there were then, each scored as it was then.
   claim every candidate in result {
     candidate.template < @template_count(line)
-      and @templates[candidate.template].slots.size == @words(line).size
+      and @templates[candidate.template].shape == @templates[@homes[line]].shape
       and candidate.score == @templates[candidate.template].score(@words(line), line)
   }
 
   claim every id in 0..@template_count(line) {
-    if @templates[id].slots.size == @words(line).size {
+    if @templates[id].shape == @templates[@homes[line]].shape {
       any candidate in result { candidate.template == id }
     }
   }
@@ -250,7 +267,7 @@ pub fn Grouping.candidates(self, line: Size) -> List<Candidate> {
   words = @words(line)
   existing = @template_count(line)
   var candidates = List<Candidate>()
-  for id in @by_size.get(words.size) else panic("a grouped line has a template of its size") {
+  for id in @by_shape.get(@templates[@homes[line]].shape) else panic("every template is listed") {
     if id >= existing { break }
     candidates.push(Candidate {
       template: id,
@@ -268,7 +285,8 @@ pub fn Grouping.words_behind(self, id: Size, position: Size, lines_read: Size) -
   template = @templates[id]
   var seen = Map<Str, (Size, Size)>()
   for line in template.lines[..template.count(lines_read)] {
-    word = @lines[line].words().get(position) else panic("a line is as long as its template")
+    word =
+      @rules.splitting.word(@lines[line], position) else panic("a line is as long as its template")
     seen.get_or_insert(word, (0, line)).0 += 1
   }
 

@@ -1,5 +1,8 @@
 import random
-import ./helpers { Line, Word, grouped, line_text }
+import ./helpers {
+  Line, Word, charge_log, grouped, grouped_by, line_text, retry_log, sshd_log, status_log,
+  wordless_log,
+}
 
 fn summary(grouping: Grouping, lines_read: Size) -> List<Text> {
   grouping.templates[..grouping.template_count(lines_read)].map(
@@ -106,4 +109,29 @@ test "a long log of similar lines agrees with the model" (seed: u64, protected: 
   }
 
   check_against_model(lines, if protected is some(word) { [word] } else { [] }, 10 * rng.below(7))
+}
+
+fn summary_with_fields(text: Str, threshold: Percent = 60) -> List<Text> {
+  grouping = grouped_by(text.lines(), Rules { threshold, splitting: :at_signs })
+  summary(grouping, grouping.lines.size)
+}
+
+test "with fields, a template's text keeps its keys and signs" {
+  expect summary_with_fields(charge_log)
+    == [`2 {"ts":"<#>","event":"charge","result":"<*>","ms":<#>}`]
+  expect summary_with_fields(status_log) == ["4 user=<*> status=<#> took=<#>"]
+  expect summary_with_fields(sshd_log) == ["2 <#> sshd[<#>]: can't open 'db.log' (code=<#>): <*>."]
+  expect summary_with_fields(retry_log)
+    == [`3 {"msg": "retry n=1 <*>", "job": {"id": <#>}, "tok": "<*>=="}`]
+}
+
+test "lines with other keys, signs or spaces never merge, but the amount of space is ignored" {
+  text = "user=ann ok\nhost=ann ok\nuser=ann, ok\nuser= ann ok\nuser=bob\t ok"
+  expect summary_with_fields(text, threshold: 0)
+    == ["2 user=<*> ok", "1 host=ann ok", "1 user=ann, ok", "1 user= ann ok"]
+  expect summary_with_fields("a1=x\na2=x\n\ta1=x ", threshold: 0) == ["2 a1=x", "1 a2=x"]
+}
+
+test "lines with no words are told apart by their signs" {
+  expect summary_with_fields(wordless_log) == [`2 {}`, "1 ", "1 []"]
 }

@@ -4,7 +4,10 @@ import ./grouping { Grouping, Rules }
 import ./template { Percent }
 
 pub fn grouped(lines: [Str], protected: [Str] = [], threshold: Percent = 60) -> Grouping {
-  rules = Rules { threshold, protected: Set.of(protected.map(word => copy word)) }
+  grouped_by(lines, Rules { threshold, protected: Set.of(protected.map(word => copy word)) })
+}
+
+pub fn grouped_by(lines: [Str], rules: Rules) -> Grouping {
   var grouping = Grouping.new(lines.map(line => copy line), rules)
   while not grouping.is_finished() { grouping.group_next_line() }
   grouping
@@ -95,3 +98,28 @@ pub table Scrap | text: Str {
 pub fn scrap_text(scraps: [Scrap]) -> Text { scraps.map(scrap => scrap.text).join("") }
 
 pub fn with_single_spaces(line: Str) -> Text { line.words().list().join(" ") }
+
+pub const charge_log = """
+  \{"ts":"09:00:01","event":"charge","result":"ok","ms":261}
+  \{"ts":"09:00:02","event":"charge","result":"failed","ms":3012}
+  """
+
+pub const status_log = """
+  user=ann status=200 took=12ms
+  user=bob status=500 took=900ms
+  user=bob status=200 took=200ms
+  user=cy status=503 took=7ms
+  """
+
+pub const sshd_log = """
+  09:00:01 sshd[812]: can't open 'db.log' (code=13): failed.
+  09:00:02 sshd[813]: can't open 'db.log' (code=2): retrying.
+  """
+
+pub const retry_log = """
+  \{"msg": "retry n=1 done", "job": \{"id": 7}, "tok": "YWJj=="}
+  \{"msg": "retry n=1 done", "job": \{"id": 8}, "tok": "ZGVm=="}
+  \{"msg": "retry n=1 failed", "job": \{"id": 9}, "tok": "YWJj=="}
+  """
+
+pub const wordless_log = "\{}\n\n\{}\n[]"

@@ -4,6 +4,7 @@
 // says how it looked at any earlier moment. A moment is given as `lines_read`, and a line as its
 // index in the log.
 import ./log { has_digit, is_number, is_word }
+import ./shape { Shape }
 
 pub type Percent = Int where 0 <= it <= 100
 
@@ -25,7 +26,8 @@ pub type Likeness = same | different | numbers
 
 pub data Score { same: Size, compared: Size } where same <= compared
 
-pub data Template { slots: List<Slot>, lines: List<Size> } where lines.size > 0
+pub data Template { shape: Shape, slots: List<Slot>, lines: List<Size> }
+  where lines.size > 0, shape.size() == slots.size
 
 // The slot has noted all that this line's word changes in it, at that line or before.
 pub spec fn Slot.covers(self, line: Int, word: [u8]) -> Bool {
@@ -150,7 +152,8 @@ pub fn Score.percent(self) -> Percent {
   if @compared == 0 { 100 } else { @same * 100 / @compared }
 }
 
-pub fn Template.new(line: Size, words: [Str]) -> Template {
+pub fn Template.new(line: Size, words: [Str], take shape: Shape) -> Template {
+  require words.size == shape.size()
   claim result.lines == [line] and result.slots.size == words.size
   claim every position, slot in result.slots {
     slot.word == words[position] and slot.differs_at is none and slot.covers(line, words[position])
@@ -162,7 +165,7 @@ pub fn Template.new(line: Size, words: [Str]) -> Template {
     plain_at: if is_number(word) { none } else { line },
   })
 
-  Template { slots, lines: [line] }
+  Template { shape, slots, lines: [line] }
 }
 
 // A merge only fills in what hadn't happened yet.
@@ -258,7 +261,7 @@ pub spec fn Template.is_spelled_by(self, text: [u8], lines_read: Size) -> Bool {
 pub fn Template.text(self, lines_read: Size) -> Text {
   claim if every slot in @slots { is_word(slot.word) } { @is_spelled_by(result, lines_read) }
 
-  @slots.map(slot => slot.text(lines_read)).join(" ")
+  @shape.fill(@slots.map(slot => slot.text(lines_read)))
 }
 
 // At that moment it has the lines that `was` has in all, and its slots look like those of `was`.

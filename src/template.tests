@@ -1,5 +1,6 @@
 fn merged(lines: [Str]) -> Template {
-  var template = Template.new(0, log.split(lines[0]))
+  words = log.split(lines[0])
+  var template = Template.new(0, words, :spaced(words.size))
   for line in 1..lines.size { template.merge(line, log.split(lines[line])) }
   template
 }

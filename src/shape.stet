@@ -1,0 +1,54 @@
+// The two ways to split a line, and what lines must have in common to be scored against each other.
+import ./fields { Layout }
+import ./log
+
+pub type Splitting = at_spaces | at_signs
+
+// Lines that are split only at spaces have the same shape if they have as many words.
+pub type Shape = spaced(Size) | signed(Layout)
+
+pub fn Splitting.words(self, line: Str) -> List<Str> {
+  match self {
+    :at_spaces => log.split(line)
+    :at_signs => fields.words(line)
+  }
+}
+
+pub fn Splitting.word(self, line: Str, position: Size) -> Str? {
+  match self {
+    :at_spaces => line.words().get(position)
+    :at_signs => fields.words(line).get(position)
+  }
+}
+
+pub fn Splitting.split(self, line: Str) -> (List<Str>, Shape) {
+  match self {
+    :at_spaces => {
+      words = log.split(line)
+      size = words.size
+      (words, :spaced(size))
+    }
+    :at_signs => {
+      (words, layout) = fields.split(line)
+      (words, :signed(layout))
+    }
+  }
+}
+
+// How many words a line of this shape has.
+pub fn Shape.size(self) -> Size {
+  match self {
+    :spaced(size) => size
+    :signed(layout) => layout.roles.size
+  }
+}
+
+// Returns the line that has this shape and these words.
+pub fn Shape.fill(self, words: [Str]) -> Text {
+  require words.size == @size()
+
+  match self {
+    :spaced(_) => words.join(" ")
+    :signed(layout) => layout.fill(words)
+  }
+}
