@@ -20,6 +20,8 @@ pub fn words(line: Str) -> List<Str> {
   find_words(text).map(span => text[span.start..span.end])
 }
 
+pub fn is_one_word(text: Str) -> Bool { words(text) == [text] }
+
 pub fn split(line: Str) -> (List<Str>, Layout) {
   text = line.trim()
   spans = find_words(text)

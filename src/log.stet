@@ -133,8 +133,6 @@ pub spec fn is_word(word: [u8]) -> Bool {
 
 pub fn is_one_word(text: Str) -> Bool { text.words().first() == text }
 
-pub fn has_word(lines: [Text], word: Str) -> Bool { lines.any(line => line.words().has(word)) }
-
 // Times, ids, addresses and sizes all count as numbers, since they all have a digit.
 pub inline fn is_number(word: Str) -> Bool {
   claim result == has_digit(word)

@@ -7,18 +7,21 @@ import screen_io { ScreenIo }
 import terminal
 import extra/term_ui as ui
 import ./app { App }
+import ./fields
 import ./grouping { Grouping, Rules, default_threshold }
 import ./log
 import ./saving { Files }
 import ./sentence { Sentence }
+import ./shape { Splitting }
 import ./template { Percent }
 import ./view
 
 // Steps through LOG as its lines are grouped into templates.
 data Options {
   log: cli.File,
-  out: cli.File?,                          // where s saves the templates (default: templates.json)
-  protect: List<Word>,                     // never merge lines that differ in WORD
+  out: cli.File?,  // where s saves the templates (default: templates.json)
+  fields: Bool,  // split at signs too, to see the fields of JSON and key=value lines
+  protect: List<Word>,  // never merge lines that differ in WORD
   threshold: Percent = default_threshold,  // the score that a merge takes
 }
 
@@ -53,10 +56,21 @@ claim never uses saving.save except [run_on_screen]
 
 spec fn Options.asks_for(self, rules: Rules) -> Bool {
   rules.threshold == @threshold
+    and (rules.splitting is :at_signs) == @fields
     and (every word in @protect { rules.protected.has(word) })
     and every word in rules.protected {
       any asked in @protect { asked == word }
     }
+}
+
+fn Options.splitting(self) -> Splitting {
+  if @fields { :at_signs } else { :at_spaces }
+}
+
+// Returns a --protect that could never match, since signs split it.
+fn Options.split_word(self) -> Str? {
+  if @splitting() is :at_spaces { return none }
+  @protect.first_where(word => not fields.is_one_word(word))
 }
 
 // How long the program has to finish after a signal such as SIGTERM.
@@ -83,7 +97,10 @@ fn run_on_screen(edit app: App, files: Files) -> ui.Ending {
 // A misspelled word would protect nothing, and look as if it did. The sentence is empty if every
 // protected word is in the log.
 fn warn_of_unused_words(grouping: Grouping) -> Sentence {
-  unused = grouping.rules.protected.filter(word => not log.has_word(grouping.lines, word))
+  unused = grouping.rules.protected.filter(word => {
+    not grouping.lines.any(line => grouping.rules.splitting.has_word(line, word))
+  })
+
   if unused.is_empty() { return Sentence() }
 
   var warning = Sentence("No line has ")
@@ -97,6 +114,15 @@ fn warn_of_unused_words(grouping: Grouping) -> Sentence {
 
 fn main() -> u8 {
   options = cli.read<Options>("logshape") catch e { return cli.report(e) }
+  if options.split_word() is some(word) {
+    return cli.report(
+      cli.invalid(
+        "logshape",
+        "--protect {word}: must be one word, with no signs, when lines are split into fields",
+      )
+    )
+  }
+
   lines = log.read_lines(io.read(options.log.path())) catch e {
     return io.report(1, "logshape: can't read the log: {e}")
   }
@@ -104,7 +130,12 @@ fn main() -> u8 {
   if lines.is_empty() { return io.report(1, "logshape: the log has no lines") }
 
   protected = Set.of(options.protect.map(word => copy word[..]))
-  var app = App.new(lines, Rules { threshold: options.threshold, protected })
+  var app = App.new(lines, Rules {
+    threshold: options.threshold,
+    protected,
+    splitting: options.splitting(),
+  })
+
   app.notice = warn_of_unused_words(app.grouping)
 
   out: Path = if options.out is some(file) { file.path() } else { "templates.json" }

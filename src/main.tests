@@ -5,7 +5,9 @@ import sockets { FakeSignals }
 import system { FakeDisk, FakeEnv, FakeLog, FakeStdin, FakeStdout }
 import unix { FakeTerminal }
 import extra/tui
-import ./helpers { Line, backup_log, grouped, job_log, line_text, nightly_log, utf16_file }
+import ./helpers {
+  Line, backup_log, charge_log, grouped, job_log, line_text, nightly_log, sshd_log, utf16_file,
+}
 import ./report
 
 fn disk_with_log() -> FakeDisk {
@@ -319,4 +321,51 @@ test "it refuses UTF-16 with an odd number of bytes, or half a surrogate pair" {
 test "a UTF-16 log of only its mark has no lines" {
   Fs.files["jobs.log"] = utf16_file([], each(false, true))
   expect run_with_keys("q") == 1 and Log.lines.any(line => line.contains("the log has no lines"))
+}
+
+fn saved_fields(entry: report.Entry) -> List<(Int, Text?)> {
+  entry.wildcards.map(wildcard => (wildcard.position, copy wildcard.field))
+}
+
+test "--fields saves a template's signs, the key of each wildcard in a value, and whole examples" {
+  Env.arguments = ["jobs.log", "--fields"]
+  saved = saved_after("", charge_log)
+  expect saved.fields == true
+  expect saved_templates("templates.json")
+    == [`2 {"ts":"<#>","event":"charge","result":"<*>","ms":<#>}`]
+  expect saved_fields(saved.templates[0]) == [(2, "ts"), (6, "result"), (8, "ms")]
+  expect example_texts(saved.templates[0]).join("\n") == charge_log
+}
+
+test "a wildcard that isn't in a value has no field" {
+  Env.arguments = ["jobs.log", "--fields"]
+  expect saved_fields(saved_after("", sshd_log).templates[0])
+    == [(1, none), (3, none), (8, "code"), (9, none)]
+  expect Fs.files["templates.json"].utf8_lossy().count(`"field"`) == 1
+}
+
+test "without --fields, a compact JSON line is one word, and nothing is saved of fields" {
+  _ = saved_after("", charge_log)
+  expect saved_templates("templates.json") == ["2 <#>"]
+  expect not Fs.files["templates.json"].contains("field")
+}
+
+test "with --fields, a word between signs can be protected" {
+  Env.arguments = ["jobs.log", "--fields", "--protect", "failed"]
+  expect saved_after("", charge_log).templates.size == 2 and not Stdout.out.contains("No line has")
+}
+
+test "with --fields, it still warns of a protected word that's only part of one" {
+  Env.arguments = ["jobs.log", "--fields", "--protect", "db.log", "--protect", "db"]
+  _ = saved_after("", sshd_log)
+  expect Stdout.out.contains("No line has “db” as a whole word.")
+}
+
+test "only with --fields, it refuses a --protect that has a sign" {
+  word = each("status=500", "failed:", "'ok", "=", "...")
+  Env.arguments = ["jobs.log", "--protect", "ok", "--protect", "{word}"]
+  expect run_with_keys("q") == 0
+
+  Env.arguments.push("--fields")
+  expect main() == 2 and Log.lines.any(line => line.contains("--protect ") and line.contains(word))
 }

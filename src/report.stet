@@ -5,11 +5,13 @@ import json { Json }
 import ./grouping { Grouping, line_fits_the_text }
 import ./template { Template, line_fits, word_at }
 
-// Lines and positions count from 1 here, as they do on the screen.
+// Lines and positions count from 1 here, as they do on the screen. What's none is left out, so a
+// grouping without --fields says nothing of fields.
 pub data Report is Json {
   lines_read: Size,
   threshold: Int,
   protected: List<Text>,
+  fields: Bool?,
   templates: List<Entry>,
 }
 
@@ -21,13 +23,14 @@ pub data Entry {
   examples: List<Example>,
 }
 
-pub data Wildcard { position: Int, replaced: Text, at_line: Int }
+pub data Wildcard { position: Int, field: Text? = none, replaced: Text, at_line: Int }
 pub data Example { line: Int, text: Text }
 
 // The report has the grouping's rules, and a true entry for each of its templates.
 pub spec fn Report.describes(self, grouping: Grouping) -> Bool {
   @lines_read == grouping.lines.size
     and @threshold == grouping.rules.threshold
+    and @fields == (if grouping.rules.splitting is :at_signs { some(true) } else { none })
     and (every word: Text { @protected.has(word) == grouping.rules.protected.has(word) })
     and @templates.size == grouping.templates.size
     and every id, saved in @templates {
@@ -56,6 +59,7 @@ pub spec fn are_wildcards_of(listed: [Wildcard], template: Template, lines_read:
 pub spec fn Wildcard.is_in(self, template: Template, lines_read: Size) -> Bool {
   template.slots.get(@position - 1) is some(slot)
     and slot.form(lines_read) is not :literal
+    and @field == template.shape.key_of_value(@position - 1)
     and @replaced == slot.word
     and 1 <= @at_line <= lines_read
     and slot.is_made_by(@at_line - 1, slot.form(lines_read))
@@ -93,6 +97,7 @@ pub fn of(grouping: Grouping) -> Report {
     lines_read: grouping.lines.size,
     threshold: grouping.rules.threshold,
     protected: grouping.rules.protected.keys().sorted(),
+    fields: if grouping.rules.splitting is :at_signs { true } else { none },
     templates: List.filled_by(grouping.templates.size, id => entry(grouping, id)),
   }
 }
@@ -122,7 +127,12 @@ fn wildcards(template: Template, lines_read: Size) -> List<Wildcard> {
   var found = List<Wildcard>()
   for position, slot in template.slots {
     if slot.made_at(lines_read) is some(line) {
-      found.push(Wildcard { position: position + 1, replaced: slot.word, at_line: line + 1 })
+      found.push(Wildcard {
+        position: position + 1,
+        field: template.shape.key_of_value(position).map(key => copy key),
+        replaced: slot.word,
+        at_line: line + 1,
+      })
     }
   }
 

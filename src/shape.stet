@@ -21,6 +21,13 @@ pub fn Splitting.word(self, line: Str, position: Size) -> Str? {
   }
 }
 
+pub fn Splitting.has_word(self, line: Str, word: Str) -> Bool {
+  match self {
+    :at_spaces => line.words().has(word)
+    :at_signs => line.contains(word) and fields.words(line).has(word)
+  }
+}
+
 pub fn Splitting.split(self, line: Str) -> (List<Str>, Shape) {
   match self {
     :at_spaces => {
@@ -41,6 +48,14 @@ pub fn Shape.size(self) -> Size {
     :spaced(size) => size
     :signed(layout) => layout.roles.size
   }
+}
+
+// Returns the key in whose value this position is.
+pub fn Shape.key_of_value(self, position: Size) -> Str? {
+  :signed(layout) = self else return none
+  :value(key) = layout.roles[position] else return none
+  :key(name) = layout.roles[key] else panic("a value belongs to a key")
+  name
 }
 
 // Returns the line that has this shape and these words.
