@@ -106,6 +106,12 @@ pub fn App.chosen_slots(self) -> [Slot] {
 
 pub fn App.chosen_slot(self) -> Slot? { @chosen_slots().get(@position) }
 
+// Returns the key in whose value the chosen word is.
+pub fn App.chosen_value_key(self) -> Str? {
+  if @chosen_slot() is none { return none }
+  @grouping.templates[@selected].shape.key_of_value(@position)
+}
+
 // Returns the line that made the chosen wildcard as it's shown now, or none if it isn't one yet.
 pub fn App.chosen_wildcard_line(self) -> Size? {
   claim if @chosen_slot() is some(chosen) {

@@ -2,6 +2,7 @@
 import extra/tui { Run, Style }
 import ./excerpt { Excerpt }
 import ./log
+import ./shape { Shape }
 import ./template { Slot }
 
 pub const plain = Style {}
@@ -34,26 +35,27 @@ pub fn slot_word(slot: Slot, lines_read: Size, protected_words: Set<Text>) -> Wo
   Word { text: slot.text(lines_read), style }
 }
 
-fn blank() -> Run { cell("(blank)", muted) }
+pub const blank = "(blank)"
 
-// Joins the words with spaces. If the one at `focus` would fall beyond `room` columns, the row
-// starts later, and begins with an ellipsis.
-pub fn row(words: [Word], focus: Size, room: Int) -> List<Run> {
-  if words.is_empty() { return [blank()] }
+// Joins the words with the shape's signs and spaces. If the one at `focus` would fall beyond `room`
+// columns, the row starts later, and begins with an ellipsis.
+pub fn row(words: [Word], shape: Shape, focus: Size, room: Int) -> List<Run> {
+  if shape.is_blank() { return [cell(blank, muted)] }
+  if words.is_empty() { return [cell(shape.gap(0))] }
 
-  // This leaves room for an ellipsis at each end.
+  // This leaves room for an ellipsis at each end. Each sign takes one column.
   var first = focus, used = 4 + words[focus].width()
   while first > 0 {
-    used += 1 + words[first - 1].width()
+    used += shape.gap(first).size + words[first - 1].width()
     if used > room { break }
     first -= 1
   }
 
-  var runs = List<Run>()
-  if first > 0 { runs.push(cell("… ", muted)) }
-  for position, word in words[first..].first_items(max(room, 1)) {
-    if position > 0 { runs.push(cell(" ")) }
-    runs.push(word.cell())
+  // Any signs that start the line can also have the first ellipsis's room.
+  is_from_start = first == 0 and shape.gap(0).size <= 2 + max(room - used, 0)
+  var runs: List<Run> = [if is_from_start { cell(shape.gap(0)) } else { cell("… ", muted) }]
+  for offset, word in words[first..].first_items(max(room, 1)) {
+    runs.append([word.cell(), cell(shape.gap(first + offset + 1))])
   }
 
   runs
@@ -125,8 +127,15 @@ fn padded(text: Str, style: Style, width: Size) -> Run {
   Run { text: text + " ".repeat(width - tui.display_width(text)), style }
 }
 
-// Lines up rows that have the same number of words, and keeps the position `focus` in view.
-pub fn aligned(rows: [TableRow], focus: Size, room: Int, rival: Size = 0) -> List<List<Run>> {
+// Lines up rows that have the same number of words, and keeps the position `focus` in view. If they
+// have no words, each shows `if_empty`.
+pub fn aligned(
+  rows: [TableRow],
+  focus: Size,
+  room: Int,
+  rival: Size = 0,
+  if_empty: Str = blank,
+) -> List<List<Run>> {
   var lead_width = 0, wanted = List.filled(rows[0].words.size, Size(0))
   for each_row in rows {
     lead_width = max(lead_width, tui.display_width(each_row.lead.text) + 2)
@@ -134,7 +143,7 @@ pub fn aligned(rows: [TableRow], focus: Size, room: Int, rival: Size = 0) -> Lis
   }
 
   leads = rows.map(each_row => padded(each_row.lead.text, each_row.lead.style, lead_width))
-  if wanted.is_empty() { return leads.map(lead => [lead, blank()]) }
+  if wanted.is_empty() { return leads.map(lead => [lead, cell(if_empty, muted)]) }
 
   (first, widths) = share_room(rows[0].words, wanted, focus, room - lead_width)
   List.filled_by(rows.size, index => {

@@ -1,11 +1,22 @@
-fn row_text(words: Str, focus: Size, room: Int) -> Text {
-  row(words.words().map(text => Word { text }), focus, room).map(run => run.text).join("")
+import ./shape { Splitting }
+
+fn row_text(words: Str, focus: Size, room: Int, splitting: Splitting = :at_spaces) -> Text {
+  (found, shape) = splitting.split(words)
+  row(found.map(text => Word { text }), shape, focus, room).map(run => run.text).join("")
 }
 
 test "a row scrolls only as far as its focus needs" {
   expect row_text("one two three four", 3, 40) == "one two three four"
   expect row_text("one two three four", 0, 14) == "one two three four"
   expect row_text("one two three four", 3, 14) == "… three four"
+}
+
+test "a row has its signs, but they never push its focus out of view" {
+  expect row_text(`{"a": [one, two]}`, 2, 19, :at_signs) == `{"a": [one, two]}`
+  expect row_text(`{"a": [one, two]}`, 2, 14, :at_signs) == `… one, two]}`
+  expect row_text("[[[[[[one]", 0, 11, :at_signs) == "[[[[[[one]"
+  expect row_text("[[[[[[one]", 0, 10, :at_signs) == "… one]"
+  expect row_text("one,,,,,,,,two", 1, 14, :at_signs) == "… two"
 }
 
 test "a log can't send escapes to the terminal" { expect cell("\x1b[2J").text == "\u{fffd}[2J" }

@@ -36,7 +36,9 @@ pub const job_log = """
   job 5 has passed
   """
 
-pub fn app_for(text: Str) -> App { App.new(log.read_lines(text), Rules {}) }
+pub fn app_for(text: Str, take rules: Rules = Rules {}) -> App {
+  App.new(log.read_lines(text), rules)
+}
 
 pub fn job_app() -> App { app_for(job_log) }
 

@@ -33,7 +33,19 @@ fn line_row(app: App) -> TableRow {
 // is the row that this line is chiefly set against.
 fn show_table(app: App, rows: [TableRow], rival: Size, columns: Size) {
   follows = app.chosen_slots().size == rows[0].words.size
-  for runs in cells.aligned(rows, if follows { app.position } else { 0 }, columns, rival) {
+  if_empty = if app.grouping.templates[app.home()].shape.is_blank() {
+    cells.blank
+  } else {
+    "(no words)"
+  }
+
+  for runs in cells.aligned(
+    rows,
+    if follows { app.position } else { 0 },
+    columns,
+    rival,
+    if_empty,
+  ) {
     ui.styled_text(runs, wraps: false)
   }
 }
@@ -65,8 +77,9 @@ fn score_step(app: App, columns: Size, rows: Size) {
 
   hidden = candidates.size - shown.size
   more = if hidden > 0 { " ({hidden.with_commas()} not shown)" } else { "" }
+  likeness = if app.grouping.rules.splitting is :at_signs { "shape" } else { "length" }
   ui.label(
-    "Scored against {candidates.size.with_noun("template", "templates")} of the same length{more}.",
+    "Scored against {candidates.size.with_noun("template", "templates")} of the same {likeness}{more}.",
     style: strong,
   )
   ui.label("")
@@ -76,6 +89,7 @@ fn score_step(app: App, columns: Size, rows: Size) {
 }
 
 fn no_candidates(app: App) -> Text {
+  if app.grouping.rules.splitting is :at_signs { return "No template has this shape yet." }
   "No template has {app.grouping.words(app.line).size.with_noun("word", "words")} yet."
 }
 

@@ -50,6 +50,16 @@ pub fn Shape.size(self) -> Size {
   }
 }
 
+// Returns the signs and spaces before this position, or after the last word if it's the size.
+pub fn Shape.gap(self, position: Size) -> Str {
+  match self {
+    :spaced(size) => if 0 < position < size { " " } else { "" }
+    :signed(layout) => layout.gaps[position]
+  }
+}
+
+pub fn Shape.is_blank(self) -> Bool { @size() == 0 and @gap(0).is_empty() }
+
 // Returns the key in whose value this position is.
 pub fn Shape.key_of_value(self, position: Size) -> Str? {
   :signed(layout) = self else return none

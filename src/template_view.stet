@@ -26,9 +26,10 @@ pub fn show(edit app: App) {
 
 fn template_row(app: App, id: Size, columns: Size) -> List<Run> {
   // The row is laid out from the template's words as they were at this step.
-  claim before cells.row(words, _, _) {
+  claim before cells.row(words, shape, _, _) {
     slots = app.grouping.templates[id].slots
-    words.size == slots.size
+    shape == app.grouping.templates[id].shape
+      and words.size == slots.size
       and every position, slot in slots { words[position].text == slot.text(app.lines_read()) }
   }
 
@@ -46,23 +47,25 @@ fn template_row(app: App, id: Size, columns: Size) -> List<Run> {
     template.slots.map(slot => cells.slot_word(slot, lines_read, app.grouping.rules.protected))
   if is_selected and not words.is_empty() { words[app.position].style.reverse = true }
   room = columns - tui.display_width(lead.text) - 1  // The list may draw a scrollbar.
-  [lead] + cells.row(words, if is_selected { app.position } else { 0 }, room)
+  [lead] + cells.row(words, template.shape, if is_selected { app.position } else { 0 }, room)
 }
 
 pub fn describe_chosen_word(app: App) -> Sentence {
   slot = app.chosen_slot() else return Sentence()
+  start = if app.chosen_value_key() is some(key) {
+    Sentence("Field ").quote(key).add(": ")
+  } else {
+    Sentence()
+  }
+
   line = app.chosen_wildcard_line()
-    else return Sentence("Every line here has ").quote(slot.word).add(".")
+    else return start.add("Every line here has ").quote(slot.word).add(".")
 
   other = app.grouping.words(line)[app.position]
   at_line = "at line {(line + 1).with_commas()}, which has "
   if slot.has_lost_number(app.lines_read()) {
-    return Sentence("<#> became <*> {at_line}").quote(other).add(".")
+    return start.add("<#> became <*> {at_line}").quote(other).add(".")
   }
 
-  Sentence()
-    .quote(slot.word, other)
-    .add(" became a wildcard {at_line}")
-    .quote(other, slot.word)
-    .add(".")
+  start.quote(slot.word, other).add(" became a wildcard {at_line}").quote(other, slot.word).add(".")
 }

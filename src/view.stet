@@ -15,6 +15,9 @@ const time_per_step = 250ms
 // A notice's words are shortened only if it would take more rows than this.
 const notice_rows = 4
 
+// A row of 80 columns has room to tell two words apart, but not beside a key.
+const field_status_rows = 2
+
 // A list would otherwise restyle its whole selected row, and hide which word is chosen.
 pub const theme = ui.Theme { focus: Style {}, selection: Style {}, inactive_selection: Style {} }
 
@@ -90,12 +93,15 @@ fn header(app: App) {
   ui.styled_text(runs, wraps: false)
 }
 
-// A notice that needs more than a row takes them from the list of templates.
+// A notice or a value's status that needs more than a row takes them from the list of templates.
 fn status_line(app: App) {
   ui.with_size(height: :fit, (columns, _) => {
     room = max(columns - 1, 0)
     if app.notice.is_empty() {
-      return ui.label(" {template_view.describe_chosen_word(app).line(room)}")
+      status = template_view.describe_chosen_word(app)
+      if app.chosen_value_key() is none { return ui.label(" {status.line(room)}") }
+      for row in status.paragraph(room, field_status_rows) { ui.label(" {row}") }
+      return
     }
 
     for row in app.notice.paragraph(room, notice_rows) { ui.label(" {row}", style: cells.strong) }

@@ -3,8 +3,8 @@ import random
 import system { FakeDisk }
 import ./grouping
 import ./helpers {
-  Line, Word, app_for, backup_log, billing_log, failed_class, job_app, job_log, large_log,
-  line_text, nightly_log, succeeded_class,
+  Line, Word, app_for, backup_log, billing_log, charge_log, sshd_log, status_log, wordless_log,
+  failed_class, job_app, job_log, large_log, line_text, nightly_log, succeeded_class,
 }
 
 with Fs, Disk, FileInfo, FileControl = FakeDisk.new()
@@ -622,4 +622,70 @@ test "words that are far larger than any screen still show where they differ" {
 
   list = screen_after("nw", lines)
   expect row_with(list, "from line 1").contains("Q") and row_with(list, "from line 2").contains("Z")
+}
+
+// Returns the screen after these keys are typed, with --fields.
+fn fields_screen(keys: Str, text: Str, size: (Int, Int) = (80, 24)) -> Text {
+  var app = app_for(text, grouping.Rules { splitting: :at_signs })
+  var session = ui.Session.new(size, theme)
+  press(edit session, edit app, keys)
+}
+
+test "with fields, the split step shows the words between the signs" {
+  screen = fields_screen("", charge_log)
+  expect screen.contains("Split into 8 words.")
+    and screen.contains("[ts] [09:00:01] [event] [charge] [result] [ok] [ms] [261]")
+  expect fields_screen("", sshd_log).contains("Split into 9 words.")
+}
+
+test "with fields, a line is scored against the templates of its shape" {
+  expect fields_screen(".  ", "a=1\nb=1").contains("No template has this shape yet.")
+  expect fields_screen("G\x7f", "a=1\nb=1\na=2")
+    .contains("Scored against 1 template of the same shape.")
+}
+
+test "n and Enter reach a lost value, and the status line names its key" {
+  screen = fields_screen(each("n", "G\r"), charge_log)
+  expect screen.contains("Line 2 of 2") and screen.contains("Merged into T1, with a score of 83%.")
+  expect screen.contains("▲ “ok” was lost to “failed”.")
+  expect screen.contains("Field “result”: “ok” became a wildcard at line 2, which has “failed”.")
+  expect listed_templates(screen) == [`T1 2× {"ts":"<#>","event":"charge","result":"<*>","ms":<#>}`]
+  expect fields_screen("n{left.repeat(2)}", charge_log)
+    .contains("Field “event”: Every line here has “charge”.")
+  expect fields_screen("n", "a b=1\na b=2\na b=no").contains("Field “b”: <#> became <*> at line 3")
+}
+
+test "the status line names no key for a word that isn't in a value" {
+  expect not fields_screen("n{left}", charge_log).contains("Field")
+  screen = fields_screen("n", sshd_log)
+  expect screen.contains("with a score of 83%.") and not screen.contains("Field")
+}
+
+test "w and p work on the words between the signs" {
+  list = fields_screen("G{right}w", status_log)
+  expect list.contains("Word 2 of T1") and list.contains("2× bob") and list.contains("1× cy")
+  expect fields_screen("np", charge_log).contains("T1 scored 83%, but “ok” is protected.")
+  expect fields_screen("nw{down}p", charge_log).contains("protected: failed")
+}
+
+test "a line of only signs isn't shown as blank, and has no word to protect or look behind" {
+  expect listed_templates(fields_screen("G", wordless_log))
+    == [`T1 2× {}`, "T2 1× (blank)", "T3 1× []"]
+  screen = fields_screen(each("G", "G,", "G,\x7f"), wordless_log)
+  expect screen.count("(blank)") == 1 and row_with(screen, "this line").contains("(no words)")
+  expect row_with(fields_screen("..", wordless_log), "this line").contains("(blank)")
+
+  (key, reason) = each(("p", "no word to protect"), ("w", "no word to look behind"))
+  refused = fields_screen("G{up}{up}{key}", wordless_log)
+  expect refused.contains(reason) and not refused.contains("protected:")
+}
+
+test "beside any key, the status line shows where two long values differ" (seed: u64) {
+  var rng = random.new(seed)
+  (key, start) = ("K{filler(edit rng)}", filler(edit rng))
+  lines = ["Q", "Z"].map(letter => "job has {key}={start}{letter}{filler(edit rng)}")
+  screen = fields_screen("n", lines.join("\n"), (80 + rng.below(2) * rng.below(140), 24))
+  (_, some(status)) = screen.cut_last_text("╯") else panic("the list has a border")
+  expect status.contains("Field “K") and status.contains("Q") and status.contains("Z")
+  expect status.count("“") == 3 and status.count("”") == 3
 }
