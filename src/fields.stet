@@ -35,6 +35,10 @@ pub fn split(line: Str) -> (List<Str>, Layout) {
   (found, Layout { gaps, roles })
 }
 
+pub fn has_key(line: Str, key: Str) -> Bool {
+  line.contains(key) and split(line).1.roles.any(role => role is :key(name) and name == key)
+}
+
 fn find_words(line: [u8]) -> List<Span> {
   var spans = List<Span>(), may_go_on = false
   for at, byte in line {

@@ -11,6 +11,8 @@ pub const default_threshold = 60
 pub data Rules {
   threshold: Percent = default_threshold,
   protected: Set<Text> = Set(),
+  // The keys whose values must be the same in all of a template's lines.
+  protected_fields: Set<Text> = Set(),
   splitting: Splitting = :at_spaces,
 }
 
@@ -21,7 +23,7 @@ pub spec fn Rules.toggles(self, word: [u8], earlier: Rules) -> Bool {
   }
 }
 
-// How a line fared against one template. `conflict` is where a protected word kept it out.
+// How a line fared against one template. `conflict` is where a protected word or field kept it out.
 pub data Candidate { template: Size, score: Score, conflict: Size? }
 
 pub data WordCount { word: Text, count: Size, first_line: Size }
@@ -90,7 +92,7 @@ pub spec fn Grouping.may_take(self, id: Size, line: Size, words: [Str], shape: S
     and @templates[id].shape == shape
     and @templates[id].slots.size == words.size
     and @templates[id].score(words, line).percent() >= @rules.threshold
-    and @templates[id].conflict(words, @rules.protected) is none
+    and @templates[id].conflict(words, @rules.protected, @rules.protected_fields) is none
 }
 
 // `home` is the best template that may take the line, or a new one if none may.
@@ -127,7 +129,7 @@ fn Grouping.best_template(self, line: Size, words: [Str], shape: Shape) -> Size?
     id < @templates.size
       and @templates[id].shape == shape
       and @templates[id].slots.size == words.size
-      and @templates[id].conflict(words, @rules.protected) is none
+      and @templates[id].conflict(words, @rules.protected, @rules.protected_fields) is none
   }
 
   claim @is_best_home(result else @templates.size, line, words, shape)
@@ -147,7 +149,8 @@ fn Grouping.best_template(self, line: Size, words: [Str], shape: Shape) -> Size?
     }
 
     percent = @templates[id].score(words, line).percent()
-    if percent >= needed and @templates[id].conflict(words, @rules.protected) is none {
+    if percent >= needed
+        and @templates[id].conflict(words, @rules.protected, @rules.protected_fields) is none {
       best = id
       needed = percent + 1
     }
@@ -272,7 +275,7 @@ pub fn Grouping.candidates(self, line: Size) -> List<Candidate> {
     candidates.push(Candidate {
       template: id,
       score: @templates[id].score(words, line),
-      conflict: @templates[id].conflict(words, @rules.protected),
+      conflict: @templates[id].conflict(words, @rules.protected, @rules.protected_fields),
     })
   }
 

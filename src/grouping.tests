@@ -135,3 +135,21 @@ test "lines with other keys, signs or spaces never merge, but the amount of spac
 test "lines with no words are told apart by their signs" {
   expect summary_with_fields(wordless_log) == [`2 {}`, "1 ", "1 []"]
 }
+
+test "a protected key holds wherever it is in a line" {
+  lines = [
+    "a code='not found' code=1",
+    "b code='not found' code=1",
+    "a code='not found' code=2",
+    "a code='not ready' code=1",
+  ]
+
+  rules = Rules {
+    threshold: 0,
+    protected_fields: Set.of(["code"].map(key => copy key)),
+    splitting: :at_signs,
+  }
+
+  expect summary(grouped_by(lines, rules), 4)
+    == ["2 <*> code='not found' code=1", "1 {lines[2]}", "1 {lines[3]}"]
+}

@@ -215,9 +215,15 @@ fn why_not_best(app: App, candidates: [Candidate]) -> Sentence? {
     return Sentence("{scored}, the highest, but a merge takes {threshold}%.")
   }
 
-  position = best.conflict else panic("only a protected word keeps a line out of the best template")
-  own = app.grouping.templates[best.template].slots[position].word[..]
+  position = best.conflict else panic("only a protection keeps a line out of the best template")
+  template = app.grouping.templates[best.template]
+  own = template.slots[position].word[..]
   other = app.grouping.words(app.line)[position]
   (word, rival) = if app.grouping.rules.protected.has(own) { (own, other) } else { (other, own) }
-  Sentence("{scored}, but ").quote(word, rival).add(" is protected.")
+  if app.grouping.rules.protected.has(word) {
+    return Sentence("{scored}, but ").quote(word, rival).add(" is protected.")
+  }
+
+  key = template.shape.key_of_value(position) else panic("it's a protected word or field")
+  Sentence("{scored}, but the field ").quote(key).add(" is protected.")
 }

@@ -22,15 +22,18 @@ data Options {
   out: cli.File?,  // where s saves the templates (default: templates.json)
   fields: Bool,  // split at signs too, to see the fields of JSON and key=value lines
   protect: List<Word>,  // never merge lines that differ in WORD
+  protect_field: List<Key>,  // never merge lines whose KEY has different values (implies --fields)
   threshold: Percent = default_threshold,  // the score that a merge takes
 }
 
 type Word = Text where log.is_one_word(it), "must be one word, with no spaces"
+type Key = Text where fields.is_one_word(it), "must be one word, with no spaces or signs"
 
 Options is cli.Cli {
   log as "LOG",
   out as "-o --out FILE",
   protect as "-p --protect WORD",
+  protect_field as "--protect-field KEY",
   threshold as "-t --threshold PERCENT"
 }
 
@@ -56,7 +59,11 @@ claim never uses saving.save except [run_on_screen]
 
 spec fn Options.asks_for(self, rules: Rules) -> Bool {
   rules.threshold == @threshold
-    and (rules.splitting is :at_signs) == @fields
+    and (rules.splitting is :at_signs) == (@fields or @protect_field.size > 0)
+    and (every key in @protect_field { rules.protected_fields.has(key) })
+    and (every key in rules.protected_fields {
+      any asked in @protect_field { asked == key }
+    })
     and (every word in @protect { rules.protected.has(word) })
     and every word in rules.protected {
       any asked in @protect { asked == word }
@@ -64,7 +71,7 @@ spec fn Options.asks_for(self, rules: Rules) -> Bool {
 }
 
 fn Options.splitting(self) -> Splitting {
-  if @fields { :at_signs } else { :at_spaces }
+  if @fields or not @protect_field.is_empty() { :at_signs } else { :at_spaces }
 }
 
 // Returns a --protect that could never match, since signs split it.
@@ -94,22 +101,27 @@ fn run_on_screen(edit app: App, files: Files) -> ui.Ending {
   ending
 }
 
-// A misspelled word would protect nothing, and look as if it did. The sentence is empty if every
-// protected word is in the log.
-fn warn_of_unused_words(grouping: Grouping) -> Sentence {
-  unused = grouping.rules.protected.filter(word => {
-    not grouping.lines.any(line => grouping.rules.splitting.has_word(line, word))
-  })
+// A misspelled word or key would protect nothing, and look as if it did. The sentence is empty if
+// every protected one is in the log.
+fn warn_of_unused_rules(grouping: Grouping) -> Sentence {
+  (lines, rules) = (grouping.lines[..], grouping.rules)
+  words =
+    rules.protected.filter(word => not lines.any(line => rules.splitting.has_word(line, word)))
+  keys = rules.protected_fields.filter(key => not lines.any(line => fields.has_key(line, key)))
 
-  if unused.is_empty() { return Sentence() }
+  var warning = Sentence()
+  for (unused, kind) in [(words, "a whole word"), (keys, "a key")] {
+    if unused.is_empty() { continue }
+    warning = warning.add(if warning.is_empty() { "No line has " } else { " No line has " })
+    for index, word in unused {
+      if index > 0 { warning = warning.add(" or ") }
+      warning = warning.quote(word)
+    }
 
-  var warning = Sentence("No line has ")
-  for index, word in unused {
-    if index > 0 { warning = warning.add(" or ") }
-    warning = warning.quote(word)
+    warning = warning.add(" as {kind}.")
   }
 
-  warning.add(" as a whole word.")
+  warning
 }
 
 fn main() -> u8 {
@@ -129,14 +141,14 @@ fn main() -> u8 {
 
   if lines.is_empty() { return io.report(1, "logshape: the log has no lines") }
 
-  protected = Set.of(options.protect.map(word => copy word[..]))
   var app = App.new(lines, Rules {
     threshold: options.threshold,
-    protected,
+    protected: Set.of(options.protect.map(word => copy word[..])),
+    protected_fields: Set.of(options.protect_field.map(key => copy key[..])),
     splitting: options.splitting(),
   })
 
-  app.notice = warn_of_unused_words(app.grouping)
+  app.notice = warn_of_unused_rules(app.grouping)
 
   out: Path = if options.out is some(file) { file.path() } else { "templates.json" }
   ending = run_on_screen(edit app, Files(options.log.path(), out)) catch e {

@@ -6,7 +6,8 @@ import system { FakeDisk, FakeEnv, FakeLog, FakeStdin, FakeStdout }
 import unix { FakeTerminal }
 import extra/tui
 import ./helpers {
-  Line, backup_log, charge_log, grouped, job_log, line_text, nightly_log, sshd_log, utf16_file,
+  Line, backup_log, charge_log, grouped, job_log, line_text, nightly_log, retry_log, sshd_log,
+  status_log, utf16_file,
 }
 import ./report
 
@@ -368,4 +369,59 @@ test "only with --fields, it refuses a --protect that has a sign" {
 
   Env.arguments.push("--fields")
   expect main() == 2 and Log.lines.any(line => line.contains("--protect ") and line.contains(word))
+}
+
+test "--protect-field implies --fields, and keeps even two numbers apart" {
+  Env.arguments = ["jobs.log", "--protect-field", "status"]
+  saved = saved_after(".. \x7f\x7f", status_log)
+  expect saved.fields == true
+    and saved.protected_fields == ["status"]
+    and saved.protected.is_empty()
+  expect saved_templates("templates.json") == [
+    "2 user=<*> status=200 took=<#>",
+    "1 user=bob status=500 took=900ms",
+    "1 user=cy status=503 took=7ms",
+  ]
+
+  expect last_screen().contains("protected: status=")
+    and last_screen().contains("T1 3/4  75% barred")
+  expect not Stdout.out.contains("No line has")
+}
+
+test "the protected fields are saved in order, even if there are none" {
+  Env.arguments = ["jobs.log", "--fields"]
+  expect saved_after("", status_log).protected_fields is some([])
+
+  Env.arguments.append(["--protect-field", "user", "--protect-field=took", "--protect-field=user"])
+  Fs.files.clear()
+  expect saved_after("", status_log).protected_fields == ["took", "user"]
+}
+
+test "a protected field is all of a quoted value" {
+  Env.arguments = ["jobs.log", "--protect-field", "msg"]
+  saved = saved_after("", retry_log)
+  expect saved.templates.map(entry => entry.examples.map(example => example.line)) == [[1, 2], [3]]
+}
+
+test "it warns of each protected field that no line has as a key" {
+  Env.arguments = ["jobs.log", "-p", "lost"]
+  for key in ["n", "job", "done"] { Env.arguments.append(["--protect-field", "{key}"]) }
+  expect saved_after("", retry_log).templates.size == 1
+  expect Stdout.out.contains(
+    "No line has “lost” as a whole word. No line has “n” or “done” as a key."
+  )
+}
+
+test "it refuses a --protect-field that isn't one word, and then a --protect that has a sign" {
+  (option, word) = each(
+    ("--protect-field", "status="),
+    ("--protect-field", "a b"),
+    ("--protect-field", " a"),
+    ("--protect-field", ""),
+    ("--protect", "failed:"),
+  )
+
+  Env.arguments = ["jobs.log", "--protect-field", "status", "{option}={word}"]
+  expect main() == 2 and Log.lines.any(line => line.contains(option))
+  expect Log.lines.any(line => line.contains("--protect-field")) == (option == "--protect-field")
 }

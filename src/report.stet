@@ -2,7 +2,7 @@
 part proofs/saved
 
 import json { Json }
-import ./grouping { Grouping, line_fits_the_text }
+import ./grouping { Grouping, Rules, line_fits_the_text }
 import ./template { Template, line_fits, word_at }
 
 // Lines and positions count from 1 here, as they do on the screen. What's none is left out, so a
@@ -12,6 +12,7 @@ pub data Report is Json {
   threshold: Int,
   protected: List<Text>,
   fields: Bool?,
+  protected_fields: List<Text>?,
   templates: List<Entry>,
 }
 
@@ -30,12 +31,19 @@ pub data Example { line: Int, text: Text }
 pub spec fn Report.describes(self, grouping: Grouping) -> Bool {
   @lines_read == grouping.lines.size
     and @threshold == grouping.rules.threshold
-    and @fields == (if grouping.rules.splitting is :at_signs { some(true) } else { none })
+    and @has_fields_of(grouping.rules)
     and (every word: Text { @protected.has(word) == grouping.rules.protected.has(word) })
     and @templates.size == grouping.templates.size
     and every id, saved in @templates {
       saved.id == id + 1 and saved.describes(grouping.templates[id], grouping.lines)
     }
+}
+
+pub spec fn Report.has_fields_of(self, rules: Rules) -> Bool {
+  if rules.splitting is :at_spaces { return @fields is none and @protected_fields is none }
+  @fields == true
+    and @protected_fields is some(keys)
+    and every key: Text { keys.has(key) == rules.protected_fields.has(key) }
 }
 
 pub spec fn Entry.describes(self, template: Template, lines: [Text]) -> Bool {
@@ -93,11 +101,17 @@ pub fn of(grouping: Grouping) -> Report {
   claim result.templates.sum(entry => entry.count) == grouping.lines.size
   claim result.describes(grouping)
 
+  has_fields = grouping.rules.splitting is :at_signs
   Report {
     lines_read: grouping.lines.size,
     threshold: grouping.rules.threshold,
     protected: grouping.rules.protected.keys().sorted(),
-    fields: if grouping.rules.splitting is :at_signs { true } else { none },
+    fields: if has_fields { true } else { none },
+    protected_fields: if has_fields {
+      grouping.rules.protected_fields.keys().sorted()
+    } else {
+      none
+    },
     templates: List.filled_by(grouping.templates.size, id => entry(grouping, id)),
   }
 }

@@ -1,4 +1,4 @@
-import ./helpers { Line, grouped, job_log, line_text }
+import ./helpers { Line, grouped, grouped_by, job_log, line_text }
 
 test "a template is saved with its count, its wildcards and the lines that made them" {
   report = of(grouped(job_log.lines()))
@@ -58,6 +58,18 @@ test "the saved file's names and layout" {
     }
 
     """
+}
+
+test "the names and layout that fields add" {
+  protected_fields = Set.of(["b", "a"].map(key => copy key))
+  rules = Rules { threshold: 0, protected_fields, splitting: :at_signs }
+  expect of(grouped_by(["x c=1", "y c=2"], rules)).to_json().words().list().join("")
+    == [
+      `{"lines_read":2,"threshold":0,"protected":[],"fields":true,"protected_fields":["a","b"],`,
+      `"templates":[{"id":1,"template":"<*>c=<#>","count":2,"wildcards":[`,
+      `{"position":1,"replaced":"x","at_line":2},{"position":3,"field":"c","replaced":"1","at_line":2}],`,
+      `"examples":[{"line":1,"text":"xc=1"},{"line":2,"text":"yc=2"}]}]}`,
+    ].join("")
 }
 
 test "the saved counts add up, and each example fits its saved template" (lines: List<Line>) {

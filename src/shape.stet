@@ -68,6 +68,10 @@ pub fn Shape.key_of_value(self, position: Size) -> Str? {
   name
 }
 
+pub fn Shape.is_in_field(self, position: Size, keys: Set<Text>) -> Bool {
+  @key_of_value(position) is some(key) and keys.has(key)
+}
+
 // Returns the line that has this shape and these words.
 pub fn Shape.fill(self, words: [Str]) -> Text {
   require words.size == @size()

@@ -223,8 +223,14 @@ pub fn Template.score(self, words: [Str], lines_read: Size) -> Score {
   Score { same, compared: same + different }
 }
 
-// Returns the first position at which a protected word keeps this line out.
-pub fn Template.conflict(self, words: [Str], protected: Set<Text>) -> Size? {
+// Returns the first position at which a protected word or field keeps this line out. The line has
+// the template's shape.
+pub fn Template.conflict(
+  self,
+  words: [Str],
+  protected: Set<Text>,
+  protected_fields: Set<Text>,
+) -> Size? {
   require words.size == @slots.size
   claim if result is none {
     every position, slot in @slots {
@@ -232,16 +238,27 @@ pub fn Template.conflict(self, words: [Str], protected: Set<Text>) -> Size? {
     }
   }
 
+  claim if result is none {
+    every position, slot in @slots {
+      if @shape.is_in_field(position, protected_fields) { words[position] == slot.word }
+    }
+  }
+
   // Nothing else keeps a line out.
   claim if result is some(position) {
     position < words.size
       and words[position] != @slots[position].word
-      and (protected.has(words[position]) or protected.has(@slots[position].word))
+      and (protected.has(words[position])
+        or protected.has(@slots[position].word)
+        or @shape.is_in_field(position, protected_fields))
   }
 
   for position, word in words {
     own = @slots[position].word
-    if own != word and (protected.has(own) or protected.has(word)) { return position }
+    if own == word { continue }
+    if protected.has(own) or protected.has(word) or @shape.is_in_field(position, protected_fields) {
+      return position
+    }
   }
 
   none

@@ -37,8 +37,8 @@ test "a percentage is rounded down, and is full if there's nothing to compare" {
 
 test "a protected word keeps a line out, whichever side has it" {
   protected = Set.of(["ok", "500"].map(word => copy word))
-  expect merged(["job ok"]).conflict(["job", "failed"], protected) == 1
-  expect merged(["job failed", "job lost"]).conflict(["job", "ok"], protected) == 1
-  expect merged(["GET 200"]).conflict(["GET", "500"], protected) == 1
-  expect merged(["job ok"]).conflict(["task", "ok"], protected) is none
+  expect merged(["job ok"]).conflict(["job", "failed"], protected, Set()) == 1
+  expect merged(["job failed", "job lost"]).conflict(["job", "ok"], protected, Set()) == 1
+  expect merged(["GET 200"]).conflict(["GET", "500"], protected, Set()) == 1
+  expect merged(["job ok"]).conflict(["task", "ok"], protected, Set()) is none
 }

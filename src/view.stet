@@ -88,8 +88,10 @@ fn header(app: App) {
   }
 
   runs.push(cell("  merge at {app.grouping.rules.threshold}%"))
-  if not app.grouping.rules.protected.is_empty() { runs.push(cell("  protected:")) }
-  for word in app.grouping.rules.protected { runs.push(cell(" {word}", cells.protected)) }
+  protected =
+    app.grouping.rules.protected.keys() + app.grouping.rules.protected_fields.map(key => "{key}=")
+  if not protected.is_empty() { runs.push(cell("  protected:")) }
+  for name in protected { runs.push(cell(" {name}", cells.protected)) }
   ui.styled_text(runs, wraps: false)
 }
 
