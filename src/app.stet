@@ -45,6 +45,7 @@ pub type App {
     cancel_replay,
     toggle_protection,
     toggle_chosen_word,
+    toggle_chosen_field,
     change_threshold,
   ] { identical(@grouping.rules, old @grouping.rules) }
 
@@ -345,6 +346,39 @@ pub fn App.toggle_chosen_word(edit self) {
   }
 }
 
+// Returns the key that's chosen, or whose value is.
+fn App.chosen_field(self) -> Str? {
+  if @chosen_slot() is none { return none }
+  @grouping.templates[@selected].shape.field(@position)
+}
+
+pub fn App.toggle_chosen_field(edit self) {
+  claim match (old self).chosen_field() {
+    some(key) => @grouping.rules.toggles_field(key, old @grouping.rules)
+    none => identical(@grouping.rules, old @grouping.rules)
+  }
+
+  key = @chosen_field() else {
+    @notice = Sentence(match @grouping.rules.splitting {
+      :at_spaces => "There are no fields to protect without --fields."
+      :at_signs => "There's no field to protect here. Choose a key, or a word in its value."
+    })
+
+    return
+  }
+
+  var rules = @grouping.rules
+  if rules.protected_fields.has(key) {
+    rules.protected_fields.retain(other => other != key)
+    @notice = Sentence("Replayed without protecting the field ").quote(key).add(".")
+  } else {
+    rules.protected_fields.add(key)
+    @notice = Sentence("Replayed with the field ").quote(key).add(" protected.")
+  }
+
+  @replay_by(rules)
+}
+
 pub fn App.list_words(edit self) {
   if @chosen_slot() is none {
     @notice = Sentence("There's no word to look behind here.")
@@ -358,7 +392,10 @@ pub fn App.list_words(edit self) {
 
 pub fn App.change_threshold(edit self, change: Int) {
   claim @grouping.rules.threshold == max(0, min(old @grouping.rules.threshold + change, 100))
-  claim identical(@grouping.rules.protected, old @grouping.rules.protected)
+  claim identical(@grouping.rules, Rules {
+    ..old @grouping.rules,
+    threshold: @grouping.rules.threshold,
+  })
 
   threshold: Percent = (@grouping.rules.threshold + change).clamp(0, 100)
   if threshold != @grouping.rules.threshold { @replay_by(Rules { ..@grouping.rules, threshold }) }

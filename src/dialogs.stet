@@ -16,6 +16,7 @@ const keys: [(Str, Str)] = [
   ("Enter", "run back to where that word became a wildcard"),
   ("w", "list the words behind that wildcard"),
   ("p", "protect that word, or stop protecting it"),
+  ("P", "protect that word's field, or stop protecting it"),
   ("+  -", "raise or lower the threshold"),
   ("s", "save the templates of the whole log"),
   ("q", "quit"),
@@ -48,6 +49,7 @@ fn help(edit app: App) {
       cell("<#>", cells.number),
       cell(" for any word with a digit."),
     ])
+    ui.label("P needs --fields. --protect-field KEY does it from the start.")
     if is_dismissed() or ui.is_pressed(:char('?')) { app.dialog = none }
     ui.key_help()
   })
@@ -133,7 +135,15 @@ fn replace_file(edit app: App, files: Files) {
 
 fn unsaved_rules(edit app: App, files: Files) {
   ui.dialog("unsaved", "Quit without saving?", gap: 1, () => {
-    ui.text("You've changed the protected words or the threshold, and haven't saved the result.")
+    protected = if app.grouping.rules.splitting is :at_signs {
+      "words, the protected fields"
+    } else {
+      "words"
+    }
+
+    ui.text(
+      "You've changed the protected {protected} or the threshold, and haven't saved the result."
+    )
     if ui.is_pressed(:char('y'), help: "quit") { ui.quit() }
     if not app.is_grouping() and ui.is_pressed(:char('s'), help: "save") {
       app.dialog = none

@@ -18,9 +18,17 @@ pub data Rules {
 
 // These rules differ from the earlier ones in whether this word is protected, and in nothing else.
 pub spec fn Rules.toggles(self, word: [u8], earlier: Rules) -> Bool {
-  @threshold == earlier.threshold and every other: Text {
-    (@protected.has(other) != earlier.protected.has(other)) == (other == word)
-  }
+  identical(self, Rules { ..earlier, protected: @protected })
+    and differ_in(@protected, earlier.protected, word)
+}
+
+pub spec fn Rules.toggles_field(self, key: [u8], earlier: Rules) -> Bool {
+  identical(self, Rules { ..earlier, protected_fields: @protected_fields })
+    and differ_in(@protected_fields, earlier.protected_fields, key)
+}
+
+spec fn differ_in(words: Set<Text>, others: Set<Text>, word: [u8]) -> Bool {
+  every each: Text { (words.has(each) != others.has(each)) == (each == word) }
 }
 
 // How a line fared against one template. `conflict` is where a protected word or field kept it out.

@@ -19,10 +19,10 @@ import ./view
 // Steps through LOG as its lines are grouped into templates.
 data Options {
   log: cli.File,
-  out: cli.File?,  // where s saves the templates (default: templates.json)
-  fields: Bool,  // split at signs too, to see the fields of JSON and key=value lines
-  protect: List<Word>,  // never merge lines that differ in WORD
-  protect_field: List<Key>,  // never merge lines whose KEY has different values (implies --fields)
+  out: cli.File?,                          // where s saves the templates (default: templates.json)
+  fields: Bool,                            // split JSON and key=value lines into fields
+  protect: List<Word>,                     // never merge lines that differ in WORD
+  protect_field: List<Key>,                // protect a field as P does, with --fields implied
   threshold: Percent = default_threshold,  // the score that a merge takes
 }
 

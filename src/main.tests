@@ -425,3 +425,9 @@ test "it refuses a --protect-field that isn't one word, and then a --protect tha
   expect main() == 2 and Log.lines.any(line => line.contains(option))
   expect Log.lines.any(line => line.contains("--protect-field")) == (option == "--protect-field")
 }
+
+test "P's field is saved, and then q doesn't ask" {
+  Env.arguments = ["jobs.log", "--fields"]
+  expect saved_after("nP", charge_log).protected_fields == ["result"]
+  expect not Stdout.out.contains("Quit without saving?")
+}

@@ -68,6 +68,12 @@ pub fn Shape.key_of_value(self, position: Size) -> Str? {
   name
 }
 
+// Returns the key that's at this position, or whose value is.
+pub fn Shape.field(self, position: Size) -> Str? {
+  if self is :signed(layout) and layout.roles[position] is :key(name) { return name }
+  @key_of_value(position)
+}
+
 pub fn Shape.is_in_field(self, position: Size, keys: Set<Text>) -> Bool {
   @key_of_value(position) is some(key) and keys.has(key)
 }

@@ -6,6 +6,7 @@ import ./helpers {
   Line, Word, app_for, backup_log, billing_log, charge_log, sshd_log, status_log, wordless_log,
   failed_class, job_app, job_log, large_log, line_text, nightly_log, succeeded_class,
 }
+import ./shape
 
 with Fs, Disk, FileInfo, FileControl = FakeDisk.new()
 
@@ -346,6 +347,8 @@ test "that list shows long words whole if it can, and otherwise where they diffe
 
 test "? lists the keys" {
   expect screen_after("?").contains("raise or lower the threshold")
+  expect screen_after("?").contains("protect that word's field")
+  expect screen_after("?").contains("P needs --fields. --protect-field KEY does it from the start.")
 }
 
 // Types the keys, and then lets this many steps' worth of time pass.
@@ -675,7 +678,8 @@ test "a line of only signs isn't shown as blank, and has no word to protect or l
   expect screen.count("(blank)") == 1 and row_with(screen, "this line").contains("(no words)")
   expect row_with(fields_screen("..", wordless_log), "this line").contains("(blank)")
 
-  (key, reason) = each(("p", "no word to protect"), ("w", "no word to look behind"))
+  (key, reason) =
+    each(("p", "no word to protect"), ("P", "no field to protect"), ("w", "no word to look behind"))
   refused = fields_screen("G{up}{up}{key}", wordless_log)
   expect refused.contains(reason) and not refused.contains("protected:")
 }
@@ -688,4 +692,52 @@ test "beside any key, the status line shows where two long values differ" (seed:
   (_, some(status)) = screen.cut_last_text("╯") else panic("the list has a border")
   expect status.contains("Field “K") and status.contains("Q") and status.contains("Z")
   expect status.count("“") == 3 and status.count("”") == 3
+}
+
+test "P on a key or its value protects the field, and a second P undoes that" {
+  choice = "G{right.repeat(each(2, 3))}"
+  screen = fields_screen("{choice}P", status_log)
+  expect screen.contains("protected: status=")
+    and screen.contains("Replayed with the field “status” protected.")
+  expect listed_templates(screen) == [
+    "T1 2× user=<*> status=200 took=<#>",
+    "T2 1× user=bob status=500 took=900ms",
+    "T3 1× user=cy status=503 took=7ms",
+  ]
+
+  expect fields_screen("{choice}P,,", status_log)
+    .contains("T1 scored 75%, but the field “status” is protected.")
+  expect fields_screen("{choice}P,,\x7f", status_log).contains("T1 3/4  75% barred")
+  expect fields_screen("{choice}Pq", status_log).contains("Quit without saving?")
+  expect fields_screen("{choice}PP", status_log)
+    .contains("Replayed without protecting the field “status”.")
+  expect fields_screen("{choice}PPG", status_log) == fields_screen("{choice}G", status_log)
+}
+
+test "the header tells a protected word from a protected field" {
+  expect fields_screen("G{right.repeat(2)}Pp", status_log).contains("protected: status status=")
+}
+
+test "P changes nothing on any other word, or without --fields, and says why" {
+  (splitting, keys, reason) = each(
+    (shape.Splitting.at_signs, "G{right}", "There's no field to protect here."),
+    (shape.Splitting.at_signs, "G{right.repeat(8)}", "There's no field to protect here."),
+    (shape.Splitting.at_signs, "", "There's no field to protect here."),
+    (shape.Splitting.at_spaces, "G{right.repeat(5)}", "without --fields."),
+  )
+
+  var app = app_for(sshd_log, grouping.Rules { splitting }), session = ui.Session.new((80, 24))
+  expect press(edit session, edit app, "{keys}P").contains(reason) and not app.has_unsaved_rules()
+}
+
+test "Escape undoes a P that's still being replayed" {
+  text = status_log.replace("user", "u".repeat(400_000))
+  var app = app_for(text, grouping.Rules { splitting: :at_signs })
+  var session = ui.Session.new((80, 24))
+  _ = finish_grouping(edit session, edit app)
+  screen = press(edit session, edit app, "G{right.repeat(3)}P")
+  expect screen.contains("Grouping") and screen.contains("protected: status=")
+  _ = press(edit session, edit app, "\x1b")
+  expect finish_grouping(edit session, edit app).contains("1 template from 4 lines")
+  expect not app.has_unsaved_rules()
 }

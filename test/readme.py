@@ -88,3 +88,7 @@ with started(commands[0]) as type_and_wait:
     type_and_wait("nnnn" + REDRAW, *screen)
     type_and_wait("pG" + REDRAW, "protected: succeeded", "payment <#> by <*> failed in <#>")
     type_and_wait("s", "Saved")
+
+# The help has the options for fields.
+usage = subprocess.check_output([os.environ["PROGRAM"], "--help"], stderr=subprocess.STDOUT, text=True)
+assert "--fields " in usage and "--protect-field KEY" in usage, usage
