@@ -1,5 +1,5 @@
 import random
-import ./helpers { Word, app_for, job_app, line_text }
+import ./helpers { Word, app_for, field_lines, field_rules, job_app, line_text }
 import ./log
 import ./report
 
@@ -158,4 +158,30 @@ test "n stops at a word that's lost in a Latin-1 log" {
   app.next_loss()
   expect (app.line, app.position) == (1, 3)
   expect app.grouping.templates[0].text(2) == "paiement <#> a <*>"
+}
+
+test "at any step, P toggles just the chosen field, and a second P undoes that" (seed: u64) {
+  var rng = random.new(seed)
+  lines = field_lines(edit rng, 12)
+  var app = App.new(lines.map(line => line.text()), field_rules(edit rng))
+  for _ in 0..2 + rng.below(34) { app.step() }
+  app.select(rng.below(app.template_count()))
+  app.position = rng.below(4)
+
+  (before, first) = (copy app, lines[app.grouping.templates[app.selected].lines[0]])
+  var expected = copy before.grouping.rules
+  key = if first.frame.keys.has(app.position) {
+    app.position
+  } else {
+    first.frame.key_of[app.position]
+  }
+
+  if key is some(at) and not expected.protected_fields.swap_remove(first.words[at].text) {
+    expected.protected_fields.add(first.words[at].text)
+  }
+
+  app.toggle_chosen_field()
+  expect app.grouping.rules == expected and (app.line, app.phase) == (before.line, before.phase)
+  app.toggle_chosen_field()
+  expect app.grouping.rules == before.grouping.rules and app.grouping.homes == before.grouping.homes
 }

@@ -1,7 +1,7 @@
 import random
 import ./helpers {
-  Line, Word, charge_log, grouped, grouped_by, line_text, retry_log, sshd_log, status_log,
-  wordless_log,
+  FieldLine, Line, Word, charge_log, field_lines, field_rules, grouped, grouped_by, line_text,
+  retry_log, sshd_log, status_log, wordless_log,
 }
 
 fn summary(grouping: Grouping, lines_read: Size) -> List<Text> {
@@ -152,4 +152,54 @@ test "a protected key holds wherever it is in a line" {
 
   expect summary(grouped_by(lines, rules), 4)
     == ["2 <*> code='not found' code=1", "1 {lines[2]}", "1 {lines[3]}"]
+}
+
+fn have_one_shape(a: FieldLine, b: FieldLine) -> Bool {
+  a.frame == b.frame and a.frame.keys.all(key => a.words[key] == b.words[key])
+}
+
+fn protected_values(line: FieldLine, rules: Rules) -> List<Word> {
+  var values = List<Word>()
+  for position, word in line.words {
+    if line.frame.key_of[position] is some(key)
+        and rules.protected_fields.has(line.words[key].text) {
+      values.push(word)
+    }
+  }
+
+  values
+}
+
+test "with fields, every moment of a grouping agrees with the model" (seed: u64) {
+  var rng = random.new(seed), model = List<List<FieldLine>>()
+  (lines, rules) = (field_lines(edit rng, 30), field_rules(edit rng))
+  texts = lines.map(line => line.text())
+  grouping = grouped_by(texts.map(text => text[..]), rules)
+  protected = Word.all.filter(word => rules.protected.has(word.text))
+  for index, line in lines {
+    var scores = List<(Size, Int, Bool)>()
+    for id, members in model {
+      if not have_one_shape(members[0], line) { continue }
+      is_kept_out = members.any(member => {
+        differ_in_protected(member.words, line.words, protected)
+          or protected_values(member, rules) != protected_values(line, rules)
+      })
+
+      scores.push((id, model_percent((members + [line]).map(it => copy it.words)), is_kept_out))
+    }
+
+    scores.sort_by(((id, percent, _)) => (-percent, id))
+    expect scores == grouping.candidates(index)
+      .map(it => (it.template, Int(it.score.percent()), it.conflict is not none))
+
+    home = scores.first_where(
+      ((_, percent, is_kept_out)) => percent >= rules.threshold and not is_kept_out
+    )?.0 else model.size
+    model.grow_to(home + 1, [])
+    model[home].push(line)
+    expect summary(grouping, index + 1) == model.map(members => {
+      plain = model_summary(members.map(it => copy it.words))
+      "{members.size} {members[0].frame.fill(plain.words().list()[1..])}"
+    })
+  }
 }

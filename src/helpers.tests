@@ -1,3 +1,4 @@
+import random
 import ./app { App }
 import ./log
 import ./grouping { Grouping, Rules }
@@ -125,3 +126,51 @@ pub const retry_log = """
   """
 
 pub const wordless_log = "\{}\n\n\{}\n[]"
+
+// Where the four words of a line stand. `key_of` has the key's position for each word in a value.
+pub table Frame | pattern: Str    | keys: [Size] | key_of: [Size?; 4] {
+  bare          | "_ _ _ _"       | []           | [none, none, none, none]
+  pairs         | "_=_ _=_"       | [0, 2]       | [none, 0, none, 2]
+  json          | `{"_":_,"_":_}` | [0, 2]       | [none, 0, none, 2]
+  quoted        | `_ _="_=_".`    | [1]          | [none, none, 1, 1]
+  empty         | "_= _ _='_"     | [0, 2]       | [none, none, none, 2]
+}
+
+pub fn Frame.fill(self, words: [Str]) -> Text {
+  var text = copy @pattern
+  for word in words { text = text.replace_first("_", word) }
+  text
+}
+
+pub data FieldLine { frame: Frame, words: Line }
+
+pub fn FieldLine.text(self) -> Text { @frame.fill(@words.map(word => word.text)) }
+
+// Lines in two frames, with so few keys that they often have the same shape.
+pub fn field_lines(edit rng: random.Rng, count: Size) -> List<FieldLine> {
+  frames = List.filled_by(2, _ => Frame.all[rng.below(Frame.all.size)])
+  keys = List.filled_by(2, _ => Word.all[rng.below(Word.all.size)])
+  List.filled_by(count, _ => {
+    frame = frames[rng.below(2)]
+    words = List.filled_by(4, position => {
+      if frame.keys.has(position) {
+        keys[rng.below(3) / 2]
+      } else {
+        Word.all[rng.below(Word.all.size)]
+      }
+    })
+
+    FieldLine { frame, words }
+  })
+}
+
+// Up to one protected word and two protected keys, under some threshold.
+pub fn field_rules(edit rng: random.Rng) -> Rules {
+  var rules = Rules { threshold: 10 * rng.below(8), splitting: :at_signs }
+  for _ in 0..rng.below(2) { rules.protected.add(Word.all[rng.below(Word.all.size)].text) }
+  for _ in 0..rng.below(3) {
+    rules.protected_fields.add(Word.all[rng.below(Word.all.size)].text)
+  }
+
+  rules
+}

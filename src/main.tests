@@ -431,3 +431,12 @@ test "P's field is saved, and then q doesn't ask" {
   expect saved_after("nP", charge_log).protected_fields == ["result"]
   expect not Stdout.out.contains("Quit without saving?")
 }
+
+test "with fields too, a colored UTF-16 log is saved just as the plain one is" {
+  Env.arguments = ["jobs.log", "--protect-field", "status"]
+  colored = status_log.replace("=", "\x1b[0m\x1b[1;36m=\u{feff}").replace("\n", "\r\x1b[K\n")
+  _ = saved_after("", utf16_file(colored.to_utf16(), each(false, true)))
+  from_utf16 = Fs.files.swap_remove("templates.json")
+  expect saved_after("", status_log).templates.size == 3
+  expect Fs.files.get("templates.json") == from_utf16
+}

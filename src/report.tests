@@ -1,4 +1,8 @@
-import ./helpers { Line, grouped, grouped_by, job_log, line_text }
+import random
+import ./fields
+import ./helpers {
+  Line, Scrap, grouped, grouped_by, job_log, line_text, scrap_text, with_single_spaces,
+}
 
 test "a template is saved with its count, its wildcards and the lines that made them" {
   report = of(grouped(job_log.lines()))
@@ -87,5 +91,28 @@ test "the saved counts add up, and each example fits its saved template" (lines:
 
       expect words == pattern and example.text == texts[example.line - 1]
     }
+  }
+}
+
+test "with fields, a line's words in its saved template's wildcards give that line" (seed: u64) {
+  // Each line is the first, with other words and a scrap or none changed.
+  var rng = random.new(seed)
+  var first = List.filled_by(rng.below(14), _ => Scrap.all[rng.below(Scrap.all.size)])
+  lines = List.filled_by(30, _ => scrap_text(first.map(scrap => {
+    if rng.below(20) == 0 { return Scrap.all[rng.below(Scrap.all.size)] }
+    if scrap is :a | :b { [Scrap.a, :a, :b, :digit][rng.below(4)] } else { scrap }
+  })))
+
+  grouping = grouped_by(lines.map(line => line[..]), Rules { threshold: 0, splitting: :at_signs })
+  saved = json.decode<Report>(of(grouping).to_json())
+  expect saved.templates.sum(entry => entry.count) == lines.size
+  for index, line in lines {
+    entry = saved.templates[grouping.homes[index]]
+    var text = entry.template.replace("<#>", "<*>")
+    for wildcard in entry.wildcards {
+      text = text.replace_first("<*>", fields.words(line)[wildcard.position - 1])
+    }
+
+    expect text == with_single_spaces(line)
   }
 }

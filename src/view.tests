@@ -3,8 +3,9 @@ import random
 import system { FakeDisk }
 import ./grouping
 import ./helpers {
-  Line, Word, app_for, backup_log, billing_log, charge_log, sshd_log, status_log, wordless_log,
-  failed_class, job_app, job_log, large_log, line_text, nightly_log, succeeded_class,
+  Line, Scrap, Word, app_for, field_lines, field_rules, scrap_text, backup_log, billing_log,
+  charge_log, sshd_log, status_log, wordless_log, failed_class, job_app, job_log, large_log,
+  line_text, nightly_log, succeeded_class,
 }
 import ./shape
 
@@ -119,7 +120,13 @@ fn without_later_lines(app: App) -> App {
 }
 
 test "running back shows nothing of the later lines, in any word or color" (seed: u64) {
-  var app = random_app(seed), session = ui.Session.new((80, 40), theme), rng = random.new(seed)
+  var rng = random.new(seed), session = ui.Session.new((80, 40), theme)
+  var app = if each(false, true) {
+    App.new(field_lines(edit rng, 10).map(line => line.text()), field_rules(edit rng))
+  } else {
+    random_app(seed)
+  }
+
   _ = press(edit session, edit app, "G")
   for _ in 1..3 * app.grouping.lines.size {
     _ = press(edit session, edit app, "\x7f" + [up, down, left, right][rng.below(4)])
@@ -599,11 +606,18 @@ test "no keys can break the screen, at any size" (
   lines: List<Line>,
   keys: List<u8>,
   size: (u8, u8),
+  scraps: List<List<Scrap>>,
 ) {
   var text: Text = job_log
   for line in lines { text.add("\n{line_text(line)}") }
-  var app = app_for(text), session = ui.Session.new((size.0 % 100, size.1 % 30))
-  all_keys = " |.|,|g|G|n|N|r|R|p|w|+|-|s|y|?|q|\x7f|\r|\x1b|{up}|{down}|{left}|{right}"
+  splitting = each(shape.Splitting.all)
+  if splitting is :at_signs {
+    text = ([copy status_log] + scraps.map(line => scrap_text(line))).join("\n")
+  }
+
+  var app = app_for(text, grouping.Rules { splitting })
+  var session = ui.Session.new((size.0 % 100, size.1 % 30))
+  all_keys = " |.|,|g|G|n|N|r|R|p|P|w|+|-|s|y|?|q|\x7f|\r|\x1b|{up}|{down}|{left}|{right}"
   choices = all_keys.split('|').list()
   for key in keys.first_items(40) {
     session.advance(time_per_step)
