@@ -74,8 +74,9 @@ pub fn App.group_a_slice(edit self) {
   var work = 0
   while not @grouping.is_finished() {
     if work >= work_per_slice { return }
-    work += @grouping.templates.size + @grouping.lines[@grouping.homes.size].size
+    line = @grouping.homes.size
     @grouping.group_next_line()
+    work += @grouping.same_shape(line).size + @grouping.lines[line].size
   }
 
   @replay = none

@@ -185,3 +185,8 @@ test "at any step, P toggles just the chosen field, and a second P undoes that" 
   app.toggle_chosen_field()
   expect app.grouping.rules == before.grouping.rules and app.grouping.homes == before.grouping.homes
 }
+
+test "templates of other shapes don't use up a slice, since a line isn't compared with them" {
+  app = App.new(List.filled_by(3000, line => "token{line}="), Rules { splitting: :at_signs })
+  expect not app.is_grouping() and app.grouping.templates.size == 3000
+}

@@ -191,6 +191,13 @@ pub fn Grouping.group_next_line(edit self) {
   }
 }
 
+// The templates that have this line's shape, oldest first.
+pub fn Grouping.same_shape(self, line: Size) -> [Size] {
+  require line < @homes.size
+
+  @by_shape.get(@templates[@homes[line]].shape) else panic("every template is listed")
+}
+
 // How many templates there were at that moment.
 pub fn Grouping.template_count(self, lines_read: Size) -> Size {
   // It takes in each template that had a line by then, and no other.
@@ -278,7 +285,7 @@ pub fn Grouping.candidates(self, line: Size) -> List<Candidate> {
   words = @words(line)
   existing = @template_count(line)
   var candidates = List<Candidate>()
-  for id in @by_shape.get(@templates[@homes[line]].shape) else panic("every template is listed") {
+  for id in @same_shape(line) {
     if id >= existing { break }
     candidates.push(Candidate {
       template: id,
