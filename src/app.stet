@@ -327,7 +327,10 @@ pub fn App.toggle_chosen_word(edit self) {
   spec was = old self
   claim if was.chosen_slot() is some(slot) {
     if slot.has_lost_number(was.lines_read()) and slot.made_at(was.lines_read()) is some(line) {
-      @grouping.rules.toggles(word_at(was.grouping.lines, line, was.position), was.grouping.rules)
+      @grouping.rules.toggles(
+        word_at(was.grouping.lines, was.grouping.rules.splitting, line, was.position),
+        was.grouping.rules,
+      )
     } else {
       @grouping.rules.toggles(slot.word, was.grouping.rules)
     }

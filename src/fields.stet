@@ -1,4 +1,5 @@
 // Splits a line at signs as well as whitespace, and finds its keys and their values.
+part proofs/refilled
 
 const signs = ascii_set(`=,;?&"()[]{}`)
 
@@ -13,9 +14,116 @@ pub type Role = key(Text) | value(Size) | other
 
 // All that's left of a line without the words that aren't keys. `gaps` has the signs and spaces
 // before each word, and then those after the last.
-pub data Layout { gaps: List<Text>, roles: List<Role> } where gaps.size == roles.size + 1
+pub type Layout { pub readonly gaps: List<Text>, pub readonly roles: List<Role> }
+  claim @gaps.size == @roles.size + 1
+  claim every role in @roles {
+    if role is :value(key) { key < @roles.size and @roles[key] is :key(_) }
+  }
+
+spec data Stretch { start: Int, end: Int }
+
+spec fn is_joining(byte: u8) -> Bool { byte is ':' | '.' | '\'' }
+
+spec fn is_plain(byte: u8) -> Bool {
+  byte is not '=' | ',' | ';' | '?' | '&' | '"' | '(' | ')' | '[' | ']' | '{' | '}'
+    and not is_joining(byte)
+    and not byte.is_space()
+}
+
+// Where the words of line[..end] are. Two plain bytes are in one word just if there's nothing but
+// joiners between them.
+spec fn stretches(line: [u8], end: Int) -> [Stretch] {
+  claim every stretch in result { 0 <= stretch.start < stretch.end <= min(end, line.size) }
+  claim every at in 1..result.size { result[at - 1].end <= result[at].start }
+  claim every stretch in result {
+    every at in stretch.start..stretch.end { not line[at].is_space() }
+  }
+
+  if end <= 0 or end > line.size { return [] }
+  before = stretches(line, end - 1)
+  if not is_plain(line[end - 1]) { return before }
+  if before.last() is some(last) and every at in last.end..end - 1 { is_joining(line[at]) } {
+    before[..before.size - 1] + [Stretch { start: last.start, end }]
+  } else {
+    before + [Stretch { start: end - 1, end }]
+  }
+}
+
+pub spec fn word_list(line: [u8]) -> List<List<u8>> {
+  text = line.trim()
+  stretches(text, text.size).map(stretch => text[stretch.start..stretch.end])
+}
+
+// line[..end], with one space for each run of whitespace.
+spec fn single_spaced(line: [u8], end: Int) -> [u8] {
+  if end <= 0 or end > line.size { return [] }
+  before = single_spaced(line, end - 1)
+  if not line[end - 1].is_space() { return before + [line[end - 1]] }
+  if end > 1 and line[end - 2].is_space() { before } else { before + [' '] }
+}
+
+// The line, apart from the amount of whitespace.
+pub spec fn tidied(line: [u8]) -> [u8] { single_spaced(line.trim(), line.trim().size) }
+
+// The first `count` of these words, and the gaps around them.
+spec fn woven(gaps: [Text], shown: [List<u8>], count: Int) -> [u8] {
+  if count < 0 or count > shown.size or count >= gaps.size { return [] }
+  if count == 0 { return gaps[0].bytes }
+  woven(gaps, shown, count - 1) + shown[count - 1] + gaps[count].bytes
+}
+
+pub spec fn Layout.filled(self, shown: [List<u8>]) -> [u8] { woven(@gaps, shown, shown.size) }
+
+spec fn follows_key(gap: [u8]) -> Bool { gap.starts_with("=") or gap.starts_with(`":`) }
+
+// What's left of the gap after a key, from where its value starts.
+spec fn opening(gap: [u8]) -> [u8] {
+  if gap.starts_with(`": `) {
+    gap[3..]
+  } else if gap.starts_with(`":`) {
+    gap[2..]
+  } else if gap.starts_with("=") {
+    gap[1..]
+  } else {
+    gap
+  }
+}
+
+// If the word at `key` is a key, its value has the word at `position`.
+spec fn reaches(gaps: [Text], key: Int, position: Int) -> Bool {
+  if not (0 <= key < position < gaps.size) { return false }
+  start = opening(gaps[key + 1])
+  if start.is_empty() { return position == key + 1 }
+  start[0] is '"' | '\''
+    and not start[1..].has(start[0])
+    and every later in key + 2..position + 1 { not gaps[later].bytes.has(start[0]) }
+}
+
+// A word is in the value of just the key that reaches it. Any other is a key if = or ": follows it.
+spec fn has_role(roles: [Role], gaps: [Text], position: Int, word: [u8]) -> Bool {
+  0 <= position < min(roles.size, gaps.size - 1)
+    and (every key in 0..position {
+      (roles[position] is :value(owner) and owner == key)
+        == (roles[key] is :key(_) and reaches(gaps, key, position))
+    })
+    and match roles[position] {
+      :value(key) => key < position
+      :key(name) => name == word and follows_key(gaps[position + 1])
+      :other => not follows_key(gaps[position + 1])
+    }
+}
+
+// This is the line's layout: it has all but the line's words, and knows the role of each.
+pub spec fn Layout.is_of(self, line: [u8]) -> Bool {
+  opaque
+  @roles.size == word_list(line).size
+    and @filled(word_list(line)) == tidied(line)
+    and every position, word in word_list(line) { has_role(@roles, @gaps, position, word) }
+}
 
 pub fn words(line: Str) -> List<Str> {
+  claim result == word_list(line)
+
   text = line.trim()
   find_words(text).map(span => text[span.start..span.end])
 }
@@ -23,6 +131,10 @@ pub fn words(line: Str) -> List<Str> {
 pub fn is_one_word(text: Str) -> Bool { words(text) == [text] }
 
 pub fn split(line: Str) -> (List<Str>, Layout) {
+  claim result.0 == word_list(line)
+    and result.1.roles.size == result.0.size
+    and result.1.is_of(line)
+
   text = line.trim()
   spans = find_words(text)
   found = spans.map(span => text[span.start..span.end])
@@ -31,6 +143,7 @@ pub fn split(line: Str) -> (List<Str>, Layout) {
     squeeze(text, start, if position == spans.size { text.size } else { spans[position].start })
   })
 
+  proof gaps_and_words_give_the_line(text, gaps, word_list(line), spans.size)
   roles = find_roles(found, gaps)
   (found, Layout { gaps, roles })
 }
@@ -39,9 +152,22 @@ pub fn has_key(line: Str, key: Str) -> Bool {
   line.contains(key) and split(line).1.roles.any(role => role is :key(name) and name == key)
 }
 
+spec fn are_at(spans: [Span], expected: [Stretch]) -> Bool {
+  spans.size == expected.size and every at, span in spans {
+    span.start == expected[at].start and span.end == expected[at].end
+  }
+}
+
 fn find_words(line: [u8]) -> List<Span> {
+  claim are_at(result, stretches(line, line.size))
+
   var spans = List<Span>(), may_go_on = false
   for at, byte in line {
+    invariant are_at(spans, stretches(line, at))
+    invariant may_go_on
+      == (spans.last() is some(last)
+        and every between in last.end..at { is_joining(line[between]) })
+
     if byte.is_space() or signs.has(byte) {
       may_go_on = false
     } else if not joiners.has(byte) {
@@ -60,8 +186,13 @@ fn find_words(line: [u8]) -> List<Span> {
 
 // Returns the signs in start..end, with one space for each run of whitespace.
 fn squeeze(line: [u8], start: Size, end: Size) -> Text {
+  require start <= end <= line.size
+  claim single_spaced(line, start) + result.bytes == single_spaced(line, end)
+
   var gap = ""
   for at in start..end {
+    invariant single_spaced(line, start) + gap.bytes == single_spaced(line, at)
+
     if not line[at].is_space() {
       gap.push(line[at])
     } else if at == 0 or not line[at - 1].is_space() {
@@ -74,16 +205,32 @@ fn squeeze(line: [u8], start: Size, end: Size) -> Text {
 
 // Returns what's left of the gap where a value would start, or none if no key can come before it.
 fn value_start(gap: [u8]) -> [u8]? {
+  claim match result {
+    some(start) => follows_key(gap) and start == opening(gap)
+    none => not follows_key(gap)
+  }
+
   if gap.strip_prefix(`":`) is some(rest) { return rest.strip_prefix(" ") else rest }
   gap.strip_prefix("=")
 }
 
 fn find_roles(found: [Str], gaps: [Text]) -> List<Role> {
   require gaps.size == found.size + 1
+  claim result.size == found.size
+  claim every position, word in found { has_role(result, gaps, position, word) }
 
   // `key` is the one whose value has the next word, and `quote` is the sign that ends that value.
   var roles = List<Role>(), key: Size? = none, quote: u8? = none
   for position, word in found {
+    invariant roles.size == position
+    invariant every done in 0..position { has_role(roles, gaps, done, found[done]) }
+    invariant if key is some(owner) { owner < position }
+    invariant every owner in 0..position {
+      (key == owner) == (roles[owner] is :key(_) and reaches(gaps, owner, position))
+    }
+
+    invariant if key is some(owner) { quote == opening(gaps[owner + 1]).first() }
+
     gap = gaps[position + 1].bytes
     if key is some(owner) {
       roles.push(:value(owner))
@@ -105,9 +252,12 @@ fn find_roles(found: [Str], gaps: [Text]) -> List<Role> {
 // Returns the line that has this layout and these words.
 pub fn Layout.fill(self, shown: [Str]) -> Text {
   require shown.size == @roles.size
+  claim result == @filled(shown.map(word => copy word.bytes))
 
   var text = copy @gaps[0]
   for position, word in shown {
+    invariant text == woven(@gaps, shown.map(each => copy each.bytes), position)
+
     text.add(word)
     text.add(@gaps[position + 1])
   }

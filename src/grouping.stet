@@ -2,6 +2,7 @@
 // so one grouping holds every moment of its own history.
 part proofs/fit, proofs/history
 
+import ./fields
 import ./log { has_digit }
 import ./shape { Shape, Splitting }
 import ./template { Percent, Score, Slot, Template, line_fits, word_at, word_fits, words_of }
@@ -60,8 +61,13 @@ pub type Grouping {
   claim @templates.sum(template => template.lines.size) == @homes.size
   // They did at every earlier moment too.
   claim every lines_read in 0..=@homes.size { total_before(@templates, lines_read) == lines_read }
-  claim every template in @templates { template.summarizes(@lines) }
-  claim every template in @templates { template.respects(@rules.protected, @lines) }
+  claim every template in @templates { template.summarizes(@lines, @rules.splitting) }
+  claim every template in @templates {
+    template.respects(@rules.protected, @lines, @rules.splitting)
+  }
+  claim every template in @templates {
+    template.respects_fields(@rules.protected_fields, @lines, @rules.splitting)
+  }
   // The index lists each template once, in order, under its shape.
   claim every id, template in @templates {
     @by_shape.get(template.shape) is some(ids) and ids.has(id)
@@ -92,8 +98,6 @@ pub fn Grouping.restart(edit self, take rules: Rules) {
 pub fn Grouping.is_finished(self) -> Bool { @homes.size == @lines.size }
 
 pub fn Grouping.words(self, line: Size) -> List<Str> { @rules.splitting.words(@lines[line]) }
-
-pub fn Grouping.shape(self, line: Size) -> Shape { @rules.splitting.split(@lines[line]).1 }
 
 pub spec fn Grouping.may_take(self, id: Size, line: Size, words: [Str], shape: Shape) -> Bool {
   id < @templates.size
@@ -171,12 +175,8 @@ pub fn Grouping.group_next_line(edit self) {
   require not @is_finished()
   claim @homes.size == old @homes.size + 1 and (old @homes).is_prefix_of(@homes)
   claim @lines == old @lines and identical(@rules, old @rules)
-  claim (old self).is_best_home(
-    @homes[old @homes.size],
-    old @homes.size,
-    (old self).words(old @homes.size),
-    (old self).shape(old @homes.size),
-  )
+  spec next = (old @rules).splitting.split((old @lines)[old @homes.size])
+  claim (old self).is_best_home(@homes[old @homes.size], old @homes.size, next.0, next.1)
 
   line = @homes.size
   (words, shape) = @rules.splitting.split(@lines[line])
@@ -316,11 +316,12 @@ pub fn Grouping.words_behind(self, id: Size, position: Size, lines_read: Size) -
 // A line fits its template as that's shown at any later moment.
 pub proof fn line_still_fits(grouping: Grouping, line: Size, lines_read: Size) {
   require line < lines_read <= grouping.homes.size
-  claim grouping.templates[grouping.homes[line]].slots.size == words_of(grouping.lines, line).size
+  claim grouping.templates[grouping.homes[line]].slots.size
+    == words_of(grouping.lines, grouping.rules.splitting, line).size
   claim every position, slot in grouping.templates[grouping.homes[line]].slots {
     match slot.form(lines_read) {
-      :literal => word_at(grouping.lines, line, position) == slot.word
-      :any_number => has_digit(word_at(grouping.lines, line, position))
+      :literal => word_at(grouping.lines, grouping.rules.splitting, line, position) == slot.word
+      :any_number => has_digit(word_at(grouping.lines, grouping.rules.splitting, line, position))
       :any_word => true
     }
   }
@@ -334,10 +335,42 @@ pub proof fn protected_words_keep_lines_apart(
   word: Text,
 ) {
   require a < grouping.homes.size and b < grouping.homes.size
-  require grouping.rules.protected.has(word) and position < words_of(grouping.lines, a).size
-  require word_at(grouping.lines, a, position) == word
-    and word_at(grouping.lines, b, position) != word
+  require grouping.rules.protected.has(word)
+    and position < words_of(grouping.lines, grouping.rules.splitting, a).size
+  require word_at(grouping.lines, grouping.rules.splitting, a, position) == word
+    and word_at(grouping.lines, grouping.rules.splitting, b, position) != word
   claim grouping.homes[a] != grouping.homes[b]
+}
+
+// Lines that share a template have one layout, with the same words in the values of a protected
+// key.
+pub proof fn protected_fields_keep_lines_apart(grouping: Grouping, a: Size, b: Size) {
+  require a < grouping.homes.size and b < grouping.homes.size
+  require grouping.rules.splitting is :at_signs and grouping.homes[a] == grouping.homes[b]
+
+  spec words = fields.word_list(grouping.lines[a])
+  spec others = fields.word_list(grouping.lines[b])
+  claim grouping.templates[grouping.homes[a]].shape is :signed(layout)
+    and layout.is_of(grouping.lines[a])
+    and layout.is_of(grouping.lines[b])
+    and every position, role in layout.roles {
+      if role is :value(key)
+          and any name in grouping.rules.protected_fields { name == words[key] } {
+        words[position] == others[position]
+      }
+    }
+
+  template = grouping.templates[grouping.homes[a]]
+  prove template.lines.has(a) and template.lines.has(b)
+  if template.shape is :signed(layout) {
+    fields.keys_are_words(layout, grouping.lines[a])
+    prove every position, role in layout.roles {
+      if role is :value(key)
+          and any name in grouping.rules.protected_fields { name == words[key] } {
+        template.shape.is_in_field(position, grouping.rules.protected_fields)
+      }
+    }
+  }
 }
 
 // The line that ends a word is the first of its template's lines to have another one there.
@@ -345,11 +378,13 @@ pub proof fn the_right_line_is_blamed(grouping: Grouping, id: Size, position: Si
   require id < grouping.templates.size and position < grouping.templates[id].slots.size
   require grouping.templates[id].slots[position].differs_at == blamed
   claim blamed < grouping.homes.size and grouping.homes[blamed] == id
-  claim word_at(grouping.lines, blamed, position) != grouping.templates[id].slots[position].word
+  claim word_at(grouping.lines, grouping.rules.splitting, blamed, position)
+    != grouping.templates[id].slots[position].word
   claim any line in 0..blamed { grouping.homes[line] == id }
   claim every line in 0..blamed {
     if grouping.homes[line] == id {
-      word_at(grouping.lines, line, position) == grouping.templates[id].slots[position].word
+      word_at(grouping.lines, grouping.rules.splitting, line, position)
+        == grouping.templates[id].slots[position].word
     }
   }
 }
@@ -367,8 +402,10 @@ pub proof fn the_right_line_ends_numbers(
   require grouping.templates[id].slots[position].has_lost_number(lines_read)
   require grouping.templates[id].slots[position].made_at(lines_read) == blamed
   claim blamed < grouping.homes.size and grouping.homes[blamed] == id
-  claim not has_digit(word_at(grouping.lines, blamed, position))
+  claim not has_digit(word_at(grouping.lines, grouping.rules.splitting, blamed, position))
   claim every line in 0..blamed {
-    if grouping.homes[line] == id { has_digit(word_at(grouping.lines, line, position)) }
+    if grouping.homes[line] == id {
+      has_digit(word_at(grouping.lines, grouping.rules.splitting, line, position))
+    }
   }
 }

@@ -3,7 +3,8 @@ part proofs/saved
 
 import json { Json }
 import ./grouping { Grouping, Rules, line_fits_the_text }
-import ./template { Template, line_fits, word_at }
+import ./shape { Splitting }
+import ./template { Template, word_at }
 
 // Lines and positions count from 1 here, as they do on the screen. What's none is left out, so a
 // grouping without --fields says nothing of fields.
@@ -49,7 +50,9 @@ pub spec fn Report.has_fields_of(self, rules: Rules) -> Bool {
 pub spec fn Entry.describes(self, template: Template, lines: [Text]) -> Bool {
   @count == template.lines.size
     and template.is_spelled_by(@template, lines.size)
-    and (every line in template.lines { line < lines.size and line_fits(lines[line], @template) })
+    and (every line in template.lines {
+      line < lines.size and template.is_fitted_by(lines[line], @template, lines.size)
+    })
     and are_wildcards_of(@wildcards, template, lines.size)
     and are_examples_of(@examples, template, lines)
 }
@@ -122,7 +125,9 @@ fn entry(grouping: Grouping, id: Size) -> Entry {
 
   template = grouping.templates[id]
   text = template.text(grouping.lines.size)
-  prove every line in template.lines { line_fits(grouping.lines[line], text) } by {
+  prove every line in template.lines {
+    template.is_fitted_by(grouping.lines[line], text, grouping.lines.size)
+  } by {
     line_fits_the_text(grouping, line, grouping.lines.size)
   }
 
@@ -154,7 +159,8 @@ fn wildcards(template: Template, lines_read: Size) -> List<Wildcard> {
 }
 
 fn examples(template: Template, lines: [Text]) -> List<Example> {
-  proved require template.summarizes(lines) and every line in template.lines { line < lines.size }
+  proved require any splitting: Splitting { template.summarizes(lines, splitting) }
+  proved require every line in template.lines { line < lines.size }
   claim are_examples_of(result, template, lines)
 
   example_lines(template, lines.size).map(line => Example { line: line + 1, text: lines[line] })

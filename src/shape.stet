@@ -7,7 +7,23 @@ pub type Splitting = at_spaces | at_signs
 // Lines that are split only at spaces have the same shape if they have as many words.
 pub type Shape = spaced(Size) | signed(Layout)
 
+pub spec fn Splitting.word_list(self, line: [u8]) -> List<List<u8>> {
+  match self {
+    :at_spaces => line.word_list()
+    :at_signs => fields.word_list(line)
+  }
+}
+
+pub spec fn Shape.is_of(self, line: [u8], splitting: Splitting) -> Bool {
+  @size() == splitting.word_list(line).size and match self {
+    :spaced(_) => splitting is :at_spaces
+    :signed(layout) => splitting is :at_signs and layout.is_of(line)
+  }
+}
+
 pub fn Splitting.words(self, line: Str) -> List<Str> {
+  claim result == @word_list(line)
+
   match self {
     :at_spaces => log.split(line)
     :at_signs => fields.words(line)
@@ -29,6 +45,8 @@ pub fn Splitting.has_word(self, line: Str, word: Str) -> Bool {
 }
 
 pub fn Splitting.split(self, line: Str) -> (List<Str>, Shape) {
+  claim result.0 == @word_list(line) and result.1.is_of(line, self)
+
   match self {
     :at_spaces => {
       words = log.split(line)
@@ -62,9 +80,16 @@ pub fn Shape.is_blank(self) -> Bool { @size() == 0 and @gap(0).is_empty() }
 
 // Returns the key in whose value this position is.
 pub fn Shape.key_of_value(self, position: Size) -> Str? {
+  require position < @size()
+  claim if self is :signed(layout) and layout.roles[position] is :value(key) {
+    layout.roles[key] is :key(name) and result == name
+  } else {
+    result is none
+  }
+
   :signed(layout) = self else return none
   :value(key) = layout.roles[position] else return none
-  :key(name) = layout.roles[key] else panic("a value belongs to a key")
+  :key(name) = layout.roles[key] else never
   name
 }
 
@@ -75,6 +100,9 @@ pub fn Shape.field(self, position: Size) -> Str? {
 }
 
 pub fn Shape.is_in_field(self, position: Size, keys: Set<Text>) -> Bool {
+  require position < @size()
+  claim result == any key in keys { @key_of_value(position) == key }
+
   @key_of_value(position) is some(key) and keys.has(key)
 }
 

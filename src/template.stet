@@ -3,8 +3,9 @@
 // A template only ever gains lines, and it records the line at which each word gave way. So it also
 // says how it looked at any earlier moment. A moment is given as `lines_read`, and a line as its
 // index in the log.
+import ./fields
 import ./log { has_digit, is_number, is_word }
-import ./shape { Shape }
+import ./shape { Shape, Splitting }
 
 pub type Percent = Int where 0 <= it <= 100
 
@@ -36,27 +37,36 @@ pub spec fn Slot.covers(self, line: Int, word: [u8]) -> Bool {
 }
 
 // The slot is a true summary of one position in these lines of the log.
-pub spec fn Slot.summarizes(self, position: Int, members: [Size], lines: [Text]) -> Bool {
-  (every line in members { @covers(line, word_at(lines, line, position)) })
+pub spec fn Slot.summarizes(
+  self,
+  position: Int,
+  members: [Size],
+  lines: [Text],
+  splitting: Splitting,
+) -> Bool {
+  (every line in members { @covers(line, word_at(lines, splitting, line, position)) })
     and (if @plain_at is some(plain) {
-      members.has(plain) and not has_digit(word_at(lines, plain, position))
+      members.has(plain) and not has_digit(word_at(lines, splitting, plain, position))
     })
-    and @word == word_at(lines, members.first() else 0, position)
-    and if @differs_at is some(at) { members.has(at) and word_at(lines, at, position) != @word }
+    and @word == word_at(lines, splitting, members.first() else 0, position)
+    and if @differs_at is some(at) {
+      members.has(at) and word_at(lines, splitting, at, position) != @word
+    }
 }
 
-pub spec fn words_of(lines: [Text], line: Int) -> List<List<u8>> {
-  if 0 <= line < lines.size { lines[line].word_list() } else { [] }
+pub spec fn words_of(lines: [Text], splitting: Splitting, line: Int) -> List<List<u8>> {
+  if 0 <= line < lines.size { splitting.word_list(lines[line]) } else { [] }
 }
 
-pub spec fn word_at(lines: [Text], line: Int, position: Int) -> List<u8> {
-  words = words_of(lines, line)
+pub spec fn word_at(lines: [Text], splitting: Splitting, line: Int, position: Int) -> List<u8> {
+  words = words_of(lines, splitting, line)
   if 0 <= position < words.size { words[position] } else { [] }
 }
 
-pub spec fn Template.summarizes(self, lines: [Text]) -> Bool {
-  (every line in @lines { words_of(lines, line).size == @slots.size })
-    and every position, slot in @slots { slot.summarizes(position, @lines, lines) }
+pub spec fn Template.summarizes(self, lines: [Text], splitting: Splitting) -> Bool {
+  (every line in @lines { words_of(lines, splitting, line).size == @slots.size })
+    and (every line in @lines { line < lines.size and @shape.is_of(lines[line], splitting) })
+    and every position, slot in @slots { slot.summarizes(position, @lines, lines, splitting) }
 }
 
 pub spec fn Template.is_in_order(self) -> Bool {
@@ -70,11 +80,32 @@ pub spec fn Template.lines_before(self, lines_read: Int) -> Int {
 }
 
 // Each line has a protected word just where the first line has it.
-pub spec fn Template.respects(self, protected: Set<Text>, lines: [Text]) -> Bool {
+pub spec fn Template.respects(
+  self,
+  protected: Set<Text>,
+  lines: [Text],
+  splitting: Splitting,
+) -> Bool {
   every line in @lines {
     every position, slot in @slots {
       every word in protected {
-        (word_at(lines, line, position) == word) == (slot.word == word)
+        (word_at(lines, splitting, line, position) == word) == (slot.word == word)
+      }
+    }
+  }
+}
+
+// Each line has the first line's words in the values of these keys.
+pub spec fn Template.respects_fields(
+  self,
+  keys: Set<Text>,
+  lines: [Text],
+  splitting: Splitting,
+) -> Bool {
+  every line in @lines {
+    every position, slot in @slots {
+      if @shape.is_in_field(position, keys) {
+        word_at(lines, splitting, line, position) == slot.word
       }
     }
   }
@@ -154,6 +185,7 @@ pub fn Score.percent(self) -> Percent {
 
 pub fn Template.new(line: Size, words: [Str], take shape: Shape) -> Template {
   require words.size == shape.size()
+  claim result.shape == old shape
   claim result.lines == [line] and result.slots.size == words.size
   claim every position, slot in result.slots {
     slot.word == words[position] and slot.differs_at is none and slot.covers(line, words[position])
@@ -186,6 +218,7 @@ pub spec fn Slot.follows(self, before: Slot, line: Size, word: [u8]) -> Bool {
 pub fn Template.merge(edit self, line: Size, words: [Str]) {
   require words.size == @slots.size
 
+  claim @shape == old @shape
   claim @lines == old @lines + [line] and @slots.size == words.size
   claim every position, slot in @slots {
     slot.follows((old @slots)[position], line, words[position])
@@ -270,13 +303,30 @@ pub fn Template.count(self, lines_read: Size) -> Size {
   @lines.partition_point(line => line < lines_read)
 }
 
+// The line fits the template's text at that moment. With signs, the line is what the text would be
+// with the line's own words, each of which fits the word that's there.
+pub spec fn Template.is_fitted_by(self, line: [u8], text: [u8], lines_read: Size) -> Bool {
+  :signed(layout) = @shape else return line_fits(line, text)
+  words = fields.word_list(line)
+  @is_spelled_by(text, lines_read)
+    and layout.filled(words) == fields.tidied(line)
+    and words.size == @slots.size
+    and every position, slot in @slots { word_fits(words[position], slot.text(lines_read)) }
+}
+
 pub spec fn Template.is_spelled_by(self, text: [u8], lines_read: Size) -> Bool {
+  if @shape is :signed(layout) {
+    return text == layout.filled(@slots.map(slot => copy slot.text(lines_read).bytes))
+  }
+
   text.word_list().size == @slots.size
     and every position, slot in @slots { text.word_list()[position] == slot.text(lines_read) }
 }
 
 pub fn Template.text(self, lines_read: Size) -> Text {
-  claim if every slot in @slots { is_word(slot.word) } { @is_spelled_by(result, lines_read) }
+  claim if @shape is :signed(_) or every slot in @slots { is_word(slot.word) } {
+    @is_spelled_by(result, lines_read)
+  }
 
   @shape.fill(@slots.map(slot => slot.text(lines_read)))
 }

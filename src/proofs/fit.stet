@@ -8,10 +8,43 @@ pub proof fn line_fits_the_text(grouping: Grouping, line: Size, lines_read: Size
 
   spec template = grouping.templates[grouping.homes[line]]
   claim every position, slot in template.slots {
-    word_fits(word_at(grouping.lines, line, position), slot.text(lines_read))
+    word_fits(
+      word_at(grouping.lines, grouping.rules.splitting, line, position),
+      slot.text(lines_read),
+    )
   }
 
-  claim line_fits(grouping.lines[line], template.text(lines_read))
+  claim template.is_fitted_by(grouping.lines[line], template.text(lines_read), lines_read)
+}
+
+// With --fields, putting a line's words back in its template's wildcards gives that line, apart
+// from the amount of whitespace. No key is ever a wildcard.
+pub proof fn wildcards_give_the_line_back(grouping: Grouping, line: Size, lines_read: Size) {
+  require line < lines_read <= grouping.homes.size and grouping.rules.splitting is :at_signs
+
+  spec template = grouping.templates[grouping.homes[line]]
+  spec own = fields.word_list(grouping.lines[line])
+  spec restored = range_list(0, template.slots.size).map(position => {
+    slot = template.slots[position]
+    if slot.form(lines_read) is :literal { copy slot.text(lines_read).bytes } else { own[position] }
+  })
+
+  claim template.shape is :signed(layout)
+    and layout.filled(restored) == fields.tidied(grouping.lines[line])
+    and every position, role in layout.roles {
+      if role is :key(name) { template.slots[position].text(lines_read) == name }
+    }
+
+  prove restored == own
+  if template.shape is :signed(layout) {
+    prove every member in template.lines {
+      every position, role in layout.roles {
+        if role is :key(name) { word_at(grouping.lines, :at_signs, member, position) == name }
+      }
+    } by {
+      fields.keys_are_words(layout, grouping.lines[member])
+    }
+  }
 }
 
 // The text is no vaguer than it has to be. It has a wildcard only where the lines read so far
@@ -21,13 +54,14 @@ pub proof fn wildcards_are_needed(grouping: Grouping, id: Size, position: Size, 
 
   spec template = grouping.templates[id]
   spec slot = template.slots[position]
-  spec first = word_at(grouping.lines, template.lines[0], position)
+  spec first = word_at(grouping.lines, grouping.rules.splitting, template.lines[0], position)
   claim if every line in template.lines {
-    line >= lines_read or word_at(grouping.lines, line, position) == first
+    line >= lines_read or word_at(grouping.lines, grouping.rules.splitting, line, position) == first
   } {
     slot.text(lines_read) == first
   } else if every line in template.lines {
-    line >= lines_read or has_digit(word_at(grouping.lines, line, position))
+    line >= lines_read
+      or has_digit(word_at(grouping.lines, grouping.rules.splitting, line, position))
   } {
     slot.text(lines_read) == "<#>"
   } else {

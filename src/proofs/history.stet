@@ -5,6 +5,7 @@ part of grouping
 // matter whether `then` ever had the later lines.
 pub spec fn Grouping.goes_on_from(self, then: Grouping) -> Bool {
   then.homes.is_prefix_of(@homes)
+    and then.rules.splitting == @rules.splitting
     and every line in 0..then.homes.size { @lines[line] == then.lines[line] }
 }
 
@@ -32,7 +33,11 @@ proof fn template_is_as_it_was(now: Grouping, then: Grouping, id: Size) {
   was = then.templates[id]
   prove now.homes[was.lines[0]] == id
   template = now.templates[id]
-  prove every line in was.lines { words_of(now.lines, line) == words_of(then.lines, line) }
+  prove every line in was.lines {
+    words_of(now.lines, now.rules.splitting, line)
+      == words_of(then.lines, then.rules.splitting, line)
+  }
+
   lines_are_as_they_were(template, was, moment)
   prove every position in 0..was.slots.size {
     template.slots[position].looks_like(was.slots[position], moment)
@@ -45,6 +50,7 @@ proof fn template_is_as_it_was(now: Grouping, then: Grouping, id: Size) {
       was.lines,
       now.lines,
       then.lines,
+      now.rules.splitting,
       moment,
     )
   }
@@ -67,15 +73,17 @@ proof fn slot_is_as_it_was(
   members_then: [Size],
   lines: [Text],
   lines_then: [Text],
+  splitting: Splitting,
   moment: Size,
 ) {
-  require slot.summarizes(position, members, lines)
-    and was.summarizes(position, members_then, lines_then)
+  require slot.summarizes(position, members, lines, splitting)
+    and was.summarizes(position, members_then, lines_then, splitting)
   require members.size > 0 and members_then.size > 0 and members[0] == members_then[0]
   require every line in members_then {
     line < moment
       and members.has(line)
-      and word_at(lines, line, position) == word_at(lines_then, line, position)
+      and word_at(lines, splitting, line, position)
+        == word_at(lines_then, splitting, line, position)
   }
 
   require every line in members { line >= moment or members_then.has(line) }

@@ -29,13 +29,16 @@ pub proof fn each_loss_is_a_stop_and_an_example(
 pub proof fn no_protected_word_is_hidden(saved: Report, grouping: Grouping, line: Size) {
   require grouping.is_finished() and saved.describes(grouping) and line < grouping.lines.size
   claim every wildcard in saved.templates[grouping.homes[line]].wildcards {
-    every word in saved.protected { word_at(grouping.lines, line, wildcard.position - 1) != word }
+    every word in saved.protected {
+      word_at(grouping.lines, grouping.rules.splitting, line, wildcard.position - 1) != word
+    }
   }
 
   template = grouping.templates[grouping.homes[line]]
   prove every word in saved.protected { grouping.rules.protected.has(word) }
   prove every position, slot in template.slots {
-    slot.differs_at is none
-      or every word in grouping.rules.protected { word_at(grouping.lines, line, position) != word }
+    slot.differs_at is none or every word in grouping.rules.protected {
+      word_at(grouping.lines, grouping.rules.splitting, line, position) != word
+    }
   }
 }
