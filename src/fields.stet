@@ -163,6 +163,7 @@ fn find_words(line: [u8]) -> List<Span> {
 
   var spans = List<Span>(), may_go_on = false
   for at, byte in line {
+    // The words so far are right, and the last may go on if only joiners have followed it.
     invariant are_at(spans, stretches(line, at))
     invariant may_go_on
       == (spans.last() is some(last)
@@ -191,8 +192,6 @@ fn squeeze(line: [u8], start: Size, end: Size) -> Text {
 
   var gap = ""
   for at in start..end {
-    invariant single_spaced(line, start) + gap.bytes == single_spaced(line, at)
-
     if not line[at].is_space() {
       gap.push(line[at])
     } else if at == 0 or not line[at - 1].is_space() {
@@ -223,7 +222,6 @@ fn find_roles(found: [Str], gaps: [Text]) -> List<Role> {
   var roles = List<Role>(), key: Size? = none, quote: u8? = none
   for position, word in found {
     invariant roles.size == position
-    invariant every done in 0..position { has_role(roles, gaps, done, found[done]) }
     invariant if key is some(owner) { owner < position }
     invariant every owner in 0..position {
       (key == owner) == (roles[owner] is :key(_) and reaches(gaps, owner, position))
@@ -256,8 +254,6 @@ pub fn Layout.fill(self, shown: [Str]) -> Text {
 
   var text = copy @gaps[0]
   for position, word in shown {
-    invariant text == woven(@gaps, shown.map(each => copy each.bytes), position)
-
     text.add(word)
     text.add(@gaps[position + 1])
   }

@@ -33,11 +33,6 @@ proof fn template_is_as_it_was(now: Grouping, then: Grouping, id: Size) {
   was = then.templates[id]
   prove now.homes[was.lines[0]] == id
   template = now.templates[id]
-  prove every line in was.lines {
-    words_of(now.lines, now.rules.splitting, line)
-      == words_of(then.lines, then.rules.splitting, line)
-  }
-
   lines_are_as_they_were(template, was, moment)
   prove every position in 0..was.slots.size {
     template.slots[position].looks_like(was.slots[position], moment)
