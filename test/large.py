@@ -1,5 +1,5 @@
 #!/usr/bin/env python3
-"""Protects a word in a log of 300,000 lines with the built program, and checks what it saves."""
+"""Protects a word, and a field, in logs of 300,000 lines with the built program, and checks what it saves."""
 import fcntl
 import json
 import os
@@ -10,17 +10,20 @@ import subprocess
 import termios
 
 LINES = 300_000
+PLAIN = "10:{minute}:{second} INFO payment pay-{id} {outcome} in {ms}ms\n"
+JSON = '{{"ts":"10:{minute}:{second}","event":"payment","result":"{outcome}","ms":{ms}}}\n'
 
 
-def saved_from(encoding, outcome_format):
+def saved_from(encoding, outcome_format, line=PLAIN, options=(), protect=b"p"):
     with open("large.log", "w", encoding=encoding) as log:
         for i in range(LINES):
             outcome = outcome_format.format("failed" if i % 1000 == 999 else "succeeded")
-            log.write(f"10:{i // 60}:{i % 60} INFO payment pay-{i} {outcome} in {i % 97}ms\n")
+            log.write(line.format(minute=i // 60, second=i % 60, id=i, outcome=outcome, ms=i % 97))
 
     keyboard, terminal = pty.openpty()
     fcntl.ioctl(terminal, termios.TIOCSWINSZ, struct.pack("4H", 24, 80, 0, 0))
-    program = subprocess.Popen([os.environ["PROGRAM"], "large.log"], stdin=terminal, stdout=terminal)
+    command = [os.environ["PROGRAM"], "large.log", *options]
+    program = subprocess.Popen(command, stdin=terminal, stdout=terminal)
     os.close(terminal)
 
     def type_and_wait(keys, text):
@@ -33,7 +36,7 @@ def saved_from(encoding, outcome_format):
     try:
         type_and_wait(b"", "Split into")
         type_and_wait(b"n", "became a wildcard at line 1,000,")
-        type_and_wait(b"p", "Given its own template")
+        type_and_wait(protect, "Given its own template")
         type_and_wait(b"s", "templates.json")
     finally:
         program.kill()
@@ -53,4 +56,11 @@ assert saved["lines_read"] == LINES and saved["protected"] == ["succeeded"], sav
 assert [(entry["count"], entry["template"]) for entry in saved["templates"]] == [
     (299_700, "<#> INFO payment <#> succeeded in <#>"),
     (300, "<#> INFO payment <#> failed in <#>"),
+], saved
+
+saved = json.loads(saved_from("utf-8", "{}", JSON, ["--fields"], protect=b"P"))
+assert saved["protected"] == [] and saved["protected_fields"] == ["result"], saved
+assert [(entry["count"], entry["template"]) for entry in saved["templates"]] == [
+    (299_700, '{"ts":"<#>","event":"payment","result":"succeeded","ms":<#>}'),
+    (300, '{"ts":"<#>","event":"payment","result":"failed","ms":<#>}'),
 ], saved

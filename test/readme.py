@@ -75,9 +75,13 @@ for arguments in commands:
     out = (values(arguments, "--out") or ["templates.json"])[-1]
     with started(arguments) as type_and_wait:
         type_and_wait("s", "Saved", out)
-    words = pathlib.Path(arguments[0]).read_text().split()
+    log = pathlib.Path(arguments[0]).read_text()
     saved = json.loads(pathlib.Path(out).read_text())
-    assert all(word in words for word in saved["protected"])
+    keys = values(arguments, "--protect-field")
+    has_fields = bool(keys) or "--fields" in arguments
+    words = log.replace('"', " ").split() if has_fields else log.split()
+    assert all(word in words for word in saved["protected"] + keys)
+    assert saved.get("protected_fields") == (sorted(keys) if has_fields else None), saved
     assert saved["protected"] == sorted(values(arguments, "--protect")), saved
     assert saved["threshold"] == int((values(arguments, "--threshold") or [60])[-1]), saved
     os.remove(out)
@@ -88,6 +92,12 @@ with started(commands[0]) as type_and_wait:
     type_and_wait("nnnn" + REDRAW, *screen)
     type_and_wait("pG" + REDRAW, "protected: succeeded", "payment <#> by <*> failed in <#>")
     type_and_wait("s", "Saved")
+
+# So does the one for fields.
+assert squeezed("With the third command line, press `n` three times") in squeezed(readme)
+with started(commands[2]) as type_and_wait:
+    type_and_wait("nnn" + REDRAW, "“ok” was lost to “failed”")
+    type_and_wait("PG" + REDRAW, "protected: result=", '"result":"ok"', '"result":"failed"')
 
 # The help has the options for fields.
 usage = subprocess.check_output([os.environ["PROGRAM"], "--help"], stderr=subprocess.STDOUT, text=True)
