@@ -127,12 +127,7 @@ fn warn_of_unused_rules(grouping: Grouping) -> Sentence {
 fn main() -> u8 {
   options = cli.read<Options>("logshape") catch e { return cli.report(e) }
   if options.split_word() is some(word) {
-    return cli.report(
-      cli.invalid(
-        "logshape",
-        "--protect {word}: must be one word, with no signs, when lines are split into fields",
-      )
-    )
+    return cli.report(cli.invalid("logshape", "--protect {word} isn't one word with --fields"))
   }
 
   lines = log.read_lines(io.read(options.log.path())) catch e {
