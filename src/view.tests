@@ -120,6 +120,7 @@ fn without_later_lines(app: App) -> App {
 }
 
 test "running back shows nothing of the later lines, in any word or color" (seed: u64) {
+  set_time_limit(120s)
   var rng = random.new(seed), session = ui.Session.new((80, 40), theme)
   var app = if each(false, true) {
     App.new(field_lines(edit rng, 10).map(line => line.text()), field_rules(edit rng))
