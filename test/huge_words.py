@@ -21,14 +21,15 @@ def squeezed(text):
     return "".join(ESCAPE.sub("", text).split())
 
 
-def check(name, log, steps):
+def check(name, log, steps, options=()):
     """Each step is a key, and a text that the screen then has to show."""
     with open("huge.log", "w", encoding="utf-8") as file:
         file.write(log)
 
     keyboard, terminal = pty.openpty()
     fcntl.ioctl(terminal, termios.TIOCSWINSZ, struct.pack("4H", 24, 80, 0, 0))
-    program = subprocess.Popen([os.environ["PROGRAM"], "huge.log"], stdin=terminal, stdout=terminal)
+    command = [os.environ["PROGRAM"], "huge.log", *options]
+    program = subprocess.Popen(command, stdin=terminal, stdout=terminal)
     os.close(terminal)
     try:
         for key, text in [("", "Split into")] + steps:
@@ -67,3 +68,12 @@ for filler in ["\0", "x", "世", "e\u0301"]:
                 ("p", "is protected"),
             ],
         )
+
+# With --fields, a key or a run of signs can be as long as a word.
+start = "[" * (SIZE // 4) + "job has ended " + "k" * (SIZE // 4) + "="
+check(
+    "a long key after many signs",
+    f"{start}passed\n{start}failed\n",
+    [("n", "“passed” was lost to “failed”"), ("P", "but the field “kkk")],
+    ["--fields"],
+)
