@@ -1,10 +1,15 @@
 # Notes
 
 ## Open questions about the spec
-None.
+- What should `f` do with a protection that the other way of splitting can't see? That's a protected
+  field once fields are off, or a protected word with signs, such as `status=500`, once they're on.
+  No command line gives either, and ignoring them would break rules 4 and 14. So for now they go on
+  keeping lines apart, and there can be more templates than a fresh session would have.
+- Should a protected `failed` still protect `result=failed` once `f` has turned fields off? For now it
+  doesn't, as in a session without `--fields`, and the status line says so.
 
 ## Rules that must always hold
-Each holds with or without `--fields`.
+Each holds with fields on or off. Here, “with `--fields`” means while they're on, by the option or `f`.
 
 1. Every line belongs to exactly one template.
 2. A line still fits its template after later merges.
@@ -28,6 +33,10 @@ Each holds with or without `--fields`.
     from the amount of whitespace. No key or sign is ever lost.
 14. Lines that have different values for a protected key are never merged, even if both are numbers,
     and wherever the key is in the log.
+15. `f` never changes the log's lines, or the line and step that the user is at.
+16. A second `f` brings back the templates from before the first.
+17. In a session without `f`, the templates and the saved file are just what the options and the other
+    keys make them.
 
 ## Other rules that a user would notice
 - Without `--fields`, a word is whatever lies between spaces or tabs, exactly as it's spelled. So
@@ -58,6 +67,11 @@ Each holds with or without `--fields`.
   words. The first step's screen names each word that no line has, and each key that none has as a key.
 - A protected field is a rule like the others, for Escape and for `q`. If a protected word and a
   protected field both bar a template, the reason that's given is the leftmost, or else the word.
+- With fields off, a protected field also keeps a line that has a value for it from one that has none.
+  The saved file then has `protected_fields`, but not `fields`.
+- With fields on, a protected word that has signs is still looked for between spaces. To take off that
+  protection, or a field's while fields are off, press `f` first.
+- After Escape has undone `f`, the word that was chosen is chosen again.
 - A notice takes the rows that it needs from the list of templates, until the next key. Its words
   are shortened if it needs more than four.
 - The status line names the key of a word that's in a value, and takes a second row if it needs one.
