@@ -88,6 +88,7 @@ fn header(app: App) {
   }
 
   runs.push(cell("  merge at {app.grouping.rules.threshold}%"))
+  if app.grouping.rules.splitting is :at_signs { runs.push(cell("  fields")) }
   protected =
     app.grouping.rules.protected.keys() + app.grouping.rules.protected_fields.map(key => "{key}=")
   if not protected.is_empty() { runs.push(cell("  protected:")) }

@@ -729,6 +729,11 @@ test "P on a key or its value protects the field, and a second P undoes that" {
   expect fields_screen("{choice}PPG", status_log) == fields_screen("{choice}G", status_log)
 }
 
+test "the header shows fields just while they're on" {
+  expect row_with(fields_screen("", status_log), "merge at").contains("60%  fields")
+  expect not row_with(screen_after("", status_log), "merge at").contains("fields")
+}
+
 test "the header tells a protected word from a protected field" {
   expect fields_screen("G{right.repeat(2)}Pp", status_log).contains("protected: status status=")
 }
