@@ -152,6 +152,21 @@ pub fn has_key(line: Str, key: Str) -> Bool {
   line.contains(key) and split(line).1.roles.any(role => role is :key(name) and name == key)
 }
 
+// Returns the words of each value that this key has in the line.
+pub fn values(line: Str, key: Str) -> List<List<Text>> {
+  var found = List<List<Text>>()
+  if not line.contains(key) { return found }
+  (line_words, layout) = split(line)
+  for position, role in layout.roles {
+    if role is :value(owner) and line_words[owner] == key {
+      if position == owner + 1 { found.push([]) }
+      found[found.size - 1].push(line_words[position])
+    }
+  }
+
+  found
+}
+
 spec fn are_at(spans: [Span], expected: [Stretch]) -> Bool {
   spans.size == expected.size and every at, span in spans {
     span.start == expected[at].start and span.end == expected[at].end

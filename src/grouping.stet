@@ -2,6 +2,7 @@
 // so one grouping holds every moment of its own history.
 part proofs/fit, proofs/history
 
+import ./carried { Mark, Protection }
 import ./fields
 import ./log { has_digit }
 import ./shape { Shape, Splitting }
@@ -15,6 +16,15 @@ pub data Rules {
   // The keys whose values must be the same in all of a template's lines.
   protected_fields: Set<Text> = Set(),
   splitting: Splitting = :at_spaces,
+}
+
+// Returns the protections that this splitting can't see. Only f brings that about.
+fn Rules.carried_over(self) -> List<Protection> {
+  match @splitting {
+    :at_spaces => @protected_fields.map(key => Protection.field(key))
+    :at_signs =>
+      @protected.filter(word => not fields.is_one_word(word)).map(word => Protection.word(word))
+  }
 }
 
 // These rules differ from the earlier ones in whether this word is protected, and in nothing else.
@@ -32,14 +42,18 @@ spec fn differ_in(words: Set<Text>, others: Set<Text>, word: [u8]) -> Bool {
   every each: Text { (words.has(each) != others.has(each)) == (each == word) }
 }
 
-// How a line fared against one template. `conflict` is where a protected word or field kept it out.
-pub data Candidate { template: Size, score: Score, conflict: Size? }
+// How a line fared against one template. `conflict` is where a protected word or field kept it out,
+// and `barred_by` is a protection that did so after f had carried it over.
+pub data Candidate { template: Size, score: Score, conflict: Size?, barred_by: Protection? }
+
+pub fn Candidate.is_barred(self) -> Bool { @conflict is not none or @barred_by is not none }
 
 pub data WordCount { word: Text, count: Size, first_line: Size }
 
 pub type Grouping {
   pub readonly lines: List<Text>,
   pub readonly rules: Rules,
+  pub readonly carried_over: List<Protection>,
   pub readonly templates: List<Template> = [],
   // The template of each line that has been grouped so far.
   pub readonly homes: List<Size> = [],
@@ -85,7 +99,7 @@ pub spec fn total_before(templates: [Template], lines_read: Int) -> Int {
 }
 
 pub fn Grouping.new(take lines: List<Text>, take rules: Rules) -> Grouping {
-  Grouping { lines, rules }
+  Grouping { lines, carried_over: rules.carried_over(), rules }
 }
 
 // Forgets every template, to group the same lines again by other rules.
@@ -99,9 +113,17 @@ pub fn Grouping.is_finished(self) -> Bool { @homes.size == @lines.size }
 
 pub fn Grouping.words(self, line: Size) -> List<Str> { @rules.splitting.words(@lines[line]) }
 
-pub spec fn Grouping.may_take(self, id: Size, line: Size, words: [Str], shape: Shape) -> Bool {
+pub spec fn Grouping.may_take(
+  self,
+  id: Size,
+  line: Size,
+  words: [Str],
+  shape: Shape,
+  marks: [Mark],
+) -> Bool {
   id < @templates.size
     and @templates[id].shape == shape
+    and @templates[id].marks == marks
     and @templates[id].slots.size == words.size
     and @templates[id].score(words, line).percent() >= @rules.threshold
     and @templates[id].conflict(words, @rules.protected, @rules.protected_fields) is none
@@ -114,12 +136,13 @@ pub spec fn Grouping.is_best_home(
   line: Size,
   words: [Str],
   shape: Shape,
+  marks: [Mark],
 ) -> Bool {
   if home == @templates.size {
-    every id in 0..@templates.size { not @may_take(id, line, words, shape) }
+    every id in 0..@templates.size { not @may_take(id, line, words, shape, marks) }
   } else {
-    @may_take(home, line, words, shape) and every id in 0..@templates.size {
-      if @may_take(id, line, words, shape) { @beats(home, id, line, words) }
+    @may_take(home, line, words, shape, marks) and every id in 0..@templates.size {
+      if @may_take(id, line, words, shape, marks) { @beats(home, id, line, words) }
     }
   }
 }
@@ -135,33 +158,35 @@ pub spec fn Grouping.beats(self, id: Size, rival: Size, line: Size, words: [Str]
 
 // Returns the template that scores highest among those that may take the line, or the oldest of
 // several that tie.
-fn Grouping.best_template(self, line: Size, words: [Str], shape: Shape) -> Size? {
+fn Grouping.best_template(self, line: Size, words: [Str], shape: Shape, marks: [Mark]) -> Size? {
   require words.size == shape.size()
   claim if result is some(id) {
     id < @templates.size
       and @templates[id].shape == shape
+      and @templates[id].marks == marks
       and @templates[id].slots.size == words.size
       and @templates[id].conflict(words, @rules.protected, @rules.protected_fields) is none
   }
 
-  claim @is_best_home(result else @templates.size, line, words, shape)
+  claim @is_best_home(result else @templates.size, line, words, shape, marks)
 
   var best: Size? = none, needed: Int = @rules.threshold
   ids = try @by_shape.get(shape)
   for done, id in ids {
     invariant match best {
       none => needed == @rules.threshold
-        and every rival in ids[..done] { not @may_take(rival, line, words, shape) }
+        and every rival in ids[..done] { not @may_take(rival, line, words, shape, marks) }
       some(leader) => ids[..done].has(leader)
-        and @may_take(leader, line, words, shape)
+        and @may_take(leader, line, words, shape, marks)
         and needed == @templates[leader].score(words, line).percent() + 1
         and every rival in ids[..done] {
-          if @may_take(rival, line, words, shape) { @beats(leader, rival, line, words) }
+          if @may_take(rival, line, words, shape, marks) { @beats(leader, rival, line, words) }
         }
     }
 
     percent = @templates[id].score(words, line).percent()
     if percent >= needed
+        and @templates[id].marks == marks
         and @templates[id].conflict(words, @rules.protected, @rules.protected_fields) is none {
       best = id
       needed = percent + 1
@@ -176,16 +201,24 @@ pub fn Grouping.group_next_line(edit self) {
   claim @homes.size == old @homes.size + 1 and (old @homes).is_prefix_of(@homes)
   claim @lines == old @lines and identical(@rules, old @rules)
   spec next = (old @rules).splitting.split((old @lines)[old @homes.size])
-  claim (old self).is_best_home(@homes[old @homes.size], old @homes.size, next.0, next.1)
+  spec next_marks = carried.marks(old @carried_over, (old @lines)[old @homes.size])
+  claim (old self).is_best_home(
+    @homes[old @homes.size],
+    old @homes.size,
+    next.0,
+    next.1,
+    next_marks,
+  )
 
   line = @homes.size
   (words, shape) = @rules.splitting.split(@lines[line])
-  if @best_template(line, words, shape) is some(id) {
+  marks = carried.marks(@carried_over, @lines[line])
+  if @best_template(line, words, shape, marks) is some(id) {
     @templates[id].merge(line, words)
     @homes.push(id)
   } else {
     id = @templates.size
-    @templates.push(Template.new(line, words, shape))
+    @templates.push(Template.new(line, words, shape, marks))
     @by_shape.get_or_insert(shape, []).push(id)
     @homes.push(id)
   }
@@ -291,11 +324,20 @@ pub fn Grouping.candidates(self, line: Size) -> List<Candidate> {
       template: id,
       score: @templates[id].score(words, line),
       conflict: @templates[id].conflict(words, @rules.protected, @rules.protected_fields),
+      barred_by: @first_difference(@templates[id].marks, @templates[@homes[line]].marks),
     })
   }
 
   candidates.sort_by_int(candidate => -candidate.score.percent())
   candidates
+}
+
+fn Grouping.first_difference(self, marks: [Mark], others: [Mark]) -> Protection? {
+  for index, protection in @carried_over {
+    if marks[index] != others[index] { return protection }
+  }
+
+  none
 }
 
 // Returns the words that a template's lines had in one position, with the commonest first.

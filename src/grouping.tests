@@ -1,7 +1,7 @@
 import random
 import ./helpers {
   FieldLine, Line, Word, charge_log, field_lines, field_rules, grouped, grouped_by, line_text,
-  retry_log, sshd_log, status_log, wordless_log,
+  retry_log, set_of, sshd_log, status_log, wordless_log,
 }
 
 fn summary(grouping: Grouping, lines_read: Size) -> List<Text> {
@@ -201,5 +201,84 @@ test "with fields, every moment of a grouping agrees with the model" (seed: u64)
       plain = model_summary(members.map(it => copy it.words))
       "{members.size} {members[0].frame.fill(plain.words().list()[1..])}"
     })
+  }
+}
+
+test "with fields off, a protected key still holds wherever it is in a line" {
+  lines = [
+    "a code='not found' code=1",
+    "code='not\t found' b code=1",
+    "a code='not found' code=2",
+    "a code='not ready' code=1",
+    "a code=not code='found 1'",
+    "a has no code",
+    "b has no code=",
+  ]
+
+  expect grouped_by(lines, Rules { threshold: 0 }).templates.size == 1
+  rules = Rules { threshold: 0, protected_fields: set_of(["code"]) }
+  expect grouped_by(lines, rules).homes == [0, 0, 1, 2, 3, 4, 4]
+}
+
+test "with fields on, a protected word that has signs still keeps lines apart" {
+  lines = ["a=1 a=2", "a=1 a=3", "a=2 a=1", "a=2 a=3", "a=11 a=3"]
+  rules = Rules { protected: set_of(["a=1"]), splitting: :at_signs }
+  expect summary(grouped_by(lines, rules), 5) == ["2 a=1 a=<#>", "1 a=2 a=1", "2 a=<#> a=3"]
+}
+
+// The words of each value of this key, by the frame that the line was made from.
+fn model_values(line: FieldLine, key: Str) -> List<List<Word>> {
+  var values = Map<Size, List<Word>>()
+  for position, word in line.words {
+    if line.frame.key_of[position] is some(at) and line.words[at].text == key {
+      values.get_or_insert(at, []).push(word)
+    }
+  }
+
+  values.values()
+}
+
+fn differ_in_carried(a: FieldLine, b: FieldLine, rules: Rules) -> Bool {
+  if rules.splitting is :at_spaces {
+    return rules.protected_fields.any(key => model_values(a, key) != model_values(b, key))
+  }
+
+  (text, other_text) = (a.text(), b.text())
+  for position, word in text.words().list() {
+    other = other_text.words().list()[position]
+    if word != other and (rules.protected.has(word) or rules.protected.has(other)) { return true }
+  }
+
+  false
+}
+
+test "a protection that's carried over bars just the lines that differ in it" (seed: u64) {
+  var rng = random.new(seed)
+  lines = field_lines(edit rng, 20)
+  texts = lines.map(line => line.text())
+  var rules = Rules { threshold: 10 * rng.below(8), splitting: each(Splitting.all) }
+  for _ in 0..1 + rng.below(2) {
+    at = rng.below(lines.size)
+    pieces = texts[at].words().list()
+    match rules.splitting {
+      :at_spaces => rules.protected_fields.add(lines[at].words[rng.below(3)].text)
+      :at_signs => rules.protected.add(pieces[rng.below(pieces.size)])
+    }
+  }
+
+  grouping = grouped_by(texts.map(text => text[..]), rules)
+  for index, line in lines {
+    candidates = grouping.candidates(index)
+    for candidate in candidates {
+      template = grouping.templates[candidate.template]
+      members = template.lines.filter(member => member < index).map(member => copy lines[member])
+      differs = members.any(member => differ_in_carried(member, line, rules))
+      expect candidate.is_barred() == (differs or candidate.conflict is not none)
+      if candidate.template == grouping.homes[index] { expect not differs }
+    }
+
+    best =
+      candidates.first_where(it => it.score.percent() >= rules.threshold and not it.is_barred())
+    expect grouping.homes[index] == (best?.template else grouping.template_count(index))
   }
 }

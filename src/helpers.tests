@@ -8,6 +8,8 @@ pub fn grouped(lines: [Str], protected: [Str] = [], threshold: Percent = 60) -> 
   grouped_by(lines, Rules { threshold, protected: Set.of(protected.map(word => copy word)) })
 }
 
+pub fn set_of(words: [Str]) -> Set<Text> { Set.of(words.map(word => copy word)) }
+
 pub fn grouped_by(lines: [Str], rules: Rules) -> Grouping {
   var grouping = Grouping.new(lines.map(line => copy line), rules)
   while not grouping.is_finished() { grouping.group_next_line() }

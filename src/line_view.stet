@@ -98,7 +98,7 @@ fn candidate_row(app: App, candidate: Candidate) -> TableRow {
     ("best", cells.matching)
   } else if candidate.score.percent() < app.grouping.rules.threshold {
     ("low", muted)
-  } else if candidate.conflict is not none {
+  } else if candidate.is_barred() {
     ("barred", cells.protected)
   } else {
     ("", cells.plain)
@@ -213,6 +213,15 @@ fn why_not_best(app: App, candidates: [Candidate]) -> Sentence? {
   threshold = app.grouping.rules.threshold
   if best.score.percent() < threshold {
     return Sentence("{scored}, the highest, but a merge takes {threshold}%.")
+  }
+
+  if best.barred_by is some(protection) {
+    start = match protection {
+      :field(key) => Sentence("{scored}, but the field ").quote(key)
+      :word(word) => Sentence("{scored}, but ").quote(word)
+    }
+
+    return start.add(" is protected.")
   }
 
   position = best.conflict else panic("only a protection keeps a line out of the best template")

@@ -7,7 +7,7 @@ import ./shape { Splitting }
 import ./template { Template, word_at }
 
 // Lines and positions count from 1 here, as they do on the screen. What's none is left out, so a
-// grouping without --fields says nothing of fields.
+// grouping without fields says nothing of them, unless f has left some protected.
 pub data Report is Json {
   lines_read: Size,
   threshold: Int,
@@ -41,8 +41,11 @@ pub spec fn Report.describes(self, grouping: Grouping) -> Bool {
 }
 
 pub spec fn Report.has_fields_of(self, rules: Rules) -> Bool {
-  if rules.splitting is :at_spaces { return @fields is none and @protected_fields is none }
-  @fields == true
+  if rules.splitting is :at_spaces and rules.protected_fields.is_empty() {
+    return @fields is none and @protected_fields is none
+  }
+
+  (if rules.splitting is :at_signs { @fields == true } else { @fields is none })
     and @protected_fields is some(keys)
     and every key: Text { keys.has(key) == rules.protected_fields.has(key) }
 }
@@ -110,7 +113,7 @@ pub fn of(grouping: Grouping) -> Report {
     threshold: grouping.rules.threshold,
     protected: grouping.rules.protected.keys().sorted(),
     fields: if has_fields { true } else { none },
-    protected_fields: if has_fields {
+    protected_fields: if has_fields or not grouping.rules.protected_fields.is_empty() {
       grouping.rules.protected_fields.keys().sorted()
     } else {
       none

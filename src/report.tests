@@ -1,7 +1,7 @@
 import random
 import ./fields
 import ./helpers {
-  Line, Scrap, grouped, grouped_by, job_log, line_text, scrap_text, with_single_spaces,
+  Line, Scrap, grouped, grouped_by, job_log, line_text, scrap_text, set_of, with_single_spaces,
 }
 
 test "a template is saved with its count, its wildcards and the lines that made them" {
@@ -115,4 +115,10 @@ test "with fields, a line's words in its saved template's wildcards give that li
 
     expect text == with_single_spaces(line)
   }
+}
+
+test "a field that's still protected with fields off is saved, since it shaped the templates" {
+  saved = of(grouped_by(["a=1", "a=2"], Rules { protected_fields: set_of(["b", "a"]) }))
+  expect saved.fields is none and saved.protected_fields == ["a", "b"]
+  expect saved.templates.map(entry => copy entry.template) == ["a=1", "a=2"]
 }

@@ -3,6 +3,7 @@
 // A template only ever gains lines, and it records the line at which each word gave way. So it also
 // says how it looked at any earlier moment. A moment is given as `lines_read`, and a line as its
 // index in the log.
+import ./carried { Mark }
 import ./fields
 import ./log { has_digit, is_number, is_word }
 import ./shape { Shape, Splitting }
@@ -27,7 +28,8 @@ pub type Likeness = same | different | numbers
 
 pub data Score { same: Size, compared: Size } where same <= compared
 
-pub data Template { shape: Shape, slots: List<Slot>, lines: List<Size> }
+// `marks` has what all of its lines have of each protection that f has carried over.
+pub data Template { shape: Shape, marks: List<Mark>, slots: List<Slot>, lines: List<Size> }
   where lines.size > 0, shape.size() == slots.size
 
 // The slot has noted all that this line's word changes in it, at that line or before.
@@ -183,9 +185,14 @@ pub fn Score.percent(self) -> Percent {
   if @compared == 0 { 100 } else { @same * 100 / @compared }
 }
 
-pub fn Template.new(line: Size, words: [Str], take shape: Shape) -> Template {
+pub fn Template.new(
+  line: Size,
+  words: [Str],
+  take shape: Shape,
+  take marks: List<Mark> = [],
+) -> Template {
   require words.size == shape.size()
-  claim result.shape == old shape
+  claim result.shape == old shape and result.marks == old marks
   claim result.lines == [line] and result.slots.size == words.size
   claim every position, slot in result.slots {
     slot.word == words[position] and slot.differs_at is none and slot.covers(line, words[position])
@@ -197,7 +204,7 @@ pub fn Template.new(line: Size, words: [Str], take shape: Shape) -> Template {
     plain_at: if is_number(word) { none } else { line },
   })
 
-  Template { shape, slots, lines: [line] }
+  Template { shape, marks, slots, lines: [line] }
 }
 
 // A merge only fills in what hadn't happened yet.
@@ -218,7 +225,7 @@ pub spec fn Slot.follows(self, before: Slot, line: Size, word: [u8]) -> Bool {
 pub fn Template.merge(edit self, line: Size, words: [Str]) {
   require words.size == @slots.size
 
-  claim @shape == old @shape
+  claim @shape == old @shape and @marks == old @marks
   claim @lines == old @lines + [line] and @slots.size == words.size
   claim every position, slot in @slots {
     slot.follows((old @slots)[position], line, words[position])

@@ -5,7 +5,7 @@ import ./grouping
 import ./helpers {
   Line, Scrap, Word, app_for, field_lines, field_rules, scrap_text, backup_log, billing_log,
   charge_log, sshd_log, status_log, wordless_log, failed_class, job_app, job_log, large_log,
-  line_text, nightly_log, succeeded_class,
+  line_text, nightly_log, set_of, succeeded_class,
 }
 import ./shape
 
@@ -760,4 +760,19 @@ test "Escape undoes a P that's still being replayed" {
   _ = press(edit session, edit app, "\x1b")
   expect finish_grouping(edit session, edit app).contains("1 template from 4 lines")
   expect not app.has_unsaved_rules()
+}
+
+test "the screen says which protection bars a line, also if it was carried over" {
+  (rules, reason) = each(
+    (grouping.Rules { protected_fields: set_of(["n", "status"]) }, "the field “status”"),
+    (
+      grouping.Rules { protected: set_of(["n=1", "status=500"]), splitting: :at_signs },
+      "“status=500”",
+    ),
+  )
+
+  var app = app_for("job n=1 status=200\njob n=1 status=500", rules)
+  var session = ui.Session.new((80, 24))
+  expect press(edit session, edit app, "G").contains("T1 scored 100%, but {reason} is protected.")
+  expect press(edit session, edit app, "\x7f").contains("100% barred")
 }
