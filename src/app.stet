@@ -32,7 +32,7 @@ pub type App {
   // What the last save wrote.
   pub readonly saved: Text? = none,
   // The rules as of the last save, or from the command line.
-  recorded_rules: Rules,
+  pub readonly recorded_rules: Rules,
   replay: Replay?,
 }
   // Whenever there's something to step through or save, it's of the whole log.
@@ -46,6 +46,7 @@ pub type App {
     toggle_protection,
     toggle_chosen_word,
     toggle_chosen_field,
+    toggle_fields,
     change_threshold,
   ] { identical(@grouping.rules, old @grouping.rules) }
 
@@ -70,7 +71,7 @@ pub fn App.is_grouping(self) -> Bool { @replay is not none }
 pub fn App.group_a_slice(edit self) {
   claim @replay is none or identical(@replay, old @replay)
 
-  anchor = @replay?.anchor else return
+  replay = @replay else return
   var work = 0
   while not @grouping.is_finished() {
     if work >= work_per_slice { return }
@@ -79,8 +80,10 @@ pub fn App.group_a_slice(edit self) {
     work += @grouping.same_shape(line).size + @grouping.lines[line].size
   }
 
+  // A position means nothing once the lines are split another way.
+  if @grouping.rules.splitting != replay.rules_before.splitting { @position = 0 }
+  @select(@grouping.homes[replay.anchor])
   @replay = none
-  @select(@grouping.homes[anchor])
 }
 
 // The current line counts as read once it's placed.
@@ -364,7 +367,7 @@ pub fn App.toggle_chosen_field(edit self) {
 
   key = @chosen_field() else {
     @notice = Sentence(match @grouping.rules.splitting {
-      :at_spaces => "There are no fields to protect without --fields."
+      :at_spaces => "There are no fields to protect while they're off. Press f to turn them on."
       :at_signs => "There's no field to protect here. Choose a key, or a word in its value."
     })
 
@@ -378,6 +381,23 @@ pub fn App.toggle_chosen_field(edit self) {
   } else {
     rules.protected_fields.add(key)
     @notice = Sentence("Replayed with the field ").quote(key).add(" protected.")
+  }
+
+  @replay_by(rules)
+}
+
+// Turns fields on or off, and keeps every other rule.
+pub fn App.toggle_fields(edit self) {
+  var rules = @grouping.rules
+  match rules.splitting {
+    :at_spaces => {
+      rules.splitting = :at_signs
+      @notice = Sentence("Replayed with fields.")
+    }
+    :at_signs => {
+      rules.splitting = :at_spaces
+      @notice = Sentence("Replayed without fields.")
+    }
   }
 
   @replay_by(rules)

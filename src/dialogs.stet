@@ -4,6 +4,7 @@ import extra/tui
 import ./app { App, WordList }
 import ./cells { cell, muted, strong, template_name }
 import ./excerpt { Excerpt }
+import ./grouping { Rules }
 import ./saving { Files }
 
 const keys: [(Str, Str)] = [
@@ -17,6 +18,7 @@ const keys: [(Str, Str)] = [
   ("w", "list the words behind that wildcard"),
   ("p", "protect that word, or stop protecting it"),
   ("P", "protect that word's field, or stop protecting it"),
+  ("f", "turn fields on or off, for JSON and key=value"),
   ("+  -", "raise or lower the threshold"),
   ("s", "save the templates of the whole log"),
   ("q", "quit"),
@@ -49,7 +51,7 @@ fn help(edit app: App) {
       cell("<#>", cells.number),
       cell(" for any word with a digit."),
     ])
-    ui.label("P needs --fields. --protect-field KEY does it from the start.")
+    ui.label("P needs fields (f). --protect-field KEY does it from the start.")
     if is_dismissed() or ui.is_pressed(:char('?')) { app.dialog = none }
     ui.key_help()
   })
@@ -133,17 +135,30 @@ fn replace_file(edit app: App, files: Files) {
   })
 }
 
-fn unsaved_rules(edit app: App, files: Files) {
-  ui.dialog("unsaved", "Quit without saving?", gap: 1, () => {
-    protected = if app.grouping.rules.splitting is :at_signs {
+fn describe_change(before: Rules, now: Rules) -> Text {
+  has_fields = now.splitting is :at_signs
+  var changes = List<Text>()
+  if now.splitting != before.splitting {
+    changes.push("turned fields {if has_fields { "on" } else { "off" }}")
+  }
+
+  if now != (Rules { ..before, splitting: now.splitting }) {
+    protected = if has_fields or now.protected_fields != before.protected_fields {
       "words, the protected fields"
     } else {
       "words"
     }
 
-    ui.text(
-      "You've changed the protected {protected} or the threshold, and haven't saved the result."
-    )
+    changes.push("changed the protected {protected} or the threshold")
+  }
+
+  changes.join(" and ")
+}
+
+fn unsaved_rules(edit app: App, files: Files) {
+  ui.dialog("unsaved", "Quit without saving?", gap: 1, () => {
+    change = describe_change(app.recorded_rules, app.grouping.rules)
+    ui.text("You've {change}, and haven't saved the result.")
     if ui.is_pressed(:char('y'), help: "quit") { ui.quit() }
     if not app.is_grouping() and ui.is_pressed(:char('s'), help: "save") {
       app.dialog = none

@@ -100,3 +100,17 @@ test "at a question, only y replaces the file, and only y or Ctrl-C drops the ru
     }
   }
 }
+
+test "the question about quitting says what has changed since the last save" {
+  (typed, change) = each(
+    ("f", "turned fields on"),
+    ("fsyf", "turned fields off"),
+    ("+", "changed the protected words or the threshold"),
+    ("GfPf", "changed the protected words, the protected fields or the threshold"),
+    ("fsy+f", "turned fields off and changed the protected words or the threshold"),
+  )
+
+  app = after_keys("{typed}q", "status=200").app
+  expect app.dialog == :unsaved_rules
+  expect describe_change(app.recorded_rules, app.grouping.rules) == change
+}

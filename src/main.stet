@@ -20,7 +20,7 @@ import ./view
 data Options {
   log: cli.File,
   out: cli.File?,                          // where s saves the templates (default: templates.json)
-  fields: Bool,                            // split JSON and key=value lines into fields
+  fields: Bool,                            // start with fields on, for JSON and key=value logs
   protect: List<Word>,                     // never merge lines that differ in WORD
   protect_field: List<Key>,                // protect a field as P does, with --fields implied
   threshold: Percent = default_threshold,  // the score that a merge takes

@@ -440,3 +440,24 @@ test "with fields too, a colored UTF-16 log is saved just as the plain one is" {
   expect saved_after("", status_log).templates.size == 3
   expect Fs.files.get("templates.json") == from_utf16
 }
+
+// Returns the file that a session with these options saves after these keys.
+fn saved_bytes(options: [Text], keys: Str, contents: Str) -> List<u8> {
+  Env.arguments = ["jobs.log"]
+  Env.arguments.extend(options)
+  _ = saved_after(keys, contents)
+  Fs.files.swap_remove("templates.json") else panic("it was saved")
+}
+
+test "f saves just what the other option does, and a second f what the first did" {
+  (off, on) = (saved_bytes([], "", charge_log), saved_bytes(["--fields"], "", charge_log))
+  expect saved_bytes([], "Gf", charge_log) == on and saved_bytes([], "Gfsf", charge_log) == off
+  expect saved_bytes(["--fields"], "Gf", charge_log) == off and on != off
+}
+
+test "f merges no lines that a protected field, or a word with signs, kept apart" {
+  Env.arguments = ["jobs.log", each("--protect-field=status", "--protect=status=500")]
+  saved = saved_after("f", "job status=200\njob status=500\njob status=200")
+  expect saved_templates("templates.json") == ["2 job status=200", "1 job status=500"]
+  expect (saved.fields is none) == (saved.protected_fields == ["status"])
+}

@@ -139,6 +139,7 @@ fn running_keys(edit app: App) {
 fn rule_keys(edit app: App) {
   if ui.is_pressed(:char('p'), help: "protect") { app.toggle_chosen_word() }
   if ui.is_pressed(:char('P')) { app.toggle_chosen_field() }
+  if ui.is_pressed(:char('f')) { app.toggle_fields() }
   if ui.is_pressed(:char('w')) { app.list_words() }
   threshold_keys(edit app)
 }

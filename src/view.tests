@@ -356,7 +356,9 @@ test "that list shows long words whole if it can, and otherwise where they diffe
 test "? lists the keys" {
   expect screen_after("?").contains("raise or lower the threshold")
   expect screen_after("?").contains("protect that word's field")
-  expect screen_after("?").contains("P needs --fields. --protect-field KEY does it from the start.")
+  expect screen_after("?").contains("turn fields on or off")
+  expect screen_after("?")
+    .contains("P needs fields (f). --protect-field KEY does it from the start.")
 }
 
 // Types the keys, and then lets this many steps' worth of time pass.
@@ -618,7 +620,7 @@ test "no keys can break the screen, at any size" (
 
   var app = app_for(text, grouping.Rules { splitting })
   var session = ui.Session.new((size.0 % 100, size.1 % 30))
-  all_keys = " |.|,|g|G|n|N|r|R|p|P|w|+|-|s|y|?|q|\x7f|\r|\x1b|{up}|{down}|{left}|{right}"
+  all_keys = " |.|,|g|G|n|N|r|R|p|P|f|w|+|-|s|y|?|q|\x7f|\r|\x1b|{up}|{down}|{left}|{right}"
   choices = all_keys.split('|').list()
   for key in keys.first_items(40) {
     session.advance(time_per_step)
@@ -743,7 +745,7 @@ test "P changes nothing on any other word, or without --fields, and says why" {
     (shape.Splitting.at_signs, "G{right}", "There's no field to protect here."),
     (shape.Splitting.at_signs, "G{right.repeat(8)}", "There's no field to protect here."),
     (shape.Splitting.at_signs, "", "There's no field to protect here."),
-    (shape.Splitting.at_spaces, "G{right.repeat(5)}", "without --fields."),
+    (shape.Splitting.at_spaces, "G{right.repeat(5)}", "Press f to turn them on."),
   )
 
   var app = app_for(sshd_log, grouping.Rules { splitting }), session = ui.Session.new((80, 24))
@@ -775,4 +777,120 @@ test "the screen says which protection bars a line, also if it was carried over"
   var session = ui.Session.new((80, 24))
   expect press(edit session, edit app, "G").contains("T1 scored 100%, but {reason} is protected.")
   expect press(edit session, edit app, "\x7f").contains("100% barred")
+}
+
+// A session in which keys are typed one after another, on a log that has been grouped.
+type Program { app: App, session: ui.Session }
+
+fn Program.new(text: Str, take rules: grouping.Rules = grouping.Rules {}) -> Program {
+  var program = Program { app: app_for(text, rules), session: ui.Session.new((80, 24), theme) }
+  _ = program.finish()
+  program
+}
+
+fn Program.press(edit self, keys: Str) -> Text { press(edit @session, edit @app, keys) }
+
+fn Program.finish(edit self) -> Text { finish_grouping(edit @session, edit @app) }
+
+fn header_has_fields(screen: Str) -> Bool { row_with(screen, "merge at").contains("fields") }
+
+const user_log = "user=ann status=200\nuser=bob status=500"
+
+test "f turns fields on and off, and says so" {
+  var program = Program(charge_log)
+  plain = program.press("G")
+  expect listed_templates(plain) == ["T1 2× <#>"] and not header_has_fields(plain)
+
+  on = program.press("f")
+  expect header_has_fields(on) and on.contains("Replayed with fields.")
+  expect on.contains("Line 2 of 2") and on.contains("Merged into T1, with a score of 83%.")
+  expect listed_templates(on) == [`T1 2× {"ts":"<#>","event":"charge","result":"<*>","ms":<#>}`]
+
+  expect program.press("f").contains("Replayed without fields.")
+  expect program.press("x") == plain
+}
+
+test "after f, the choice follows the template's first line, and q asks until a second f" {
+  var program =
+    Program("user=ann ok\nhost=bob ok", grouping.Rules { threshold: 50, splitting: :at_signs })
+  start = program.press("G")
+  expect listed_templates(start).size == 2 and start.contains("› T2")
+
+  off = program.press("f")
+  expect listed_templates(off) == ["T1 2× <*> ok"] and off.contains("› T1")
+  expect off.contains("Merged into T1, with a score of 50%.")
+  expect program.press("q").contains("You've turned fields off, and haven't saved")
+    and not program.session.has_quit()
+
+  on = program.press("nf")
+  expect listed_templates(on).size == 2 and on.contains("› T1")
+  _ = program.press("q")
+  expect program.session.has_quit()
+}
+
+test "f stays at the same step of the same line" {
+  var program = Program(user_log)
+  expect program.press(". ").contains("Split into 2 words.")
+
+  on = program.press("f")
+  expect on.contains("Line 2 of 2") and on.contains("Split into 4 words.")
+  expect listed_templates(on) == ["T1 1× user=ann status=200"]
+  expect program.press(" ").contains("T1 2/3  66%")
+  expect program.press("f").contains("T1 0/1   0%") and program.app.phase is :score
+}
+
+test "f keeps the threshold and the protected words" {
+  rules = grouping.Rules { threshold: 50, protected: set_of(["failed"]) }
+  var program = Program("job n=1 ok\njob n=2 failed\njob n=3 ok", rules)
+  expect listed_templates(program.press("G")) == ["T1 2× job <#> ok", "T2 1× job n=2 failed"]
+
+  on = program.press("f")
+  expect listed_templates(on) == ["T1 2× job n=<#> ok", "T2 1× job n=2 failed"]
+  expect on.contains("merge at 50%  fields  protected: failed")
+}
+
+test "after f, the first word is chosen" {
+  var program = Program("a=1,b=2 x\na=3,b=4 x", grouping.Rules { splitting: :at_signs })
+  expect program.press("G{right.repeat(4)}").contains("Every line here has “x”.")
+  expect listed_templates(program.press("f")) == ["T1 2× <#> x"]
+
+  list = program.press("w")
+  expect list.contains("Word 1 of T1")
+    and list.contains("1× a=1,b=2")
+    and list.contains("1× a=3,b=4")
+}
+
+test "P names f while fields are off, and works after it" {
+  var program = Program(user_log)
+  expect program.press("GP").contains("Press f") and not program.app.has_unsaved_rules()
+  expect listed_templates(program.press("f")) == ["T1 2× user=<*> status=<#>"]
+
+  screen = program.press("{right.repeat(2)}P")
+  expect listed_templates(screen) == ["T1 1× user=ann status=200", "T2 1× user=bob status=500"]
+  expect screen.contains("protected: status=")
+}
+
+test "Escape undoes an f that's still being replayed, and the same word is chosen again" {
+  var program = Program(large_log())
+  before = program.press(each("", "n"))
+  replaying = program.press("f")
+  expect replaying.contains("Grouping") and header_has_fields(replaying)
+
+  _ = program.press("\x1b")
+  expect not header_has_fields(program.finish())
+  expect program.press("x") == before
+  _ = program.press("q")
+  expect program.session.has_quit()
+}
+
+test "f does nothing while a large log is being grouped" {
+  var app = app_for(large_log()), session = ui.Session.new((80, 24))
+  expect press(edit session, edit app, "f").contains("Grouping")
+  expect not header_has_fields(finish_grouping(edit session, edit app))
+
+  // Nor does a second f undo the first.
+  _ = press(edit session, edit app, "nff")
+  screen = finish_grouping(edit session, edit app)
+  expect header_has_fields(screen) and screen.contains("Replayed with fields.")
+  expect screen.contains("Line 4 of 6") and app.position == 0
 }
