@@ -1,5 +1,6 @@
 // Where the user is in the log, and what she can do there. This module draws nothing, and reads no
 // keys.
+import ./fields
 import ./grouping { Grouping, Rules, WordCount }
 import ./sentence { Sentence }
 import ./template { Percent, Slot, word_at }
@@ -396,11 +397,28 @@ pub fn App.toggle_fields(edit self) {
     }
     :at_signs => {
       rules.splitting = :at_spaces
-      @notice = Sentence("Replayed without fields.")
+      @notice = @warn_of_buried_words(Sentence("Replayed without fields."))
     }
   }
 
   @replay_by(rules)
+}
+
+// Without fields, a protected `failed` doesn't protect `result=failed`, and would look as if it
+// did.
+fn App.warn_of_buried_words(self, take notice: Sentence) -> Sentence {
+  buried = @grouping.rules.protected.filter(
+    word => @grouping.lines.any(line => fields.touches_sign(line, word))
+  )
+  if buried.is_empty() { return notice }
+
+  notice = notice.add(" Protecting ")
+  for index, word in buried {
+    if index > 0 { notice = notice.add(" or ") }
+    notice = notice.quote(word)
+  }
+
+  notice.add(" now works only between spaces.")
 }
 
 pub fn App.list_words(edit self) {

@@ -152,6 +152,12 @@ pub fn has_key(line: Str, key: Str) -> Bool {
   line.contains(key) and split(line).1.roles.any(role => role is :key(name) and name == key)
 }
 
+// Returns true if the line has this word somewhere that only signs set it apart.
+pub fn touches_sign(line: Str, word: Str) -> Bool {
+  line.contains(word)
+    and line.words().any(piece => piece != word and piece.contains(word) and words(piece).has(word))
+}
+
 // Returns the words of each value that this key has in the line.
 pub fn values(line: Str, key: Str) -> List<List<Text>> {
   var found = List<List<Text>>()

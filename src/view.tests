@@ -894,3 +894,18 @@ test "f does nothing while a large log is being grouped" {
   expect header_has_fields(screen) and screen.contains("Replayed with fields.")
   expect screen.contains("Line 4 of 6") and app.position == 0
 }
+
+test "f names each protected word that it leaves inside a longer one" {
+  rules = grouping.Rules {
+    protected: set_of(["ok", "job", "failed", "lost"]),
+    splitting: :at_signs,
+  }
+
+  var program = Program("job ok\njobs=1 result=ok\njob failed.", rules)
+  expect program.press("f")
+    .contains("Replayed without fields. Protecting “ok” or “failed” now works only between")
+  expect row_with(program.press("f"), "Replayed").trim() == "Replayed with fields."
+
+  var whole = Program("job ok", rules)
+  expect row_with(whole.press("f"), "Replayed").trim() == "Replayed without fields."
+}
