@@ -1,5 +1,5 @@
 import random
-import ./helpers { Word, app_for, field_lines, field_rules, job_app, line_text }
+import ./helpers { Word, app_for, field_lines, field_rules, grouped_by, job_app, line_text }
 import ./log
 import ./report
 
@@ -189,4 +189,41 @@ test "at any step, P toggles just the chosen field, and a second P undoes that" 
 test "templates of other shapes don't use up a slice, since a line isn't compared with them" {
   app = App.new(List.filled_by(3000, line => "token{line}="), Rules { splitting: :at_signs })
   expect not app.is_grouping() and app.grouping.templates.size == 3000
+}
+
+// A session that's at any step, after any changes of the rules.
+fn wandered(seed: u64) -> App {
+  var rng = random.new(seed)
+  lines = field_lines(edit rng, 12).map(line => line.text())
+  var app = App.new(lines, each(Rules {}, field_rules(edit rng)))
+  for _ in 0..1 + rng.below(8) {
+    app.go_to(rng.below(lines.size), Phase.all[rng.below(Phase.all.size)])
+    app.select(rng.below(lines.size))
+    for _ in 0..rng.below(4) { app.select_next_word() }
+    match rng.below(5) {
+      0 => app.toggle_chosen_word()
+      1 => app.toggle_chosen_field()
+      2 => app.change_threshold(-20)
+      3 => app.toggle_fields()
+      else => {}
+    }
+  }
+
+  app
+}
+
+test "f keeps the lines, the step and the other rules, and a second f undoes it" (seed: u64) {
+  before = wandered(seed)
+  var app = copy before
+  app.toggle_fields()
+  rules = app.grouping.rules
+  expect rules.splitting != before.grouping.rules.splitting
+  expect rules == (Rules { ..before.grouping.rules, splitting: rules.splitting })
+  expect app.grouping == grouped_by(before.grouping.lines.map(line => line[..]), rules)
+  expect (app.line, app.phase, app.position) == (before.line, before.phase, 0)
+  expect app.selected == app.grouping.homes[before.grouping.templates[before.selected].lines[0]]
+
+  app.toggle_fields()
+  expect app.grouping == before.grouping and (app.line, app.phase) == (before.line, before.phase)
+  expect app.has_unsaved_rules() == before.has_unsaved_rules()
 }
