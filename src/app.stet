@@ -50,6 +50,21 @@ pub type App {
     toggle_fields,
     change_threshold,
   ] { identical(@grouping.rules, old @grouping.rules) }
+  // Only stepping moves the user. A change of the rules doesn't, however long its replay takes.
+  claim every method except [
+    go_to,
+    go_to_start,
+    go_to_end,
+    step,
+    step_back,
+    next_line,
+    previous_line,
+    run_step,
+    run_back,
+    visit,
+    next_loss,
+    previous_loss,
+  ] { @line == old @line and @phase == old @phase }
 
 pub fn App.new(take lines: List<Text>, take rules: Rules) -> App {
   require lines.size > 0
@@ -389,6 +404,12 @@ pub fn App.toggle_chosen_field(edit self) {
 
 // Turns fields on or off, and keeps every other rule.
 pub fn App.toggle_fields(edit self) {
+  claim @grouping.rules.splitting != old @grouping.rules.splitting
+  claim identical(@grouping.rules, Rules {
+    ..old @grouping.rules,
+    splitting: @grouping.rules.splitting,
+  })
+
   var rules = @grouping.rules
   match rules.splitting {
     :at_spaces => {

@@ -1,6 +1,6 @@
 // Groups a log's lines into templates, in order. Nothing that's recorded here is ever taken back,
 // so one grouping holds every moment of its own history.
-part proofs/fit, proofs/history
+part proofs/fit, proofs/history, proofs/kept_apart
 
 import ./carried { Mark, Protection }
 import ./fields
@@ -18,13 +18,31 @@ pub data Rules {
   splitting: Splitting = :at_spaces,
 }
 
+// These are just the protected fields while fields are off, and the protected words that signs
+// would split while they're on.
+spec fn Rules.carries(self, protections: [Protection]) -> Bool {
+  (every key: Text {
+    protections.has(:field(key)) == (@splitting is :at_spaces and @protected_fields.has(key))
+  })
+    and every word: Text {
+      protections.has(:word(word))
+        == (@splitting is :at_signs
+          and @protected.has(word)
+          and fields.word_list(word) != [word.bytes])
+    }
+}
+
 // Returns the protections that this splitting can't see. Only f brings that about.
 fn Rules.carried_over(self) -> List<Protection> {
-  match @splitting {
-    :at_spaces => @protected_fields.map(key => Protection.field(key))
-    :at_signs =>
-      @protected.filter(word => not fields.is_one_word(word)).map(word => Protection.word(word))
+  claim @carries(result)
+
+  if @splitting is :at_spaces { return @protected_fields.map(key => Protection.field(key)) }
+  var protections = List<Protection>()
+  for word in @protected {
+    if not fields.is_one_word(word) { protections.push(:word(word)) }
   }
+
+  protections
 }
 
 // These rules differ from the earlier ones in whether this word is protected, and in nothing else.
@@ -81,6 +99,11 @@ pub type Grouping {
   }
   claim every template in @templates {
     template.respects_fields(@rules.protected_fields, @lines, @rules.splitting)
+  }
+  // Nor is a protection ignored once f has carried it over.
+  claim @rules.carries(@carried_over)
+  claim every template in @templates {
+    every line in template.lines { template.marks == carried.marks(@carried_over, @lines[line]) }
   }
   // The index lists each template once, in order, under its shape.
   claim every id, template in @templates {
@@ -318,7 +341,11 @@ pub fn Grouping.candidates(self, line: Size) -> List<Candidate> {
   words = @words(line)
   existing = @template_count(line)
   var candidates = List<Candidate>()
-  for id in @same_shape(line) {
+  ids = @same_shape(line)
+  for done, id in ids {
+    invariant candidates.size == done
+      and every at, candidate in candidates { candidate.template == ids[at] }
+
     if id >= existing { break }
     candidates.push(Candidate {
       template: id,
@@ -333,6 +360,9 @@ pub fn Grouping.candidates(self, line: Size) -> List<Candidate> {
 }
 
 fn Grouping.first_difference(self, marks: [Mark], others: [Mark]) -> Protection? {
+  require marks.size == @carried_over.size and others.size == marks.size
+  claim (result is none) == (marks == others)
+
   for index, protection in @carried_over {
     if marks[index] != others[index] { return protection }
   }
