@@ -10,10 +10,6 @@ pub proof fn fields_stay_protected(grouping: Grouping, a: Size, b: Size, key: Te
       and carried.marks(grouping.carried_over, grouping.lines[b]) returns _ {
     fields.values(grouping.lines[a], key) == fields.values(grouping.lines[b], key)
   }
-
-  template = grouping.templates[grouping.homes[a]]
-  prove template.lines.has(a) and template.lines.has(b)
-  prove grouping.carried_over.has(:field(key))
 }
 
 // With fields on, they have a protected word that signs would split in just the same places.
