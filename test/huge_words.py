@@ -74,6 +74,10 @@ start = "[" * (SIZE // 4) + "job has ended " + "k" * (SIZE // 4) + "="
 check(
     "a long key after many signs",
     f"{start}passed\n{start}failed\n",
-    [("n", "“passed” was lost to “failed”"), ("P", "but the field “kkk")],
+    [
+        ("n", "“passed” was lost to “failed”"),
+        ("P", "but the field “kkk"),
+        ("f", "T1 scored 75%, but the field “kkk"),
+    ],
     ["--fields"],
 )

@@ -14,7 +14,7 @@ PLAIN = "10:{minute}:{second} INFO payment pay-{id} {outcome} in {ms}ms\n"
 JSON = '{{"ts":"10:{minute}:{second}","event":"payment","result":"{outcome}","ms":{ms}}}\n'
 
 
-def saved_from(encoding, outcome_format, line=PLAIN, options=(), protect=b"p"):
+def saved_from(encoding, outcome_format, line=PLAIN, options=(), protect=b"p", first=(), last=()):
     with open("large.log", "w", encoding=encoding) as log:
         for i in range(LINES):
             outcome = outcome_format.format("failed" if i % 1000 == 999 else "succeeded")
@@ -35,8 +35,12 @@ def saved_from(encoding, outcome_format, line=PLAIN, options=(), protect=b"p"):
 
     try:
         type_and_wait(b"", "Split into")
+        for keys, text in first:
+            type_and_wait(keys, text)
         type_and_wait(b"n", "became a wildcard at line 1,000,")
         type_and_wait(protect, "Given its own template")
+        for keys, text in last:
+            type_and_wait(keys, text)
         type_and_wait(b"s", "templates.json")
     finally:
         program.kill()
@@ -58,9 +62,20 @@ assert [(entry["count"], entry["template"]) for entry in saved["templates"]] == 
     (300, "<#> INFO payment <#> failed in <#>"),
 ], saved
 
-saved = json.loads(saved_from("utf-8", "{}", JSON, ["--fields"], protect=b"P"))
+with_fields = saved_from("utf-8", "{}", JSON, ["--fields"], protect=b"P")
+saved = json.loads(with_fields)
 assert saved["protected"] == [] and saved["protected_fields"] == ["result"], saved
 assert [(entry["count"], entry["template"]) for entry in saved["templates"]] == [
     (299_700, '{"ts":"<#>","event":"payment","result":"succeeded","ms":<#>}'),
     (300, '{"ts":"<#>","event":"payment","result":"failed","ms":<#>}'),
+], saved
+
+# f gives what --fields does, and a protected field outlasts a second f.
+on, off = [(b"f", "Replayed with fields.")], [(b"f", "Replayed without fields.")]
+assert saved_from("utf-8", "{}", JSON, protect=b"P", first=on) == with_fields
+saved = json.loads(saved_from("utf-8", "{}", JSON, protect=b"P", first=on, last=off))
+assert "fields" not in saved and saved["protected_fields"] == ["result"], saved
+assert [(entry["count"], entry["template"]) for entry in saved["templates"]] == [
+    (299_700, "<#>"),
+    (300, "<#>"),
 ], saved

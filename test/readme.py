@@ -99,6 +99,12 @@ with started(commands[2]) as type_and_wait:
     type_and_wait("nnn" + REDRAW, "“ok” was lost to “failed”")
     type_and_wait("PG" + REDRAW, "protected: result=", '"result":"ok"', '"result":"failed"')
 
+# It does after f too, in a session that started without them.
+assert squeezed("If you started without `--fields`, press `f` first") in squeezed(readme)
+with started(commands[2][:1]) as type_and_wait:
+    type_and_wait("f", "Replayed with fields.")
+    type_and_wait("nnn" + REDRAW, "60% fields", "“ok” was lost to “failed”")
+
 # The help has the options for fields.
 usage = subprocess.check_output([os.environ["PROGRAM"], "--help"], stderr=subprocess.STDOUT, text=True)
 assert "--fields " in usage and "--protect-field KEY" in usage, usage
