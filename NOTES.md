@@ -66,7 +66,8 @@ Each holds with fields on or off. Here, “with `--fields`” means while they'r
 - `--protect` and `--protect-field` take one word at a time, and with `--fields` that's one of its
   words. The first step's screen names each word that no line has, and each key that none has as a key.
 - A protected field is a rule like the others, for Escape and for `q`. If a protected word and a
-  protected field both bar a template, the reason that's given is the leftmost, or else the word.
+  protected field both bar a template, the reason that's given is the leftmost, or else the word. But
+  one that only the other way of splitting can see comes first.
 - With fields off, a protected field also keeps a line that has a value for it from one that has none.
   The saved file then has `protected_fields`, but not `fields`.
 - With fields on, a protected word that has signs is still looked for between spaces. To take off that
