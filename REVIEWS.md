@@ -1,5 +1,77 @@
 # Reviews
 
+## 2027-01-07, second review, at e8bab0e
+The code is as it was for the review below, so its bug and its questions still stand. The two new bugs
+are small, and neither changes a template.
+
+### Bugs
+**1. A save to the terminal is lost, though it's reported as done.** Run
+`tmp/main sample.log --out /dev/stdout`, and press `n`, `p`, `s`, `y` and `q`.
+
+- The right answer is that the JSON is there to read afterwards, or else that the save is refused, as
+  one to a pipe is. Then `q` would ask before it dropped the protection.
+- The program says “Saved 6 templates from 30 lines in /dev/stdout.” `q` quits without asking, with
+  status 0, and no JSON is on the screen or in the scrollback. `--out /dev/tty` does the same.
+  Standard output has to be the terminal, so `--out /dev/stdout` can never give the user her templates.
+
+**2. Escape during the first grouping drops the warning about a misspelled protection.** Run these, and
+press `+` and then Escape while the progress screen is up.
+
+    seq 100000 120000 | tr 0-9 a-j > slow.log
+    tmp/main slow.log --protect faild
+
+- The first step should say “No line has “faild” as a whole word.”, as it does with no keys or with
+  just `+`. NOTES.md says that this screen names each such word.
+- It says only “Went back to the earlier rules.” The header has `protected: faild`, and the warning
+  never comes.
+- That notice can be false, too. From the first step, press `+`, and then Escape and `+` during the
+  replay. It ends with “Went back to the earlier rules.”, but the threshold has gone from 60% to 65%.
+
+### For the owner to decide
+Each of these follows the rules as they're written, but could hurt a user. None gives a warning.
+
+1. **Should the digits of a `\uNNNN` escape make a word a number?** Python's `json.dumps` writes every
+   letter outside ASCII that way. With `--fields`, these two lines, for “réussi” and “échec”, become
+   `{"event": "pay", "result": "<#>"}`, and `n` says “No later line turns a word into a wildcard.”
+
+       {"event": "pay", "result": "r\u00e9ussi"}
+       {"event": "pay", "result": "\u00e9chec"}
+
+   So a success meets a failure, and the user isn't shown where. This one matters most, since it hides
+   every such word in a JSON log in Chinese or Russian, say. `\xNN` already has an exception. A level
+   that's joined to digits is hidden in the same way, as with glog's `I0107` and `E0107`.
+2. **Should a JSON string's `\n` end a word?** Docker ends each message with one. Run these with
+   `--fields --protect failed`.
+
+       {"log":"payment by card succeeded\n","stream":"stdout"}
+       {"log":"payment by card failed\n","stream":"stdout"}
+       {"log":"payment by card failed again\n","stream":"stdout"}
+
+   The first two are merged, since the word there is `failed\n`. The third line has `failed`, so the
+   first screen doesn't warn. `n` does stop at the loss.
+3. **Should a protected value go on past its first sign?** With the key protected, `amount=1,200` is
+   merged with `amount=1,900`, `status=Optional[OK]` with `status=Optional[FAILED]`, and Ruby's
+   `{:result=>"ok"}` with `{:result=>"failed"}`, whose value is taken to be `>`.
+4. **Should a key be swallowed as the value of a quoted word?** With `--protect-field status`,
+   `GET "/a": status=200` is merged with `GET "/a": status=500`, since `status` is the value of `/a`.
+   If another line has the key, as `GET /b status=200` does, the first screen doesn't warn.
+5. **Should a log that mixes UTF-16 and UTF-8 be refused?** Joining two logs can make one. Two UTF-8
+   lines after two in UTF-16 are read as one line of Chinese letters, so the counts add up to 3. In
+   the other order, a protected `failed` is merged with `succeeded` in the UTF-16 part.
+6. **Should a run of NUL bytes be saved whole?** logrotate's `copytruncate` can leave one at the start
+   of a log. With 400 MB of them before three short lines, `s` took 22 seconds and 11 GB of memory,
+   and wrote 4.8 GB. Half as many took half of each, so a longer run could use up the memory.
+
+### What else was tried, with no bug found
+- 1,600 random sessions of 70 keys, with the terminal resized as they went. The words had joined emoji,
+  flags, variation selectors, Indic, Thai and Hangul clusters, and direction marks. None panicked or hung.
+- Options before LOG, repeated, or joined to their values. A `--protect` with a comma, a dash or a
+  Latin-1 byte. `--out` as a named pipe or `>(…)`, which is refused.
+- Ctrl-Z and `fg`, closing the terminal during a grouping, pasting a `y` at a question, and a replay
+  that ends under “Quit without saving?”. Taking a protection off and putting it back, and then `q`.
+- A log of 4.4 GB, one that's still being written, progress bars of 15 MB in a line, and `w` on a
+  million different words.
+
 ## 2027-01-07, at ac0f3f1
 
 ### Bugs
