@@ -461,3 +461,39 @@ test "f merges no lines that a protected field, or a word with signs, kept apart
   expect saved_templates("templates.json") == ["2 job status=200", "1 job status=500"]
   expect (saved.fields is none) == (saved.protected_fields == ["status"])
 }
+
+const login_log = """
+  GET "/login?next=" status=200 ua="curl"
+  GET "/login?next=" status=500 ua="curl"
+  GET "/login?next=" status=200 ua="wget"
+  """
+
+fn example_lines(saved: report.Report) -> List<List<Int>> {
+  saved.templates.map(entry => entry.examples.map(example => Int(example.line)))
+}
+
+test "a quote that closes after = hides no protected field, before or after f" {
+  (keys, agent) = each(("", `ua="<*>"`), ("f", "<*>"))
+  Env.arguments = ["jobs.log", "--protect-field", "status"]
+  expect example_lines(saved_after(keys, login_log)) == [[1, 3], [2]]
+  expect saved_templates("templates.json")
+    == [`2 GET "/login?next=" status=200 ` + agent, `1 GET "/login?next=" status=500 ua="curl"`]
+  expect not Stdout.out.contains("No line has")
+}
+
+test "the wildcards after such a quote are saved with their own keys" {
+  Env.arguments = ["jobs.log", "--fields"]
+  expect saved_fields(saved_after("", login_log).templates[0]) == [(5, "status"), (7, "ua")]
+  expect saved_templates("templates.json") == [`3 GET "/login?next=" status=<#> ua="<*>"`]
+}
+
+test "in a line with an odd number of quotes, any quote after = starts a value" {
+  text = [`disk 5" wide status="ok"`, `disk 5" wide status="failed"`].join("\n")
+  Env.arguments = ["jobs.log", "--fields"]
+  expect saved_fields(saved_after("", text).templates[0]) == [(5, "status")]
+  expect saved_templates("templates.json") == [`2 disk 5" wide status="<*>"`]
+
+  Fs.files.clear()
+  Env.arguments = ["jobs.log", "--protect-field", "status"]
+  expect example_lines(saved_after("", text)) == [[1], [2]]
+}
