@@ -89,9 +89,19 @@ spec fn opening(gap: [u8]) -> [u8] {
   }
 }
 
+spec fn quotes_in(gaps: [Text]) -> Int { gaps.sum(gap => gap.bytes.count(byte => byte == '"')) }
+
+// The line's " pair off from the left, and the gap at `at` starts with = and the second of a pair.
+spec fn ends_pair(gaps: [Text], at: Int) -> Bool {
+  0 <= at < gaps.size
+    and gaps[at].starts_with(`="`)
+    and quotes_in(gaps) % 2 == 0
+    and quotes_in(gaps[..at]) % 2 == 1
+}
+
 // If the word at `key` is a key, its value has the word at `position`.
 spec fn reaches(gaps: [Text], key: Int, position: Int) -> Bool {
-  if not (0 <= key < position < gaps.size) { return false }
+  if not (0 <= key < position < gaps.size) or ends_pair(gaps, key + 1) { return false }
   start = opening(gaps[key + 1])
   if start.is_empty() { return position == key + 1 }
   start[0] is '"' | '\''

@@ -56,6 +56,10 @@ fn is_in_word(line: [u8], at: Int) -> Bool {
     and is_letter(line[at..].first_where(it => not is_joiner(it)))
 }
 
+fn is_second_of_pair(line: Str, at: Int) -> Bool {
+  line.count(`"`) % 2 == 0 and line[..=at].count(`"`) % 2 == 0
+}
+
 fn model(line: Str) -> List<Text> {
   var found = List<Text>(), key = "", value = (0, 0)
   for start in 0..line.size {
@@ -67,6 +71,7 @@ fn model(line: Str) -> List<Text> {
       found.push("{key}>{word}")
     } else if rest.starts_with("=") or rest.starts_with(`":`) {
       found.push("{word}=")
+      if rest.starts_with(`="`) and is_second_of_pair(line, end + 1) { continue }
       key = word
       first = line.size - if rest[0] == '=' { rest.size - 1 } else { rest[2..].trim_start().size }
       var last = first + 1
@@ -98,4 +103,32 @@ test "so does a line that's mostly keys, quotes and signs" (seed: u64) {
   for _ in 0..200 {
     check(scrap_text(List.filled_by(rng.below(16), _ => Scrap.all[rng.below(Scrap.all.size)])))
   }
+}
+
+// Any text that can stand in double quotes. An apostrophe could start a value of its own.
+fn quotable(edit rng: random.Rng) -> Text {
+  scraps = Scrap.all.filter(scrap => scrap is not :member | :quote | :apostrophe)
+  scrap_text(List.filled_by(rng.below(6), _ => scraps[rng.below(scraps.size)]))
+}
+
+test "no quoted text hides a later field, or takes its value, whatever it ends with" (seed: u64) {
+  var rng = random.new(seed), line = "", expected = List<Text>()
+  for index in 0..12 {
+    (key, text) = ("key{index}", quotable(edit rng))
+    (entry, value) = match rng.below(4) {
+      0 => ("{key}=ok", copy "ok")
+      1 => ("{key}=\"{text}\"", text)
+      2 => ("\"{key}\": \"{text}\"", text)
+      else => {
+        line.add("\"{text}\" ")
+        continue
+      }
+    }
+
+    line.add("{entry} ")
+    expected.push("{key}=")
+    expected.append(words(value).map(word => "{key}>{word}"))
+  }
+
+  expect described(line).filter(word => word.contains("key")) == expected
 }
