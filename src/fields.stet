@@ -244,10 +244,33 @@ fn value_start(gap: [u8]) -> [u8]? {
   gap.strip_prefix("=")
 }
 
+fn count_quotes(gap: [u8]) -> Size { gap.count(byte => byte == '"') }
+
+// Says of each gap whether it starts with = and a quote that closes, as after `"/login?next`.
+fn find_pair_ends(gaps: [Text]) -> List<Bool> {
+  claim result.size == gaps.size and every at in 0..gaps.size { result[at] == ends_pair(gaps, at) }
+
+  var ends = List.filled(gaps.size, false), is_open = false
+  for at, gap in gaps {
+    invariant is_open == (quotes_in(gaps[..at]) % 2 == 1)
+    invariant ends.size == gaps.size and every done in 0..at {
+      ends[done] == (gaps[done].starts_with(`="`) and quotes_in(gaps[..done]) % 2 == 1)
+    }
+
+    ends[at] = is_open and gap.starts_with(`="`)
+    if count_quotes(gap) % 2 == 1 { is_open = not is_open }
+  }
+
+  // With one quote left over, there's no telling which of them are pairs.
+  if is_open { List.filled(gaps.size, false) } else { ends }
+}
+
 fn find_roles(found: [Str], gaps: [Text]) -> List<Role> {
   require gaps.size == found.size + 1
   claim result.size == found.size
   claim every position, word in found { has_role(result, gaps, position, word) }
+
+  pair_ends = find_pair_ends(gaps)
 
   // `key` is the one whose value has the next word, and `quote` is the sign that ends that value.
   var roles = List<Role>(), key: Size? = none, quote: u8? = none
@@ -266,6 +289,7 @@ fn find_roles(found: [Str], gaps: [Text]) -> List<Role> {
       if not (quote is some(sign) and not gap.has(sign)) { key = none }
     } else if value_start(gap) is some(start) {
       roles.push(:key(word))
+      if pair_ends[position + 1] { continue }
       quote = start.first()
       if start.is_empty() or (start[0] is '"' | '\'' and not start[1..].has(start[0])) {
         key = position
