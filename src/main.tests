@@ -497,3 +497,32 @@ test "in a line with an odd number of quotes, any quote after = starts a value" 
   Env.arguments = ["jobs.log", "--protect-field", "status"]
   expect example_lines(saved_after("", text)) == [[1], [2]]
 }
+
+test "n stops where one word with an escaped letter is lost to another, before or after f" {
+  start = `{"event": "pay", "result": `
+  (keys, template) = each(("n", `"<*>"}`), ("fn", "<*>"))
+  Env.arguments = ["jobs.log", "--fields"]
+  saved = saved_after(keys, start + `"r\u00e9ussi"}` + "\n" + start + `"\u00e9chec"}`)
+  expect saved_templates("templates.json") == ["2 {start}{template}"]
+  expect saved.templates[0].wildcards[0].replaced.contains(`r\u00e9ussi`)
+  expect last_screen().contains("Line 2 of 2") and last_screen().contains("▲")
+  if keys == "n" {
+    expect last_screen().contains("Merged into T1, with a score of 75%.")
+    expect last_screen().contains(`“r\u00e9ussi” was lost to “\u00e9chec”.`)
+  }
+}
+
+test "a digit beside an escape, or in an unfinished one, still makes a number" {
+  lines = [
+    `job done \u00C9chec`,
+    `job done \u00C9tat`,
+    `run took \u00e91`,
+    `run took \u00e92`,
+    `cut at \u00e`,
+    `cut at \u01e`,
+  ]
+
+  _ = saved_after("nn", lines.join("\n"))
+  expect saved_templates("templates.json") == ["2 job done <*>", "2 run took <#>", "2 cut at <#>"]
+  expect last_screen().contains("Line 2 of 6") and Stdout.out.contains("No later line")
+}
