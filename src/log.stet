@@ -120,10 +120,22 @@ spec fn spells_escape(word: [u8], at: Int) -> Bool {
     and is_hex(word[at + 3])
 }
 
-// An escape stands for a letter or a sign of some other encoding, so its digits aren't the word's.
+// \u and four hex digits, of either case, start here.
+spec fn spells_unicode_escape(word: [u8], at: Int) -> Bool {
+  0 <= at
+    and at + 6 <= word.size
+    and word[at] == '\\'
+    and word[at + 1] == 'u'
+    and every digit in at + 2..at + 6 { is_hex(word[digit]) or 'A' <= word[digit] <= 'F' }
+}
+
+// An escape stands for a letter or a sign, so its digits aren't the word's.
 pub spec fn has_digit(word: [u8]) -> Bool {
   any at in 0..word.size {
-    '0' <= word[at] <= '9' and not spells_escape(word, at - 2) and not spells_escape(word, at - 3)
+    '0' <= word[at] <= '9'
+      and not spells_escape(word, at - 2)
+      and not spells_escape(word, at - 3)
+      and every start in at - 5..at - 1 { not spells_unicode_escape(word, start) }
   }
 }
 

@@ -160,3 +160,25 @@ test "no byte's escape is a number, or hides a digit beside it" {
     each(("", "", false), (`\x`, "a", false), ("1", "", true), ("", "1", true), (`\x9`, "", true))
   expect is_number(read_lines(concat([before, [byte], after]))[0]) == has_own_digit
 }
+
+// Spells all but ASCII as JSON does.
+fn escaped(text: Str, is_upper: Bool) -> Text {
+  text.to_utf16()
+    .map(unit => {
+      if unit < 0x80 { return "{Char(u8(unit))}" }
+      `\u` + if is_upper { unit.hex(4).upper_ascii() } else { unit.hex(4) }
+    })
+    .join("")
+}
+
+test "escaping a word's letters doesn't change whether it's a number" (parts: List<(Text, Char)>) {
+  for (text, char) in parts {
+    word = "{char}{text}{char}".replace(`\`, "")
+    expect is_number(escaped(word, each(false, true))) == word.bytes.any(byte => byte.is_digit())
+  }
+}
+
+test "only a whole \\u escape hides its digits, and it hides no others" {
+  expect not is_number(each(`\u0000`, `\u043E\u0448`, `\\u00e9`, `\xe9\u00e9\xe9`, `\ud83d\udcbe`))
+  expect is_number(each(`\u00e`, `\u00eg`, `\u\u00e`, `\U00e9`, `u00e9`, `1\u00e9`, `\u00e90`))
+}
