@@ -37,6 +37,7 @@ Each holds with fields on or off. Here, “with `--fields`” means while they'r
 16. A second `f` brings back the templates from before the first.
 17. In a session without `f`, the templates and the saved file are just what the options and the other
     keys make them.
+18. A whole `\u` escape, with four hex digits of either case, never makes a word a number.
 
 ## Other rules that a user would notice
 - Without `--fields`, a word is whatever lies between spaces or tabs, exactly as it's spelled. So

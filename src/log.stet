@@ -108,6 +108,14 @@ fn is_escape_at(word: [u8], at: Int) -> Bool {
     and word[at + 3] is '0'..='9' | 'a'..='f'
 }
 
+// Returns true if \u and four hex digits start here.
+fn is_unicode_escape_at(word: [u8], at: Int) -> Bool {
+  0 <= at <= word.size - 6
+    and word[at] == '\\'
+    and word[at + 1] == 'u'
+    and word[at + 2..at + 6].all(byte => byte is '0'..='9' | 'a'..='f' | 'A'..='F')
+}
+
 spec fn is_hex(byte: u8) -> Bool { '0' <= byte <= '9' or 'a' <= byte <= 'f' }
 
 spec fn spells_escape(word: [u8], at: Int) -> Bool {
@@ -130,13 +138,16 @@ spec fn spells_unicode_escape(word: [u8], at: Int) -> Bool {
 }
 
 // An escape stands for a letter or a sign, so its digits aren't the word's.
+spec fn is_own_digit(word: [u8], at: Int) -> Bool {
+  0 <= at < word.size
+    and '0' <= word[at] <= '9'
+    and not spells_escape(word, at - 2)
+    and not spells_escape(word, at - 3)
+    and every start in at - 5..at - 1 { not spells_unicode_escape(word, start) }
+}
+
 pub spec fn has_digit(word: [u8]) -> Bool {
-  any at in 0..word.size {
-    '0' <= word[at] <= '9'
-      and not spells_escape(word, at - 2)
-      and not spells_escape(word, at - 3)
-      and every start in at - 5..at - 1 { not spells_unicode_escape(word, start) }
-  }
+  any at in 0..word.size { is_own_digit(word, at) }
 }
 
 pub spec fn is_word(word: [u8]) -> Bool {
@@ -161,10 +172,15 @@ pub inline fn is_number(word: Str) -> Bool {
 fn find_own_digit(word: [u8]) -> Bool {
   claim result == has_digit(word)
 
-  for at in 0..word.size {
-    if word[at].is_digit() and not is_escape_at(word, at - 2) and not is_escape_at(word, at - 3) {
-      return true
-    }
+  var at = 0
+  while at < word.size {
+    // No escape is under way, and the word has had no digit of its own.
+    invariant every start in at - 3..at { not spells_escape(word, start) }
+    invariant every start in at - 5..at { not spells_unicode_escape(word, start) }
+    invariant every done in 0..at { not is_own_digit(word, done) }
+
+    if word[at].is_digit() { return true }
+    at += if is_unicode_escape_at(word, at) { 6 } else if is_escape_at(word, at) { 4 } else { 1 }
   }
 
   false

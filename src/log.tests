@@ -172,9 +172,10 @@ fn escaped(text: Str, is_upper: Bool) -> Text {
 }
 
 test "escaping a word's letters doesn't change whether it's a number" (parts: List<(Text, Char)>) {
+  is_upper = each(false, true)
   for (text, char) in parts {
     word = "{char}{text}{char}".replace(`\`, "")
-    expect is_number(escaped(word, each(false, true))) == word.bytes.any(byte => byte.is_digit())
+    expect is_number(escaped(word, is_upper)) == word.bytes.any(byte => byte.is_digit())
   }
 }
 
