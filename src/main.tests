@@ -526,3 +526,29 @@ test "a digit beside an escape, or in an unfinished one, still makes a number" {
   expect saved_templates("templates.json") == ["2 job done <*>", "2 run took <#>", "2 cut at <#>"]
   expect last_screen().contains("Line 2 of 6") and Stdout.out.contains("No later line")
 }
+
+test "a protected field's values that differ only in signs stay apart after f" {
+  lines = [
+    `ledger entry amount="(12.50)" posted`,
+    `ledger entry amount="12.50" posted`,
+    `ledger entry amount="12.50" held`,
+  ]
+
+  Env.arguments = ["jobs.log", "--protect-field", "amount"]
+  _ = saved_after(each("", "f"), lines.join("\n"))
+  expect saved_templates("templates.json") == ["1 {lines[0]}", `2 ledger entry amount="12.50" <*>`]
+}
+
+test "after f, a value with no word counts, and the amount of whitespace doesn't" {
+  lines = [
+    `job ran err="?" today ok`,
+    "job ran quietly today ok",
+    `job saw err="no  disk" today ok`,
+    `job saw err="no disk" today late`,
+  ]
+
+  Env.arguments = ["jobs.log", "--protect-field", "err"]
+  _ = saved_after("Gf", lines.join("\n"))
+  expect saved_templates("templates.json")
+    == ["1 {lines[0]}", "1 {lines[1]}", `2 job saw err="no disk" today <*>`]
+}

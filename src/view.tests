@@ -909,3 +909,11 @@ test "f names each protected word that it leaves inside a longer one" {
   var whole = Program("job ok", rules)
   expect row_with(whole.press("f"), "Replayed").trim() == "Replayed without fields."
 }
+
+test "after f, a field bars a line whose value differs only in signs" {
+  lines = [`ledger entry amount="(12.50)" posted`, `ledger entry amount="12.50" posted`]
+  rules = grouping.Rules { protected_fields: set_of(["amount"]), splitting: :at_signs }
+  var program = Program(lines.join("\n"), rules)
+  expect program.press("Gf").contains("T1 scored 100%, but the field “amount” is protected.")
+  expect program.press("\x7f").contains("T1 3/3 100% barred")
+}
