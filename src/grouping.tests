@@ -1,7 +1,7 @@
 import random
 import ./helpers {
-  FieldLine, Line, Word, charge_log, field_lines, field_rules, grouped, grouped_by, line_text,
-  retry_log, set_of, sshd_log, status_log, wordless_log,
+  FieldLine, Line, Scrap, Word, charge_log, field_lines, field_rules, grouped, grouped_by,
+  line_text, retry_log, scrap_text, set_of, sshd_log, status_log, with_single_spaces, wordless_log,
 }
 
 fn summary(grouping: Grouping, lines_read: Size) -> List<Text> {
@@ -280,5 +280,39 @@ test "a protection that's carried over bars just the lines that differ in it" (s
     best =
       candidates.first_where(it => it.score.percent() >= rules.threshold and not it.is_barred())
     expect grouping.homes[index] == (best?.template else grouping.template_count(index))
+  }
+}
+
+test "a protected field keeps apart just the lines that were written with different values" (
+  seed: u64,
+) {
+  // A few short values, made of so few scraps that they're often nearly the same.
+  var rng = random.new(seed), lines = List<Text>(), written = List<List<Text>>()
+  quotable = Scrap.all.filter(scrap => scrap is not :member | :quote | :apostrophe)
+  scraps = List.filled_by(3, _ => quotable[rng.below(quotable.size)]) + [:space]
+  for _ in 0..30 {
+    values = List.filled_by(rng.below(3), _ => {
+      scrap_text(List.filled_by(rng.below(4), _ => scraps[rng.below(scraps.size)]))
+    })
+
+    pattern = [`key="_"`, "key='_'", `"key": "_",`][rng.below(3)]
+    line = values.map(value => pattern.replace("_", value)).join(" ")
+
+    // Every line has as many words, so with fields off, only its values can keep it apart.
+    lines.push("job ".repeat(12 - line.words().count()) + line)
+    written.push(values.map(value => with_single_spaces("<{value}>")))
+  }
+
+  splitting = each(Splitting.all)
+  rules = Rules { threshold: 0, protected_fields: set_of(["key"]), splitting }
+  homes = grouped_by(lines.map(line => line[..]), rules).homes
+  for a in 0..lines.size {
+    for b in 0..a {
+      if written[a] != written[b] {
+        expect homes[a] != homes[b]
+      } else if splitting is :at_spaces {
+        expect homes[a] == homes[b]
+      }
+    }
   }
 }
