@@ -32,7 +32,7 @@ Each holds with fields on or off. Here, “with `--fields`” means while they'r
 13. With `--fields`, putting a line's words back in its template's wildcards gives that line, apart
     from the amount of whitespace. No key or sign is ever lost.
 14. Lines that have different values for a protected key are never merged, even if both are numbers,
-    and wherever the key is in the log.
+    and wherever the key is in the log. That's so before and after `f`, and a quoted value's signs count.
 15. `f` never changes the log's lines, or the line and step that the user is at.
 16. A second `f` brings back the templates from before the first.
 17. In a session without `f`, the templates and the saved file are just what the options and the other
@@ -44,7 +44,8 @@ Each holds with fields on or off. Here, “with `--fields`” means while they'r
   protecting `failed` doesn't protect `failed:`, `Failed` or `status=failed`.
 - With `--fields`, signs separate words too, and a line is scored only against templates of its own
   shape. A key is one word, exactly as it's spelled, so the key of `"user name": 7` is `name`.
-- Two values that differ only in the amount of whitespace are the same.
+- Two values that differ only in the amount of whitespace are the same. Inside quotes, a run of it
+  counts as one space, even at either end, so `"a  b"` is `"a b"`, but `" a"` isn't `"a"`.
 - A key with no value, such as one before `{` or `[`, can be protected, but that keeps nothing apart.
 - The split step and the tables of the upper panel show a line's words without its signs. A line of
   nothing but signs is shown there as having no words, and scores 100% against its own shape.
@@ -70,7 +71,8 @@ Each holds with fields on or off. Here, “with `--fields`” means while they'r
   protected field both bar a template, the reason that's given is the leftmost, or else the word. But
   one that only the other way of splitting can see comes first.
 - With fields off, a protected field also keeps a line that has a value for it from one that has none.
-  The saved file then has `protected_fields`, but not `fields`.
+  `err=""` has one, and `err=ok` has the same one as `err="ok"`. The saved file then has
+  `protected_fields`, but not `fields`.
 - With fields on, a protected word that has signs is still looked for between spaces. To take off that
   protection, or a field's while fields are off, press `f` first.
 - After Escape has undone `f`, the word that was chosen is chosen again.

@@ -7,7 +7,7 @@ pub type Protection = field(Text) | word(Text)
 
 // What a line has of one protection: the key's values, or the places of the word. Lines that have
 // different marks are never merged.
-pub type Mark = values(List<List<Text>>) | places(List<Size>)
+pub type Mark = values(List<List<u8>>) | places(List<Size>)
 
 // Returns the line's mark for each of these.
 pub fn marks(protections: [Protection], line: Str) -> List<Mark> {

@@ -168,19 +168,40 @@ pub fn touches_sign(line: Str, word: Str) -> Bool {
     and line.words().any(piece => piece != word and piece.contains(word) and words(piece).has(word))
 }
 
-// Returns the words of each value that this key has in the line.
-pub fn values(line: Str, key: Str) -> List<List<Text>> {
-  var found = List<List<Text>>()
+// Returns each value that this key has in the line, with one space for each run of whitespace.
+pub fn values(line: Str, key: Str) -> List<List<u8>> {
+  var found = List<List<u8>>()
   if not line.contains(key) { return found }
   (line_words, layout) = split(line)
+  pair_ends = find_pair_ends(layout.gaps)
   for position, role in layout.roles {
-    if role is :value(owner) and line_words[owner] == key {
-      if position == owner + 1 { found.push([]) }
-      found[found.size - 1].push(line_words[position])
+    next = position + 1
+    if role is :key(name) and name == key and not pair_ends[next] {
+      if read_value(layout.gaps[next..], line_words[next..]) is some(value) { found.push(value) }
     }
   }
 
   found
+}
+
+// Takes what follows a key, and returns the word that starts there, or all that's in the quotes.
+fn read_value(gaps: [Text], found: [Str]) -> List<u8>? {
+  require gaps.size == found.size + 1
+
+  start = try value_start(gaps[0])
+  quote = start.first() else return copy (try found.first()).bytes
+  if quote is not '"' | '\'' { return none }
+
+  var value = List<u8>(), gap = start[1..]
+  for position, word in found {
+    if gap.has(quote) { break }
+    value.extend(gap)
+    value.extend(word)
+    gap = gaps[position + 1].bytes
+  }
+
+  value.extend(gap[..gap.find_or_end(quote)])
+  value
 }
 
 spec fn are_at(spans: [Span], expected: [Stretch]) -> Bool {

@@ -60,8 +60,9 @@ fn is_second_of_pair(line: Str, at: Int) -> Bool {
   line.count(`"`) % 2 == 0 and line[..=at].count(`"`) % 2 == 0
 }
 
-fn model(line: Str) -> List<Text> {
-  var found = List<Text>(), key = "", value = (0, 0)
+// Returns the line's words as `described` does, and the values of the key `a`.
+fn model(line: Str) -> (List<Text>, List<Text>) {
+  var found = List<Text>(), own_values = List<Text>(), key = "", value = (0, 0)
   for start in 0..line.size {
     if not is_in_word(line, start) or is_in_word(line, start - 1) { continue }
     var end = start
@@ -69,6 +70,7 @@ fn model(line: Str) -> List<Text> {
     (word, rest) = (line[start..end], line[end..])
     if value.0 <= start < value.1 {
       found.push("{key}>{word}")
+      if key == "a" and start == value.0 { own_values.push(word) }
     } else if rest.starts_with("=") or rest.starts_with(`":`) {
       found.push("{word}=")
       if rest.starts_with(`="`) and is_second_of_pair(line, end + 1) { continue }
@@ -79,6 +81,8 @@ fn model(line: Str) -> List<Text> {
         while last < line.size and (line[last] != line[first] or is_in_word(line, last)) {
           last += 1
         }
+
+        if key == "a" { own_values.push(line[first + 1..last]) }
       }
 
       value = (first, last)
@@ -87,12 +91,13 @@ fn model(line: Str) -> List<Text> {
     }
   }
 
-  found
+  (found, own_values)
 }
 
 fn check(line: Str) {
   (found, layout) = split(line)
-  expect described(line) == model(line) and found == words(line)
+  expect described(line) == model(line).0 and found == words(line)
+  expect values(line, "a") == model(with_single_spaces(line)).1.map(value => copy value.bytes)
   expect layout.fill(found) == with_single_spaces(line)
 }
 
