@@ -552,3 +552,19 @@ test "after f, a value with no word counts, and the amount of whitespace doesn't
   expect saved_templates("templates.json")
     == ["1 {lines[0]}", "1 {lines[1]}", `2 job saw err="no disk" today <*>`]
 }
+
+test "a save to a device is refused, and the rules stay unsaved" {
+  Fs.files["/dev/tty"] = []
+  file_details.make_symlink("/dev/tty", "link")
+  Env.arguments = ["jobs.log", "--out", each("/dev/tty", "/dev/null", "link")]
+  expect run_with_keys("npsyqy") == 0 and Fs.files["/dev/tty"].is_empty()
+  expect Stdout.out.contains("Not saved") and Stdout.out.contains("Quit without saving?")
+}
+
+test "a save through a link to an ordinary file counts" {
+  Fs.files["older.json"] = copy "older".bytes
+  file_details.make_symlink("older.json", "link")
+  Env.arguments = ["jobs.log", "--out", "link"]
+  expect run_with_keys("npsyq") == 0 and saved_templates("older.json").size == 3
+  expect not Stdout.out.contains("Quit without saving?")
+}
