@@ -38,6 +38,14 @@ pub fn save(edit app: App, files: Files, may_replace: Bool) {
     }
   }
 
+  // Nothing is written to a device or a pipe, which wouldn't keep it. `io.save_new` writes only
+  // where there's nothing yet, and `io.save` refuses a folder.
+  claim before io.save(path, _, _) {
+    any io.stat(seen) returned found {
+      seen == path and if found is some(stat) { stat.kind is :file | :folder }
+    }
+  }
+
   // What's written is JSON for a true report of the session's grouping, and goes to the --out file.
   claim before io.save(path, data, _) { path == files.out and is_report(data, old app.grouping) }
   claim before io.save_new(path, data, _) {
