@@ -72,6 +72,11 @@ pub fn save(edit app: App, files: Files, may_replace: Bool) {
     }
 
     if may_replace or (app.saved is some(own) and still_holds(files.out, own)) {
+      // `io.save` would write to anything in /dev, and call that a success.
+      if io.stat(files.out) is some(stat) and stat.kind is not :file | :folder {
+        fail io.error(files.out, :not_file)
+      }
+
       io.save(files.out, contents)
     } else {
       io.save_new(files.out, contents)
