@@ -917,3 +917,26 @@ test "after f, a field bars a line whose value differs only in signs" {
   expect program.press("Gf").contains("T1 scored 100%, but the field “amount” is protected.")
   expect program.press("\x7f").contains("T1 3/3 100% barred")
 }
+
+test "after Escape and then + in a replay, it doesn't say that it went back" {
+  var program = Program(large_log())
+  for key in ["+", "\x1b", "+"] { expect program.press(key).contains("Grouping") }
+  screen = program.finish()
+  expect screen.contains("merge at 65%") and not screen.contains("Went back")
+}
+
+const warning = "No line has “faild” as a whole word."
+
+// A session whose first grouping is under way, with the warning that main would give it.
+fn starting_program() -> Program {
+  var app = app_for(large_log(), grouping.Rules { protected: set_of(["faild"]) })
+  app.notice = Sentence(warning)
+  Program { app, session: ui.Session.new((80, 24), theme) }
+}
+
+test "the first step still warns of an unused protection after + and Escape" {
+  var program = starting_program()
+  for key in ["+", "\x1b"] { expect program.press(key).contains("Grouping") }
+  screen = program.finish()
+  expect screen.contains("merge at 60%") and screen.contains(warning)
+}
