@@ -927,9 +927,11 @@ test "after Escape and then + in a replay, it doesn't say that it went back" {
 
 const warning = "No line has “faild” as a whole word."
 
-// A session whose first grouping is under way, with the warning that main would give it.
+// A session whose first grouping is under way, with the warning that main would give it. One long
+// blank line uses up a slice, and is quick to draw.
 fn starting_program() -> Program {
-  var app = app_for(large_log(), grouping.Rules { protected: set_of(["faild"]) })
+  text = "{job_log}\n{" ".repeat(1_000_000)}\ndone"
+  var app = app_for(text, grouping.Rules { protected: set_of(["faild"]) })
   app.notice = Sentence(warning)
   Program { app, session: ui.Session.new((80, 24), theme) }
 }
@@ -939,4 +941,42 @@ test "the first step still warns of an unused protection after + and Escape" {
   for key in ["+", "\x1b"] { expect program.press(key).contains("Grouping") }
   screen = program.finish()
   expect screen.contains("merge at 60%") and screen.contains(warning)
+}
+
+// What can be pressed while a log is being grouped. `n` answers the question that `q` asks.
+table Impatience | key: Str {
+  raise          | "+"
+  lower          | "-"
+  escape         | "\x1b"
+  quit           | "q"
+  decline        | "n"
+}
+
+test "whatever is pressed during a grouping, the notice after it is true and complete" (seed: u64) {
+  set_time_limit(120s)
+  var rng = random.new(seed), program = starting_program()
+  before = copy program.app.grouping.rules
+  change = each("", "+", "np", "f")
+  if not change.is_empty() {
+    _ = program.finish()
+    _ = program.press(change)
+  }
+
+  // `has_undone` says whether the last key to change the rules was Escape.
+  var has_undone = false
+  for _ in 0..2 + rng.below(7) {
+    pressed = Impatience.all[rng.below(Impatience.all.size)]
+    if pressed is :quit and not program.app.has_unsaved_rules() { continue }
+    rules = copy program.app.grouping.rules
+    expect program.press(pressed.key).contains("Grouping")
+    if program.app.grouping.rules != rules { has_undone = pressed is :escape }
+  }
+
+  var screen = program.finish()
+  if program.app.dialog is not none { screen = program.press(["n", "\x1b"][rng.below(2)]) }
+  after = program.app.grouping.rules
+  expect screen.contains(warning) == change.is_empty()
+  expect screen.contains("Replayed with")
+    == (after.protected != before.protected or after.splitting != before.splitting)
+  if screen.contains("Went back") { expect after == before } else { expect not has_undone }
 }
