@@ -38,6 +38,7 @@ Each holds with fields on or off. Here, “with `--fields`” means while they'r
 17. In a session without `f`, the templates and the saved file are just what the options and the other
     keys make them.
 18. A whole `\u` escape, with four hex digits of either case, never makes a word a number.
+19. The program never says that it saved, or went back, when it didn't.
 
 ## Other rules that a user would notice
 - Without `--fields`, a word is whatever lies between spaces or tabs, exactly as it's spelled. So
@@ -66,7 +67,8 @@ Each holds with fields on or off. Here, “with `--fields`” means while they'r
   template, so a second `p` undoes it.
 - A protection applies to the whole log, in every position. Templates are renumbered by a replay.
 - `--protect` and `--protect-field` take one word at a time, and with `--fields` that's one of its
-  words. The first step's screen names each word that no line has, and each key that none has as a key.
+  words. The first step's screen names each word that no line has, and each key that none has as a key,
+  whatever was pressed during the first grouping.
 - A protected field is a rule like the others, for Escape and for `q`. If a protected word and a
   protected field both bar a template, the reason that's given is the leftmost, or else the word. But
   one that only the other way of splitting can see comes first.
@@ -76,8 +78,8 @@ Each holds with fields on or off. Here, “with `--fields`” means while they'r
 - With fields on, a protected word that has signs is still looked for between spaces. To take off that
   protection, or a field's while fields are off, press `f` first.
 - After Escape has undone `f`, the word that was chosen is chosen again.
-- A notice takes the rows that it needs from the list of templates, until the next key. Its words
-  are shortened if it needs more than four.
+- A notice takes the rows that it needs from the list of templates, until the next key that isn't
+  typed at a question. Its words are shortened if it needs more than four.
 - The status line names the key of a word that's in a value, and takes a second row if it needs one.
 - A template's examples are its first line, its last, and each line that changed a position's form.
 - A saved wildcard's `at_line` made it as it's finished, and `replaced` is the first line's word.
@@ -93,7 +95,9 @@ Each holds with fields on or off. Here, “with `--fields`” means while they'r
 - A log's own `<*>` or `<#>` is an ordinary word. The saved `wildcards` list tells them apart.
 - A save asks before it replaces a file, unless that holds just what this session last saved. `q`
   asks if the rules have changed since the last save, but Ctrl-C doesn't.
+- A save to a device or a pipe first asks “Replace the file?”, and is refused after `y`.
 - While a large log is being grouped, only `+`, `-`, `q` and Escape work. Escape undoes the change.
+  “Went back to the earlier rules.” then shows only if the grouping ends with those rules.
 - Unless the log is UTF-16, a byte that isn't UTF-8 is read as `\xNN`. The digits in `\x80` to `\xff`
   don't make a word a number, even where the log spells those out itself.
 - A control character is shown as �, and saved as it was.

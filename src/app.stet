@@ -14,7 +14,13 @@ pub type Dialog = help | words(WordList) | replace_file | unsaved_rules
 pub data WordList { words: List<WordCount>, longest: Size, selected: Size = 0 }
 
 // A grouping that's under way. `anchor` is the line whose template will be chosen at the end.
-data Replay { anchor: Size, rules_before: Rules }
+// `is_first` is true of the session's first, and `was_canceled` once Escape has undone a change.
+data Replay {
+  anchor: Size,
+  rules_before: Rules,
+  is_first: Bool = false,
+  was_canceled: Bool = false,
+}
 
 // Roughly how many templates are compared between two frames, which takes tens of milliseconds.
 const work_per_slice = 1_000_000
@@ -73,7 +79,7 @@ pub fn App.new(take lines: List<Text>, take rules: Rules) -> App {
   var app = App {
     grouping: Grouping.new(lines, rules),
     recorded_rules: rules,
-    replay: Replay { anchor: 0, rules_before: rules },
+    replay: Replay { anchor: 0, rules_before: rules, is_first: true },
   }
 
   app.group_a_slice()
@@ -99,6 +105,13 @@ pub fn App.group_a_slice(edit self) {
   // A position means nothing once the lines are split another way.
   if @grouping.rules.splitting != replay.rules_before.splitting { @position = 0 }
   @select(@grouping.homes[replay.anchor])
+
+  // This waits until the end, since the threshold can change again after Escape.
+  if replay.was_canceled and @grouping.rules == replay.rules_before {
+    @notice =
+      @notice.add(if @notice.is_empty() { "" } else { " " }).add("Went back to the earlier rules.")
+  }
+
   @replay = none
 }
 
@@ -320,9 +333,12 @@ pub fn App.can_cancel_replay(self) -> Bool {
 pub fn App.cancel_replay(edit self) {
   claim identical(@grouping.rules, (old self).settled_rules())
 
-  rules = @replay?.rules_before else return
-  @notice = Sentence("Went back to the earlier rules.")
-  @replay_by(rules)
+  edit replay = @replay else return
+  replay.was_canceled = true
+
+  // The notice tells of the change that's being undone, unless it's the command line's warning.
+  if not replay.is_first { @notice = Sentence() }
+  @replay_by(replay.rules_before)
 }
 
 pub fn App.toggle_protection(edit self, word: Str, anchor: Size? = none) {

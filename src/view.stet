@@ -61,9 +61,10 @@ fn progress(edit app: App) {
 }
 
 fn steps(edit app: App, files: Files) {
-  // Any key clears the notice, and pauses a run. That's all that r does during one.
+  // Any key clears the notice, and pauses a run. That's all that r does during one. But a grouping
+  // can end under a question, and its notice outlasts the answer.
   ui.intercept_keys(event => {
-    app.notice = Sentence()
+    if app.dialog is none { app.notice = Sentence() }
     was_running = replace(edit app.is_running, false)
     was_running and event is :key(:char('r'), :plain)
   })

@@ -943,6 +943,14 @@ test "the first step still warns of an unused protection after + and Escape" {
   expect screen.contains("merge at 60%") and screen.contains(warning)
 }
 
+test "so it does after the answer to a question that was asked during the grouping" {
+  var program = starting_program()
+  _ = program.press("+q")
+  expect program.finish().contains("Quit without saving?")
+  expect program.press(each("n", "\x1b")).contains(warning)
+  expect not program.press("x").contains(warning)
+}
+
 // What can be pressed while a log is being grouped. `n` answers the question that `q` asks.
 table Impatience | key: Str {
   raise          | "+"
