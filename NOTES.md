@@ -1,12 +1,9 @@
 # Notes
 
 ## Open questions about the spec
-- What should `f` do with a protection that the other way of splitting can't see? That's a protected
-  field once fields are off, or a protected word with signs, such as `status=500`, once they're on.
-  No command line gives either, and ignoring them would break rules 4 and 14. So for now they go on
-  keeping lines apart, and there can be more templates than a fresh session would have.
-- Should a protected `failed` still protect `result=failed` once `f` has turned fields off? For now it
-  doesn't, as in a session without `--fields`, and the status line says so.
+- Should a field that a stray quote leaves without a value be warned of? Two stray quotes make a line's
+  count even, so in `5" disk status="ok" 3" bay` the quote after `status=` closes a pair. By the rule
+  for pairs, `status` then has no value, and protecting it keeps nothing apart. For now there's no warning.
 
 ## Rules that must always hold
 Each holds with fields on or off. Here, “with `--fields`” means while they're on, by the option or `f`.
@@ -72,6 +69,8 @@ Each holds with fields on or off. Here, “with `--fields`” means while they'r
 - A protected field is a rule like the others, for Escape and for `q`. If a protected word and a
   protected field both bar a template, the reason that's given is the leftmost, or else the word. But
   one that only the other way of splitting can see comes first.
+- A protection that `f` carries over goes on keeping lines apart, so there can be more templates than
+  any command line would give.
 - With fields off, a protected field also keeps a line that has a value for it from one that has none.
   `err=""` has one, and `err=ok` has the same one as `err="ok"`. The saved file then has
   `protected_fields`, but not `fields`.
