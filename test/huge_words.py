@@ -81,3 +81,15 @@ check(
     ],
     ["--fields"],
 )
+
+# Escapes are passed over, and quotes are paired, in one pass over a line.
+run = r"\u0430" * (SIZE // 6)
+check("a long run of escapes", f"job has ended {run}Q\njob has ended {run}Z\n", [("n", "was lost to")])
+
+start = '"next=" code="" ' * 50_000
+check(
+    "many quotes, and many values of one key",
+    f'{start}code="(ok)"\n{start}code="ok"\n',
+    [("G", "Given its own template"), ("f", "but the field “code” is protected")],
+    ["--protect-field", "code"],
+)
