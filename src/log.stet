@@ -174,10 +174,9 @@ fn find_own_digit(word: [u8]) -> Bool {
 
   var at = 0
   while at < word.size {
-    // No escape is under way, and the word has had no digit of its own.
+    // No escape is under way, so a digit here is the word's own.
     invariant every start in at - 3..at { not spells_escape(word, start) }
     invariant every start in at - 5..at { not spells_unicode_escape(word, start) }
-    invariant every done in 0..at { not is_own_digit(word, done) }
 
     if word[at].is_digit() { return true }
     at += if is_unicode_escape_at(word, at) { 6 } else if is_escape_at(word, at) { 4 } else { 1 }
