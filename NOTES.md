@@ -1,10 +1,5 @@
 # Notes
 
-## Open questions about the spec
-- Should a field that a stray quote leaves without a value be warned of? Two stray quotes make a line's
-  count even, so in `5" disk status="ok" 3" bay` the quote after `status=` closes a pair. By the rule
-  for pairs, `status` then has no value, and protecting it keeps nothing apart. For now there's no warning.
-
 ## Rules that must always hold
 Each holds with fields on or off. Here, “with `--fields`” means while they're on, by the option or `f`.
 
