@@ -11,6 +11,8 @@ import ./helpers {
 }
 import ./report
 
+const sample_log: [u8] = embed "../sample.log"
+
 fn disk_with_log() -> FakeDisk {
   var disk = FakeDisk.new()
   disk.files["jobs.log"] = copy job_log.bytes
@@ -567,4 +569,14 @@ test "a save through a link to an ordinary file counts" {
   Env.arguments = ["jobs.log", "--out", "link"]
   expect run_with_keys("npsyq") == 0 and saved_templates("older.json").size == 3
   expect not Stdout.out.contains("Quit without saving?")
+}
+
+test "a save to a folder is refused after y, and the rules stay unsaved" {
+  Fs.files["jobs.log"] = copy sample_log
+  io.make_folders("reports")
+  Env.arguments = ["jobs.log", "--out", "reports"]
+  expect run_with_keys("npsyqy") == 0 and io.list_names("reports").is_empty()
+  for text in ["Replace the file?", `Not saved: "reports": it's a folder`, "Quit without saving?"] {
+    expect Stdout.out.contains(text)
+  }
 }

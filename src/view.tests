@@ -988,3 +988,79 @@ test "whatever is pressed during a grouping, the notice after it is true and com
     == (after.protected != before.protected or after.splitting != before.splitting)
   if screen.contains("Went back") { expect after == before } else { expect not has_undone }
 }
+
+test "the reason is a carried protection, or else the leftmost, and a word before its field" {
+  rules = grouping.Rules {
+    protected: set_of(["failed"]),
+    protected_fields: set_of(["status"]),
+    splitting: :at_signs,
+  }
+
+  var program = Program("nightly job ok status=200\nnightly job failed status=500", rules)
+  expect program.press("G").contains("T1 scored 75%, but “failed” is protected.")
+  expect program.press("f").contains("T1 scored 66%, but the field “status” is protected.")
+
+  (word, reason) = each(("failed", "the field “status”"), ("500", "“500”"))
+  var swapped = Program("nightly job status=200 ok\nnightly job status=500 failed", grouping.Rules {
+    ..rules,
+    protected: set_of([word]),
+  })
+
+  expect swapped.press("G").contains("T1 scored 75%, but {reason} is protected.")
+}
+
+test "scoring chooses the word that bars a line, unless the protection was carried over" {
+  text = "job by ann has ended status=200\njob by bob has ended status=500"
+  var rules = grouping.Rules { protected_fields: set_of(["status"]), splitting: :at_signs }
+  var on = Program(text, rules), off = Program(text, rules)
+  expect on.press("G\x7f").contains("Field “status”: Every line here has “200”.")
+  screen = off.press("Gf\x7f")
+  expect screen.contains("T1 4/5  80% barred") and screen.contains("Every line here has “ann”.")
+
+  // A protected word is still chosen where a carried protection is the reason that's given.
+  rules.protected.add("status=500")
+  var both = Program(text, rules)
+  expect both.press("G").contains("T1 scored 83%, but “status=500” is protected.")
+  expect both.press("\x7f").contains("Field “status”: Every line here has “200”.")
+}
+
+test "after f, a quoted value is the same as a bare one, and an empty one isn't the same as none" {
+  lines = ["err=ok", `err="ok"`, `err=""`, "err=", "fine"].map(end => "job ran today {end}")
+  rules = grouping.Rules { protected_fields: set_of(["err"]), splitting: :at_signs }
+  var program = Program(lines.join("\n"), rules)
+  expect program.press("G").contains("5 templates from 5 lines")
+  expect listed_templates(program.press("f"))
+    == ["T1 2× job ran today <*>", `T2 1× job ran today err=""`, "T3 2× job ran today <*>"]
+  expect program.app.grouping.homes == [0, 0, 1, 2, 2]
+}
+
+test "a replay that ends with the earlier rules says that it went back, but only after Escape" {
+  var program = starting_program()
+  _ = program.press("+\x1b")
+  expect program.finish().contains("{warning} Went back to the earlier rules.")
+
+  for key in ["+", "\x1b", "+", "-"] { expect program.press(key).contains("Grouping") }
+  screen = program.finish()
+  expect screen.contains("merge at 60%")
+  expect row_with(screen, "Went back").trim() == "Went back to the earlier rules."
+
+  for key in ["+", "-"] { expect program.press(key).contains("Grouping") }
+  expect program.finish().contains("merge at 60%") and program.app.notice.is_empty()
+}
+
+test "two stray quotes leave a key without a value, and protecting the word still works" {
+  lines = [`5" disk status="ok" 3" bay`, `5" disk status="failed" 3" bay`]
+  rules = grouping.Rules { protected_fields: set_of(["status"]), splitting: :at_signs }
+  var program = Program(lines.join("\n"), rules)
+  expect program.app.notice.is_empty()
+
+  merged = program.press("n")
+  expect merged.contains("Line 2 of 2") and merged.contains("Merged into T1, with a score of 75%.")
+  expect listed_templates(merged) == [`T1 2× 5" disk status="<*>" 3" bay`]
+  expect merged.contains("“ok” became a wildcard at line 2") and not merged.contains("Field")
+
+  apart = program.press("p")
+  expect apart.contains("Replayed with “ok” protected.") and listed_templates(apart).size == 2
+  again = program.press("p")
+  expect again.contains("Replayed without protecting “ok”.") and listed_templates(again).size == 1
+}
