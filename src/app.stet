@@ -1,7 +1,7 @@
 // Where the user is in the log, and what she can do there. This module draws nothing, and reads no
 // keys.
-import ./fields
 import ./grouping { Grouping, Rules, WordCount }
+import ./replay { Replay, warn_of_buried_words, warn_of_unused_rules }
 import ./sentence { Sentence }
 import ./template { Percent, Slot, word_at }
 
@@ -13,15 +13,6 @@ pub type Dialog = help | words(WordList) | replace_file | unsaved_rules
 // `longest` is the size of the longest word, in bytes.
 pub data WordList { words: List<WordCount>, longest: Size, selected: Size = 0 }
 
-// A grouping that's under way. `anchor` is the line whose template will be chosen at the end.
-// `is_first` is true of the session's first, and `was_canceled` once Escape has undone a change.
-data Replay {
-  anchor: Size,
-  rules_before: Rules,
-  is_first: Bool = false,
-  was_canceled: Bool = false,
-}
-
 // Roughly how many templates are compared between two frames, which takes tens of milliseconds.
 const work_per_slice = 1_000_000
 
@@ -32,7 +23,7 @@ pub type App {
   // The chosen template, and the chosen word in it. Each is 0 if there's none to choose.
   pub readonly selected: Size = 0,
   pub readonly position: Size = 0,
-  // What the last key did, or why it did nothing.
+  // What the last key did, or why it did nothing. After a grouping, it's `Replay.notice`.
   pub notice: Sentence = Sentence(),
   pub dialog: Dialog? = none,
   pub is_running: Bool = false,
@@ -76,10 +67,11 @@ pub fn App.new(take lines: List<Text>, take rules: Rules) -> App {
   require lines.size > 0
   claim result.grouping.lines == old lines and identical(result.grouping.rules, old rules)
 
+  warning = warn_of_unused_rules(lines, rules)
   var app = App {
     grouping: Grouping.new(lines, rules),
     recorded_rules: rules,
-    replay: Replay { anchor: 0, rules_before: rules, is_first: true },
+    replay: Replay { anchor: 0, rules_before: rules, warning },
   }
 
   app.group_a_slice()
@@ -105,14 +97,14 @@ pub fn App.group_a_slice(edit self) {
   // A position means nothing once the lines are split another way.
   if @grouping.rules.splitting != replay.rules_before.splitting { @position = 0 }
   @select(@grouping.homes[replay.anchor])
-
-  // This waits until the end, since the threshold can change again after Escape.
-  if replay.was_canceled and @grouping.rules == replay.rules_before {
-    @notice =
-      @notice.add(if @notice.is_empty() { "" } else { " " }).add("Went back to the earlier rules.")
-  }
-
+  @notice = replay.notice(@grouping.rules)
   @replay = none
+}
+
+// A notice lasts until the next key. But a grouping can end under a question, and the key that
+// answers it would come before the user had read the notice.
+pub fn App.dismiss_notice(edit self) {
+  if @dialog is none { @notice = Sentence() }
 }
 
 // The current line counts as read once it's placed.
@@ -310,8 +302,14 @@ pub spec fn App.settled_rules(self) -> Rules {
 }
 
 // Replays the whole log by new rules, and stays at the same step. The choice follows `anchor`, or
-// else the chosen template's first line, so that the same key can undo a protection.
-fn App.replay_by(edit self, take rules: Rules, anchor: Size? = none) {
+// else the chosen template's first line, so that the same key can undo a protection. `news` is
+// what to say at the end. A change that's made during a replay has none of its own.
+fn App.replay_by(
+  edit self,
+  take rules: Rules,
+  take news: Sentence = Sentence(),
+  anchor: Size? = none,
+) {
   claim identical(@grouping.rules, old rules)
   claim if @replay is some(replay) { identical(replay.rules_before, (old self).settled_rules()) }
 
@@ -319,6 +317,7 @@ fn App.replay_by(edit self, take rules: Rules, anchor: Size? = none) {
     @replay = Replay {
       anchor: anchor else @grouping.templates[@selected].lines[0],
       rules_before: @grouping.rules,
+      cause: :change(news),
     }
   }
 
@@ -334,10 +333,7 @@ pub fn App.cancel_replay(edit self) {
   claim identical(@grouping.rules, (old self).settled_rules())
 
   edit replay = @replay else return
-  replay.was_canceled = true
-
-  // The notice tells of the change that's being undone, unless it's the command line's warning.
-  if not replay.is_first { @notice = Sentence() }
+  replay.cause = :escape
   @replay_by(replay.rules_before)
 }
 
@@ -345,15 +341,15 @@ pub fn App.toggle_protection(edit self, word: Str, anchor: Size? = none) {
   claim @grouping.rules.toggles(word, old @grouping.rules)
 
   var rules = @grouping.rules
-  if rules.protected.has(word) {
+  news = if rules.protected.has(word) {
     rules.protected.retain(other => other != word)
-    @notice = Sentence("Replayed without protecting ").quote(word).add(".")
+    Sentence("Replayed without protecting ").quote(word).add(".")
   } else {
     rules.protected.add(word)
-    @notice = Sentence("Replayed with ").quote(word).add(" protected.")
+    Sentence("Replayed with ").quote(word).add(" protected.")
   }
 
-  @replay_by(rules, anchor)
+  @replay_by(rules, news, anchor)
 }
 
 // For a wildcard, that's the word that it replaced. But no one number was lost to a <*> that
@@ -407,15 +403,15 @@ pub fn App.toggle_chosen_field(edit self) {
   }
 
   var rules = @grouping.rules
-  if rules.protected_fields.has(key) {
+  news = if rules.protected_fields.has(key) {
     rules.protected_fields.retain(other => other != key)
-    @notice = Sentence("Replayed without protecting the field ").quote(key).add(".")
+    Sentence("Replayed without protecting the field ").quote(key).add(".")
   } else {
     rules.protected_fields.add(key)
-    @notice = Sentence("Replayed with the field ").quote(key).add(" protected.")
+    Sentence("Replayed with the field ").quote(key).add(" protected.")
   }
 
-  @replay_by(rules)
+  @replay_by(rules, news)
 }
 
 // Turns fields on or off, and keeps every other rule.
@@ -427,35 +423,18 @@ pub fn App.toggle_fields(edit self) {
   })
 
   var rules = @grouping.rules
-  match rules.splitting {
+  news = match rules.splitting {
     :at_spaces => {
       rules.splitting = :at_signs
-      @notice = Sentence("Replayed with fields.")
+      Sentence("Replayed with fields.")
     }
     :at_signs => {
       rules.splitting = :at_spaces
-      @notice = @warn_of_buried_words(Sentence("Replayed without fields."))
+      Sentence("Replayed without fields.").then(warn_of_buried_words(@grouping.lines, rules))
     }
   }
 
-  @replay_by(rules)
-}
-
-// Without fields, a protected `failed` doesn't protect `result=failed`, and would look as if it
-// did.
-fn App.warn_of_buried_words(self, take notice: Sentence) -> Sentence {
-  buried = @grouping.rules.protected.filter(
-    word => @grouping.lines.any(line => fields.touches_sign(line, word))
-  )
-  if buried.is_empty() { return notice }
-
-  notice = notice.add(" Protecting ")
-  for index, word in buried {
-    if index > 0 { notice = notice.add(" or ") }
-    notice = notice.quote(word)
-  }
-
-  notice.add(" now works only between spaces.")
+  @replay_by(rules, news)
 }
 
 pub fn App.list_words(edit self) {

@@ -8,10 +8,9 @@ import terminal
 import extra/term_ui as ui
 import ./app { App }
 import ./fields
-import ./grouping { Grouping, Rules, default_threshold }
+import ./grouping { Rules, default_threshold }
 import ./log
 import ./saving { Files }
-import ./sentence { Sentence }
 import ./shape { Splitting }
 import ./template { Percent }
 import ./view
@@ -101,29 +100,6 @@ fn run_on_screen(edit app: App, files: Files) -> ui.Ending {
   ending
 }
 
-// A misspelled word or key would protect nothing, and look as if it did. The sentence is empty if
-// every protected one is in the log.
-fn warn_of_unused_rules(grouping: Grouping) -> Sentence {
-  (lines, rules) = (grouping.lines[..], grouping.rules)
-  words =
-    rules.protected.filter(word => not lines.any(line => rules.splitting.has_word(line, word)))
-  keys = rules.protected_fields.filter(key => not lines.any(line => fields.has_key(line, key)))
-
-  var warning = Sentence()
-  for (unused, kind) in [(words, "a whole word"), (keys, "a key")] {
-    if unused.is_empty() { continue }
-    warning = warning.add(if warning.is_empty() { "No line has " } else { " No line has " })
-    for index, word in unused {
-      if index > 0 { warning = warning.add(" or ") }
-      warning = warning.quote(word)
-    }
-
-    warning = warning.add(" as {kind}.")
-  }
-
-  warning
-}
-
 fn main() -> u8 {
   options = cli.read<Options>("logshape") catch e { return cli.report(e) }
   if options.split_word() is some(word) {
@@ -142,8 +118,6 @@ fn main() -> u8 {
     protected_fields: Set.of(options.protect_field.map(key => copy key[..])),
     splitting: options.splitting(),
   })
-
-  app.notice = warn_of_unused_rules(app.grouping)
 
   out: Path = if options.out is some(file) { file.path() } else { "templates.json" }
   ending = run_on_screen(edit app, Files(options.log.path(), out)) catch e {

@@ -28,6 +28,13 @@ pub fn Sentence.quote(take self, word: Str, rival: Str = "") -> Sentence {
   self
 }
 
+// Goes on with another sentence. Either may be empty.
+pub fn Sentence.then(take self, next: Sentence) -> Sentence {
+  if not @is_empty() and not next.is_empty() { @parts.push(:text(" ")) }
+  @parts.extend(next.parts)
+  self
+}
+
 pub fn Sentence.is_empty(self) -> Bool { @parts.is_empty() }
 
 pub fn Sentence.whole(self) -> Text { @cut(Size.largest(), Size.largest()) }

@@ -26,3 +26,10 @@ test "a word that has room in a paragraph stays whole beside one that hasn't" {
 test "a sentence can't send escapes to the terminal" {
   expect Sentence("\x1b").quote("\x1b").whole() == "\u{fffd}“\u{fffd}”"
 }
+
+test "one sentence follows another after a space, unless either is empty" {
+  expect Sentence("Done.").then(Sentence().quote("ok")).whole() == "Done. “ok”"
+  expect Sentence("Done.").then(Sentence()).whole() == "Done."
+  expect Sentence().then(Sentence("Done.")).whole() == "Done."
+  expect Sentence().then(Sentence()).is_empty()
+}

@@ -6,7 +6,6 @@ import ./cells { cell, muted }
 import ./dialogs
 import ./line_view
 import ./saving { Files }
-import ./sentence { Sentence }
 import ./template_view
 
 const threshold_step = 5
@@ -61,10 +60,9 @@ fn progress(edit app: App) {
 }
 
 fn steps(edit app: App, files: Files) {
-  // Any key clears the notice, and pauses a run. That's all that r does during one. But a grouping
-  // can end under a question, and its notice outlasts the answer.
+  // Any key dismisses the notice, and pauses a run. That's all that r does during one.
   ui.intercept_keys(event => {
-    if app.dialog is none { app.notice = Sentence() }
+    app.dismiss_notice()
     was_running = replace(edit app.is_running, false)
     was_running and event is :key(:char('r'), :plain)
   })

@@ -7,6 +7,7 @@ import ./helpers {
   charge_log, sshd_log, status_log, wordless_log, failed_class, job_app, job_log, large_log,
   line_text, nightly_log, set_of, succeeded_class,
 }
+import ./sentence { Sentence }
 import ./shape
 
 with Fs, Disk, FileInfo, FileControl = FakeDisk.new()
@@ -112,6 +113,7 @@ fn without_later_lines(app: App) -> App {
     lines[..=app.line] + List.filled(app.last_line() - app.line, Text()),
     app.grouping.rules,
   )
+  other.dismiss_notice()  // It may warn of a protected word that only the later lines have.
   while (other.line, other.phase) != (app.line, app.phase) { other.step() }
   other.select(app.selected)
   while other.position > app.position { other.select_previous_word() }
@@ -927,12 +929,11 @@ test "after Escape and then + in a replay, it doesn't say that it went back" {
 
 const warning = "No line has “faild” as a whole word."
 
-// A session whose first grouping is under way, with the warning that main would give it. One long
+// A session whose first grouping is under way, with a protected word that no line has. One long
 // blank line uses up a slice, and is quick to draw.
 fn starting_program() -> Program {
   text = "{job_log}\n{" ".repeat(1_000_000)}\ndone"
   var app = app_for(text, grouping.Rules { protected: set_of(["faild"]) })
-  app.notice = Sentence(warning)
   Program { app, session: ui.Session.new((80, 24), theme) }
 }
 
