@@ -1,6 +1,7 @@
 // Where the user is in the log, and what she can do there. This module draws nothing, and reads no
 // keys.
 import ./grouping { Grouping, Rules, WordCount }
+import ./protection { Kind }
 import ./replay { Replay, warn_of_buried_words, warn_of_unused_rules }
 import ./sentence { Sentence }
 import ./template { Percent, Slot, word_at }
@@ -337,16 +338,24 @@ pub fn App.cancel_replay(edit self) {
   @replay_by(replay.rules_before)
 }
 
-pub fn App.toggle_protection(edit self, word: Str, anchor: Size? = none) {
-  claim @grouping.rules.toggles(word, old @grouping.rules)
+pub fn App.toggle_protection(edit self, kind: Kind, name: Str, anchor: Size? = none) {
+  claim match kind {
+    :word => @grouping.rules.toggles(name, old @grouping.rules)
+    :field => @grouping.rules.toggles_field(name, old @grouping.rules)
+  }
 
   var rules = @grouping.rules
-  news = if rules.protected.has(word) {
-    rules.protected.retain(other => other != word)
-    Sentence("Replayed without protecting ").quote(word).add(".")
+  edit names = match kind {
+    :word => rules.protected
+    :field => rules.protected_fields
+  }
+
+  news = if names.has(name) {
+    names.retain(other => other != name)
+    Sentence("Replayed without protecting {kind.prefix}").quote(name).add(".")
   } else {
-    rules.protected.add(word)
-    Sentence("Replayed with ").quote(word).add(" protected.")
+    names.add(name)
+    Sentence("Replayed with {kind.prefix}").quote(name).add(" protected.")
   }
 
   @replay_by(rules, news, anchor)
@@ -375,9 +384,9 @@ pub fn App.toggle_chosen_word(edit self) {
   }
 
   if slot.has_lost_number(@lines_read()) and @chosen_wildcard_line() is some(line) {
-    @toggle_protection(copy @grouping.words(line)[@position], anchor: line)
+    @toggle_protection(:word, copy @grouping.words(line)[@position], anchor: line)
   } else {
-    @toggle_protection(slot.word)
+    @toggle_protection(:word, slot.word)
   }
 }
 
@@ -402,16 +411,7 @@ pub fn App.toggle_chosen_field(edit self) {
     return
   }
 
-  var rules = @grouping.rules
-  news = if rules.protected_fields.has(key) {
-    rules.protected_fields.retain(other => other != key)
-    Sentence("Replayed without protecting the field ").quote(key).add(".")
-  } else {
-    rules.protected_fields.add(key)
-    Sentence("Replayed with the field ").quote(key).add(" protected.")
-  }
-
-  @replay_by(rules, news)
+  @toggle_protection(:field, copy key)
 }
 
 // Turns fields on or off, and keeps every other rule.

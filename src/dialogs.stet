@@ -83,7 +83,7 @@ fn word_list(edit app: App, width: Size) {
       chosen = list.words[list.selected]
       if ui.is_pressed(:char('p'), help: "protect or unprotect") {
         app.dialog = none
-        app.toggle_protection(chosen.word)
+        app.toggle_protection(:word, chosen.word)
       } else if ui.is_pressed(:enter, help: "run back to it") {
         app.dialog = none
         app.visit(chosen.first_line)
