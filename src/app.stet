@@ -182,16 +182,17 @@ fn App.go_to(edit self, line: Size, phase: Phase) {
 // Chooses the template that scores highest, and a word of it that the current line doesn't share.
 fn App.select_word_at_risk(edit self) {
   best = @grouping.candidates(@line).first() else return @select(@selected)
-  @select(best.template)
+  (id, barred_at) = (best.template, best.bar?.position)
+  @select(id)
   words = @grouping.words(@line)
-  for position, slot in @grouping.templates[best.template].slots {
+  for position, slot in @grouping.templates[id].slots {
     if slot.form(@line) is :literal and slot.compare(words[position], @line) is :different {
       @position = position
       break
     }
   }
 
-  if best.conflict is some(position) { @position = position }
+  if barred_at is some(position) { @position = position }
 }
 
 fn App.select_lost_word(edit self) {

@@ -1,9 +1,8 @@
-// The protections that f has carried over to a splitting that can't see them. They still keep lines
-// apart, so each is looked for as it was before.
+// The protections that f has carried over to a splitting that can't see them: a field while fields
+// are off, or a word that has signs while they're on. They still keep lines apart, so each is
+// looked for as it was before.
 import ./fields
-
-// A field while fields are off, or a word that has signs while they're on.
-pub type Protection = field(Text) | word(Text)
+import ./protection { Protection }
 
 // What a line has of one protection: the key's values, or the places of the word. Lines that have
 // different marks are never merged.
@@ -13,16 +12,28 @@ pub type Mark = values(List<List<u8>>) | places(List<Size>)
 pub fn marks(protections: [Protection], line: Str) -> List<Mark> {
   claim result.size == protections.size
   claim every index, protection in protections {
-    match protection {
-      :field(key) => result[index] is :values(found) and found == fields.values(line, key)
-      :word(word) => result[index] is :places(found) and are_places(found, line, word)
+    match protection.kind {
+      :field => result[index] is :values(found) and found == fields.values(line, protection.name)
+      :word => result[index] is :places(found) and are_places(found, line, protection.name)
     }
   }
 
-  protections.map(protection => match protection {
-    :field(key) => Mark.values(fields.values(line, key))
-    :word(word) => Mark.places(places(line, word))
+  protections.map(protection => match protection.kind {
+    :field => Mark.values(fields.values(line, protection.name))
+    :word => Mark.places(places(line, protection.name))
   })
+}
+
+// Returns the index of the first protection that keeps lines with these marks apart.
+pub fn first_unshared(own: [Mark], others: [Mark]) -> Size? {
+  require own.size == others.size
+  claim (result is none) == (own == others)
+
+  for index, mark in own {
+    if mark != others[index] { return index }
+  }
+
+  none
 }
 
 spec fn are_places(found: [Size], line: [u8], word: [u8]) -> Bool {

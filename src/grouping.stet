@@ -2,9 +2,10 @@
 // so one grouping holds every moment of its own history.
 part proofs/fit, proofs/history, proofs/kept_apart
 
-import ./carried { Mark, Protection }
+import ./carried { Mark }
 import ./fields
 import ./log { has_digit }
+import ./protection { Bar, Protection }
 import ./shape { Shape, Splitting }
 import ./template { Percent, Score, Slot, Template, line_fits, word_at, word_fits, words_of }
 
@@ -22,10 +23,11 @@ pub data Rules {
 // would split while they're on.
 spec fn Rules.carries(self, protections: [Protection]) -> Bool {
   (every key: Text {
-    protections.has(:field(key)) == (@splitting is :at_spaces and @protected_fields.has(key))
+    protections.has(Protection { kind: :field, name: key })
+      == (@splitting is :at_spaces and @protected_fields.has(key))
   })
     and every word: Text {
-      protections.has(:word(word))
+      protections.has(Protection { kind: :word, name: word })
         == (@splitting is :at_signs
           and @protected.has(word)
           and fields.word_list(word) != [word.bytes])
@@ -36,10 +38,13 @@ spec fn Rules.carries(self, protections: [Protection]) -> Bool {
 fn Rules.carried_over(self) -> List<Protection> {
   claim @carries(result)
 
-  if @splitting is :at_spaces { return @protected_fields.map(key => Protection.field(key)) }
+  if @splitting is :at_spaces {
+    return @protected_fields.map(key => Protection { kind: :field, name: key })
+  }
+
   var protections = List<Protection>()
   for word in @protected {
-    if not fields.is_one_word(word) { protections.push(:word(word)) }
+    if not fields.is_one_word(word) { protections.push(Protection { kind: :word, name: word }) }
   }
 
   protections
@@ -60,11 +65,8 @@ spec fn differ_in(words: Set<Text>, others: Set<Text>, word: [u8]) -> Bool {
   every each: Text { (words.has(each) != others.has(each)) == (each == word) }
 }
 
-// How a line fared against one template. `conflict` is where a protected word or field kept it out,
-// and `barred_by` is a protection that did so after f had carried it over.
-pub data Candidate { template: Size, score: Score, conflict: Size?, barred_by: Protection? }
-
-pub fn Candidate.is_barred(self) -> Bool { @conflict is not none or @barred_by is not none }
+// How a line fared against one template.
+pub data Candidate { template: Size, score: Score, bar: Bar? }
 
 pub data WordCount { word: Text, count: Size, first_line: Size }
 
@@ -350,8 +352,7 @@ pub fn Grouping.candidates(self, line: Size) -> List<Candidate> {
     candidates.push(Candidate {
       template: id,
       score: @templates[id].score(words, line),
-      conflict: @templates[id].conflict(words, @rules.protected, @rules.protected_fields),
-      barred_by: @first_difference(@templates[id].marks, @templates[@homes[line]].marks),
+      bar: @bar(id, line, words),
     })
   }
 
@@ -359,15 +360,18 @@ pub fn Grouping.candidates(self, line: Size) -> List<Candidate> {
   candidates
 }
 
-fn Grouping.first_difference(self, marks: [Mark], others: [Mark]) -> Protection? {
-  require marks.size == @carried_over.size and others.size == marks.size
-  claim (result is none) == (marks == others)
+// A protection that f has carried over is the reason before any other.
+fn Grouping.bar(self, id: Size, line: Size, words: [Str]) -> Bar? {
+  require id < @templates.size and line < @homes.size
 
-  for index, protection in @carried_over {
-    if marks[index] != others[index] { return protection }
+  conflict = @templates[id].conflict(words, @rules.protected, @rules.protected_fields)
+  index = carried.first_unshared(@templates[id].marks, @templates[@homes[line]].marks)
+    else return conflict
+  Bar {
+    kind: @carried_over[index].kind,
+    name: @carried_over[index].name,
+    position: conflict?.position,
   }
-
-  none
 }
 
 // Returns the words that a template's lines had in one position, with the commonest first.

@@ -81,7 +81,7 @@ fn check_against_model(lines: [Line], protected: [Word], threshold: Percent) {
 
     scores.sort_by(((id, percent, _)) => (-percent, id))
     expect scores == grouping.candidates(index)
-      .map(it => (it.template, Int(it.score.percent()), it.conflict is not none))
+      .map(it => (it.template, Int(it.score.percent()), it.bar?.position is not none))
 
     winner =
       scores.first_where(((_, percent, is_kept_out)) => percent >= threshold and not is_kept_out)
@@ -190,7 +190,7 @@ test "with fields, every moment of a grouping agrees with the model" (seed: u64)
 
     scores.sort_by(((id, percent, _)) => (-percent, id))
     expect scores == grouping.candidates(index)
-      .map(it => (it.template, Int(it.score.percent()), it.conflict is not none))
+      .map(it => (it.template, Int(it.score.percent()), it.bar?.position is not none))
 
     home = scores.first_where(
       ((_, percent, is_kept_out)) => percent >= rules.threshold and not is_kept_out
@@ -273,12 +273,11 @@ test "a protection that's carried over bars just the lines that differ in it" (s
       template = grouping.templates[candidate.template]
       members = template.lines.filter(member => member < index).map(member => copy lines[member])
       differs = members.any(member => differ_in_carried(member, line, rules))
-      expect candidate.is_barred() == (differs or candidate.conflict is not none)
+      expect (candidate.bar is not none) == (differs or candidate.bar?.position is not none)
       if candidate.template == grouping.homes[index] { expect not differs }
     }
 
-    best =
-      candidates.first_where(it => it.score.percent() >= rules.threshold and not it.is_barred())
+    best = candidates.first_where(it => it.score.percent() >= rules.threshold and it.bar is none)
     expect grouping.homes[index] == (best?.template else grouping.template_count(index))
   }
 }

@@ -98,7 +98,7 @@ fn candidate_row(app: App, candidate: Candidate) -> TableRow {
     ("best", cells.matching)
   } else if candidate.score.percent() < app.grouping.rules.threshold {
     ("low", muted)
-  } else if candidate.is_barred() {
+  } else if candidate.bar is not none {
     ("barred", cells.protected)
   } else {
     ("", cells.plain)
@@ -116,7 +116,7 @@ fn candidate_row(app: App, candidate: Candidate) -> TableRow {
     words.push(Word { text: slots[position].text(app.line), style: word_style })
   }
 
-  if candidate.conflict is some(position) { words[position].style = cells.protected }
+  if candidate.bar?.position is some(position) { words[position].style = cells.protected }
   score = candidate.score
   points = "{score.same}/{score.compared} " + "{score.percent()}%".pad_start(4)
   name = template_name(candidate.template).pad_end(template_name(app.template_count() - 1).size)
@@ -215,24 +215,6 @@ fn why_not_best(app: App, candidates: [Candidate]) -> Sentence? {
     return Sentence("{scored}, the highest, but a merge takes {threshold}%.")
   }
 
-  if best.barred_by is some(protection) {
-    start = match protection {
-      :field(key) => Sentence("{scored}, but the field ").quote(key)
-      :word(word) => Sentence("{scored}, but ").quote(word)
-    }
-
-    return start.add(" is protected.")
-  }
-
-  position = best.conflict else panic("only a protection keeps a line out of the best template")
-  template = app.grouping.templates[best.template]
-  own = template.slots[position].word[..]
-  other = app.grouping.words(app.line)[position]
-  (word, rival) = if app.grouping.rules.protected.has(own) { (own, other) } else { (other, own) }
-  if app.grouping.rules.protected.has(word) {
-    return Sentence("{scored}, but ").quote(word, rival).add(" is protected.")
-  }
-
-  key = template.shape.key_of_value(position) else panic("it's a protected word or field")
-  Sentence("{scored}, but the field ").quote(key).add(" is protected.")
+  bar = best.bar else panic("only a protection keeps a line out of the best template")
+  Sentence("{scored}, but {bar.kind.prefix}").quote(bar.name, bar.rival).add(" is protected.")
 }

@@ -6,6 +6,7 @@
 import ./carried { Mark }
 import ./fields
 import ./log { has_digit, is_number, is_word }
+import ./protection { Bar }
 import ./shape { Shape, Splitting }
 
 pub type Percent = Int where 0 <= it <= 100
@@ -263,14 +264,16 @@ pub fn Template.score(self, words: [Str], lines_read: Size) -> Score {
   Score { same, compared: same + different }
 }
 
-// Returns the first position at which a protected word or field keeps this line out. The line has
-// the template's shape.
+// Returns the leftmost protection that keeps this line out. At one position, the template's word
+// comes first, then the line's, and then their field. The line has the template's shape.
 pub fn Template.conflict(
   self,
   words: [Str],
   protected: Set<Text>,
   protected_fields: Set<Text>,
-) -> Size? {
+) -> Bar? {
+  from self, words
+
   require words.size == @slots.size
   claim if result is none {
     every position, slot in @slots {
@@ -284,20 +287,26 @@ pub fn Template.conflict(
     }
   }
 
-  // Nothing else keeps a line out.
-  claim if result is some(position) {
-    position < words.size
+  // Nothing else keeps a line out, and the reason that's given is true.
+  claim if result is some(bar) {
+    bar.position is some(position)
+      and position < words.size
       and words[position] != @slots[position].word
-      and (protected.has(words[position])
-        or protected.has(@slots[position].word)
-        or @shape.is_in_field(position, protected_fields))
+      and match bar.kind {
+        :word => protected.has(bar.name)
+          and (bar.name == words[position] or bar.name == @slots[position].word)
+        :field => @shape.is_in_field(position, protected_fields)
+          and @shape.key_of_value(position) == bar.name
+      }
   }
 
   for position, word in words {
     own = @slots[position].word
     if own == word { continue }
-    if protected.has(own) or protected.has(word) or @shape.is_in_field(position, protected_fields) {
-      return position
+    if protected.has(own) { return Bar { kind: :word, name: own, rival: word, position } }
+    if protected.has(word) { return Bar { kind: :word, name: word, rival: own, position } }
+    if @shape.key_of_value(position) is some(key) and protected_fields.has(key) {
+      return Bar { kind: :field, name: key, position }
     }
   }
 

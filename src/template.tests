@@ -37,8 +37,10 @@ test "a percentage is rounded down, and is full if there's nothing to compare" {
 
 test "a protected word keeps a line out, whichever side has it" {
   protected = Set.of(["ok", "500"].map(word => copy word))
-  expect merged(["job ok"]).conflict(["job", "failed"], protected, Set()) == 1
-  expect merged(["job failed", "job lost"]).conflict(["job", "ok"], protected, Set()) == 1
-  expect merged(["GET 200"]).conflict(["GET", "500"], protected, Set()) == 1
+  bar = Bar { kind: :word, name: "ok", rival: "failed", position: 1 }
+  expect merged(["job ok"]).conflict(["job", "failed"], protected, Set()) == bar
+  expect merged(["job failed", "job lost"]).conflict(["job", "ok"], protected, Set()) == bar
+  expect merged(["GET 200"]).conflict(["GET", "500"], protected, Set())
+    == Bar { ..bar, name: "500", rival: "200" }
   expect merged(["job ok"]).conflict(["task", "ok"], protected, Set()) is none
 }

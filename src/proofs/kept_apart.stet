@@ -32,5 +32,5 @@ pub proof fn words_stay_protected(
 
   template = grouping.templates[grouping.homes[a]]
   prove template.lines.has(a) and template.lines.has(b)
-  prove grouping.carried_over.has(:word(word))
+  prove grouping.carried_over.has(Protection { kind: :word, name: word })
 }
