@@ -9,6 +9,11 @@ const joiners = ascii_set(":.'")
 // The bytes of a line that one word takes.
 data Span { start: Size, end: Size }
 
+// Where a key's value lies. It has the words after `key`, up to and including `last`, so it has
+// none if those are the same. It begins at `start` in the gap after the key, and stops at `end` in
+// the gap after `last`.
+data Extent { key: Size, last: Size, start: Size, end: Size }
+
 // A value names its key by position, since a key can be long and a value can have many words.
 pub type Role = key(Text) | value(Size) | other
 
@@ -145,6 +150,16 @@ pub fn split(line: Str) -> (List<Str>, Layout) {
     and result.1.roles.size == result.0.size
     and result.1.is_of(line)
 
+  (found, layout, _) = parse(line, wanted: none)
+  (found, layout)
+}
+
+// Also returns where the values of the `wanted` key lie.
+fn parse(line: Str, wanted: Str?) -> (List<Str>, Layout, List<Extent>) {
+  claim result.0 == word_list(line)
+    and result.1.roles.size == result.0.size
+    and result.1.is_of(line)
+
   text = line.trim()
   spans = find_words(text)
   found = spans.map(span => text[span.start..span.end])
@@ -154,8 +169,8 @@ pub fn split(line: Str) -> (List<Str>, Layout) {
   })
 
   proof gaps_and_words_give_the_line(text, gaps, word_list(line), spans.size)
-  roles = find_roles(found, gaps)
-  (found, Layout { gaps, roles })
+  (roles, extents) = find_roles(found, gaps, wanted)
+  (found, Layout { gaps, roles }, extents)
 }
 
 pub fn has_key(line: Str, key: Str) -> Bool {
@@ -170,38 +185,21 @@ pub fn touches_sign(line: Str, word: Str) -> Bool {
 
 // Returns each value that this key has in the line, with one space for each run of whitespace.
 pub fn values(line: Str, key: Str) -> List<List<u8>> {
-  var found = List<List<u8>>()
-  if not line.contains(key) { return found }
-  (line_words, layout) = split(line)
-  pair_ends = find_pair_ends(layout.gaps)
-  for position, role in layout.roles {
-    next = position + 1
-    if role is :key(name) and name == key and not pair_ends[next] {
-      if read_value(layout.gaps[next..], line_words[next..]) is some(value) { found.push(value) }
-    }
-  }
-
-  found
+  if not line.contains(key) { return [] }
+  (found, layout, extents) = parse(line, wanted: key)
+  extents.map(extent => extent.text(found, layout.gaps))
 }
 
-// Takes what follows a key, and returns the word that starts there, or all that's in the quotes.
-fn read_value(gaps: [Text], found: [Str]) -> List<u8>? {
-  require gaps.size == found.size + 1
-
-  start = try value_start(gaps[0])
-  quote = start.first() else return copy (try found.first()).bytes
-  if quote is not '"' | '\'' { return none }
-
-  var value = List<u8>(), gap = start[1..]
-  for position, word in found {
-    if gap.has(quote) { break }
-    value.extend(gap)
-    value.extend(word)
-    gap = gaps[position + 1].bytes
+fn Extent.text(self, found: [Str], gaps: [Text]) -> List<u8> {
+  var text = List<u8>(), start = @start
+  for position in @key + 1..=@last {
+    text.extend(gaps[position].bytes[start..])
+    text.extend(found[position])
+    start = 0
   }
 
-  value.extend(gap[..gap.find_or_end(quote)])
-  value
+  text.extend(gaps[@last + 1].bytes[start..@end])
+  text
 }
 
 spec fn are_at(spans: [Span], expected: [Stretch]) -> Bool {
@@ -254,15 +252,18 @@ fn squeeze(line: [u8], start: Size, end: Size) -> Text {
   gap
 }
 
-// Returns what's left of the gap where a value would start, or none if no key can come before it.
-fn value_start(gap: [u8]) -> [u8]? {
+// Returns where in the gap a value would start, or none if no key can come before it.
+fn value_start(gap: [u8]) -> Size? {
   claim match result {
-    some(start) => follows_key(gap) and start == opening(gap)
+    some(start) => follows_key(gap) and start <= gap.size and gap[start..] == opening(gap)
     none => not follows_key(gap)
   }
 
-  if gap.strip_prefix(`":`) is some(rest) { return rest.strip_prefix(" ") else rest }
-  gap.strip_prefix("=")
+  if gap.starts_with(`":`) {
+    return if gap.get(2) == ' ' { 3 } else { 2 }
+  }
+
+  if gap.starts_with("=") { 1 } else { none }
 }
 
 fn count_quotes(gap: [u8]) -> Size { gap.count(byte => byte == '"') }
@@ -286,41 +287,75 @@ fn find_pair_ends(gaps: [Text]) -> List<Bool> {
   if is_open { List.filled(gaps.size, false) } else { ends }
 }
 
-fn find_roles(found: [Str], gaps: [Text]) -> List<Role> {
+// Returns where the value of this key lies, or none if it has none. `start` is where one would
+// begin in the gap after the key.
+fn find_value(gaps: [Text], key: Size, start: Size) -> Extent? {
+  require key + 1 < gaps.size and start <= gaps[key + 1].size
+  proved require gaps[key + 1].bytes[start..] == opening(gaps[key + 1])
+    and not ends_pair(gaps, key + 1)
+  claim if result is some(extent) { extent.key == key }
+  claim every position in key + 1..gaps.size - 1 {
+    reaches(gaps, key, position) == (result is some(extent) and position <= extent.last)
+  }
+
+  word_count = gaps.size - 1
+  quote = gaps[key + 1].get(start) else {
+    return if key + 1 < word_count { Extent { key, last: key + 1, start, end: 0 } } else { none }
+  }
+
+  if quote is not '"' | '\'' { return none }
+
+  // A quote that's never closed takes the rest of the line.
+  var last = key, skipped = start + 1
+  while last + 1 < word_count and not gaps[last + 1].bytes[skipped..].has(quote) {
+    invariant key <= last < word_count and skipped == if last == key { start + 1 } else { 0 }
+    invariant every position in key + 1..last + 1 { reaches(gaps, key, position) }
+
+    (last, skipped) = (last + 1, 0)
+  }
+
+  Extent {
+    key,
+    last,
+    start: start + 1,
+    end: skipped + gaps[last + 1].bytes[skipped..].find_or_end(quote),
+  }
+}
+
+// Returns the role of each word, and where the values of the `wanted` key lie.
+fn find_roles(found: [Str], gaps: [Text], wanted: Str?) -> (List<Role>, List<Extent>) {
   require gaps.size == found.size + 1
-  claim result.size == found.size
-  claim every position, word in found { has_role(result, gaps, position, word) }
+  claim result.0.size == found.size
+  claim every position, word in found { has_role(result.0, gaps, position, word) }
 
   pair_ends = find_pair_ends(gaps)
 
-  // `key` is the one whose value has the next word, and `quote` is the sign that ends that value.
-  var roles = List<Role>(), key: Size? = none, quote: u8? = none
+  // `latest` is the last value that was found.
+  var roles = List<Role>(), extents = List<Extent>(), latest: Extent? = none
+  roles.reserve(found.size)
   for position, word in found {
     invariant roles.size == position
-    invariant if key is some(owner) { owner < position }
+    invariant if latest is some(extent) { extent.key < position }
     invariant every owner in 0..position {
-      (key == owner) == (roles[owner] is :key(_) and reaches(gaps, owner, position))
+      every later in position..found.size {
+        (latest is some(extent) and extent.key == owner and later <= extent.last)
+          == (roles[owner] is :key(_) and reaches(gaps, owner, later))
+      }
     }
 
-    invariant if key is some(owner) { quote == opening(gaps[owner + 1]).first() }
-
-    gap = gaps[position + 1].bytes
-    if key is some(owner) {
-      roles.push(:value(owner))
-      if not (quote is some(sign) and not gap.has(sign)) { key = none }
-    } else if value_start(gap) is some(start) {
+    if latest is some(extent) and position <= extent.last {
+      roles.push(:value(extent.key))
+    } else if value_start(gaps[position + 1]) is some(start) {
       roles.push(:key(word))
       if pair_ends[position + 1] { continue }
-      quote = start.first()
-      if start.is_empty() or (start[0] is '"' | '\'' and not start[1..].has(start[0])) {
-        key = position
-      }
+      latest = find_value(gaps, position, start)
+      if wanted == word and latest is some(extent) { extents.push(extent) }
     } else {
       roles.push(:other)
     }
   }
 
-  roles
+  (roles, extents)
 }
 
 // Returns the line that has this layout and these words.
