@@ -1,8 +1,8 @@
 // These go through the whole view, since any part of it could take a key from a question.
 import system { FakeDisk }
 import ./app { Dialog }
-import ./helpers { app_for, large_log }
-import ./view
+import ./helpers { large_log }
+import ./program { Program }
 
 fn disk_with_older_save() -> FakeDisk {
   var disk = FakeDisk.new()
@@ -14,48 +14,27 @@ with Fs, Disk, FileInfo, FileControl = disk_with_older_save()
 
 const sample_log: Str = embed "../sample.log"
 
-type Program { app: App, session: ui.Session }
-
-fn Program.new(log: Str) -> Program {
-  var app = app_for(log)
-  while app.is_grouping() { app.group_a_slice() }
-  Program { app, session: ui.Session.new((80, 24)) }
-}
-
-fn Program.render(edit self) {
-  _ = @session.render((edit provider) => with ui.View = edit provider {
-    view.show(edit @app, Files("sample.log", "templates.json"))
-  })
-}
-
-fn Program.press(edit self, keys: Str) {
-  @session.send_keys(keys)
-  @render()
-}
-
-fn after_keys(keys: Str, log: Str = sample_log) -> Program {
-  var program = Program(log)
-  program.press(keys)
-  program
-}
-
 test "Escape, q and n close the question about the file, and leave the file alone" {
   (key, stays_open) =
     each(("\x1b", false), ("q", false), ("n", false), ("\r", true), (" ", true), ("s", true))
-  program = after_keys("s{key}")
+  var program = Program(sample_log)
+  _ = program.press("s{key}")
   expect program.app.dialog == if stays_open { :replace_file } else { none }
   expect Fs.files["templates.json"] == "older" and not program.session.has_quit()
 }
 
 test "Escape, q and n close the question about quitting, and leave the rules alone" {
   (key, stays_open) = each(("\x1b", false), ("q", false), ("n", false), ("\r", true), (" ", true))
-  program = after_keys("npq{key}")
+  var program = Program(sample_log)
+  _ = program.press("npq{key}")
   expect program.app.dialog == if stays_open { :unsaved_rules } else { none }
   expect program.app.grouping.rules.protected.size == 1 and not program.session.has_quit()
 }
 
 test "Escape from that question doesn't also undo a change that's still being grouped" {
-  program = after_keys("npq\x1b", large_log())
+  var program = Program(large_log())
+  _ = program.finish()
+  _ = program.press("npq\x1b")
   expect program.app.is_grouping() and program.app.dialog is none
   expect program.app.grouping.rules.protected.has("passed") and not program.session.has_quit()
 }
@@ -78,13 +57,15 @@ fn Program.possible_events(self) -> List<tui.Event> {
 test "at a question, only y replaces the file, and only y or Ctrl-C drops the rules" {
   (opening, question) =
     each(("nps", Dialog.replace_file), ("npqs", Dialog.replace_file), ("npq", Dialog.unsaved_rules))
-  asking = after_keys(opening)
+  var asking = Program(sample_log)
+  _ = asking.press(opening)
   expect asking.app.dialog == question
   for event in asking.possible_events() {
     Fs.files["templates.json"] = copy "older".bytes
-    var program = after_keys(opening)
+    var program = Program(sample_log)
+    _ = program.press(opening)
     program.session.send_event(event)
-    program.render()
+    _ = program.render()
 
     is_yes = event == :key(:char('y'), :plain)
     replaces = is_yes and question is :replace_file
@@ -95,7 +76,7 @@ test "at a question, only y replaces the file, and only y or Ctrl-C drops the ru
 
     // Nor does a refusal count as an answer the next time.
     if not is_yes and program.app.dialog is none {
-      program.press("qs")
+      _ = program.press("qs")
       expect program.app.dialog == :replace_file and Fs.files["templates.json"] == "older"
     }
   }
@@ -110,7 +91,9 @@ test "the question about quitting says what has changed since the last save" {
     ("fsy+f", "turned fields off and changed the protected words or the threshold"),
   )
 
-  app = after_keys("{typed}q", "status=200").app
+  var program = Program("status=200")
+  _ = program.press("{typed}q")
+  app = program.app
   expect app.dialog == :unsaved_rules
   expect describe_change(app.recorded_rules, app.grouping.rules) == change
 }

@@ -1,55 +1,29 @@
-// A Session runs the view with no terminal.
 import random
 import system { FakeDisk }
-import ./grouping
+import ./grouping { Rules }
 import ./helpers {
-  Line, Scrap, Word, app_for, field_lines, field_rules, scrap_text, backup_log, billing_log,
-  charge_log, sshd_log, status_log, wordless_log, failed_class, job_app, job_log, large_log,
-  line_text, nightly_log, set_of, succeeded_class,
+  Line, Scrap, Word, field_lines, field_rules, scrap_text, backup_log, billing_log, charge_log,
+  sshd_log, status_log, wordless_log, failed_class, job_log, large_log, line_text, nightly_log,
+  set_of, succeeded_class,
 }
+import ./program { Program, down, fields_on, left, listed_templates, right, row_with, up }
 import ./sentence { Sentence }
 import ./shape
 
 with Fs, Disk, FileInfo, FileControl = FakeDisk.new()
 
-const up = "\x1b[A"
-const down = "\x1b[B"
-const right = "\x1b[C"
-const left = "\x1b[D"
-
-fn render(edit session: ui.Session, edit app: App) -> tui.Frame {
-  session.render((edit provider) => with ui.View = edit provider {
-    show(edit app, Files("jobs.log", "templates.json"))
-  })
-}
-
-fn frame_after(keys: Str, text: Str = job_log, size: (Int, Int) = (80, 24)) -> tui.Frame {
-  var app = app_for(text), session = ui.Session.new(size, theme)
-  session.send_keys(keys)
-  render(edit session, edit app)
-}
-
-// Returns the text on the screen after these keys are typed.
-fn screen_after(keys: Str, text: Str = job_log, size: (Int, Int) = (80, 24)) -> Text {
-  frame_after(keys, text, size).text()
-}
-
-fn row_with(screen: Str, text: Str) -> Text {
-  screen.lines().first_where(row => row.contains(text)) else panic("no {text} in\n{screen}")
-}
-
 test "the first line starts out split, with no templates" {
-  screen = screen_after("")
+  screen = Program().press("")
   expect screen.contains("Line 1 of 6") and screen.contains("[job] [1] [has] [passed]")
   expect screen.contains("0 templates from 0 lines")
 }
 
 test "the templates are shown as they were at each line" {
-  expect screen_after("  ").contains("1× job 1 has passed")
-  expect screen_after("G").contains("5× job <#> has <*>")
-  expect screen_after("G,,,,").contains("2× job <#> has passed")
-  expect screen_after("G\x7f").contains("2 templates from 5 lines")
-  expect screen_after("Gg") == screen_after("")
+  expect Program().press("  ").contains("1× job 1 has passed")
+  expect Program().press("G").contains("5× job <#> has <*>")
+  expect Program().press("G,,,,").contains("2× job <#> has passed")
+  expect Program().press("G\x7f").contains("2 templates from 5 lines")
+  expect Program().press("Gg") == Program().press("")
 }
 
 // Ten short lines that often merge, under some threshold and at most one protected word.
@@ -61,17 +35,10 @@ fn random_app(seed: u64) -> App {
   }
 
   if rng.below(2) == 0 { protected.add(Word.all[rng.below(Word.all.size)].text) }
-  App.new(lines, grouping.Rules { threshold: 10 * rng.below(7), protected })
+  App.new(lines, Rules { threshold: 10 * rng.below(7), protected })
 }
 
-// The rows of the lower panel, with single spaces and no mark on the chosen one.
-fn listed_templates(screen: Str) -> List<Text> {
-  screen.lines()
-    .filter(row => row.contains("×"))
-    .map(row => row.replace("│", "").replace("›", "").words().list().join(" "))
-}
-
-// Works those rows out from the words of the lines that have been read.
+// Works the rows of the lower panel out from the words of the lines that have been read.
 fn expected_templates(app: App, lines_read: Size) -> List<Text> {
   var groups = Map<Size, List<List<Str>>>()
   for line, id in app.grouping.homes[..lines_read] {
@@ -92,18 +59,18 @@ fn expected_templates(app: App, lines_read: Size) -> List<Text> {
 test "at every step, the screen lists each line that's been read under a template that fits" (
   seed: u64,
 ) {
-  var app = random_app(seed), session = ui.Session.new((80, 40))
-  for steps in 1..3 * app.grouping.lines.size {
-    screen = press(edit session, edit app, " ")
-    expect listed_templates(screen) == expected_templates(app, (steps + 1) / 3)
+  var program = Program.of(random_app(seed), (80, 40))
+  for steps in 1..3 * program.app.grouping.lines.size {
+    screen = program.press(" ")
+    expect listed_templates(screen) == expected_templates(program.app, (steps + 1) / 3)
   }
 }
 
 test "the arrows reach the last of more templates than the panel holds" {
   text = List.filled_by(120, size => "word ".repeat(size + 1)).join("\n")
-  screen = screen_after("G{up}{down}", text)
+  screen = Program(text).press("G{up}{down}")
   expect screen.contains("120 templates from 120 lines") and screen.contains("› T120   1×")
-  expect screen_after("G{up.repeat(119)}", text).contains("› T1     1×")
+  expect Program(text).press("G{up.repeat(119)}").contains("› T1     1×")
 }
 
 // Steps forward to where `app` is, in a log whose later lines are all blank.
@@ -123,77 +90,81 @@ fn without_later_lines(app: App) -> App {
 
 test "running back shows nothing of the later lines, in any word or color" (seed: u64) {
   set_time_limit(120s)
-  var rng = random.new(seed), session = ui.Session.new((80, 40), theme)
-  var app = if each(false, true) {
+  var rng = random.new(seed)
+  app = if each(false, true) {
     App.new(field_lines(edit rng, 10).map(line => line.text()), field_rules(edit rng))
   } else {
     random_app(seed)
   }
 
-  _ = press(edit session, edit app, "G")
-  for _ in 1..3 * app.grouping.lines.size {
-    _ = press(edit session, edit app, "\x7f" + [up, down, left, right][rng.below(4)])
-    var other = without_later_lines(app), other_session = ui.Session.new((80, 40), theme)
-    expect render(edit session, edit app).runs() == render(edit other_session, edit other).runs()
+  var program = Program.of(app, (80, 40))
+  _ = program.press("G")
+  for _ in 1..3 * program.app.grouping.lines.size {
+    _ = program.press("\x7f" + [up, down, left, right][rng.below(4)])
+    var other = Program.of(without_later_lines(program.app), (80, 40))
+    expect program.render().runs() == other.render().runs()
 
     // The same goes for the words behind a wildcard.
-    expect press(edit session, edit app, "w") == press(edit other_session, edit other, "w")
-    _ = press(edit session, edit app, "\x1b")
+    expect program.press("w") == other.press("w")
+    _ = program.press("\x1b")
   }
 }
 
 test "the arrows choose a word, and stop at the template's ends" {
-  expect ui.highlighted_text(frame_after("G{left}{right}")).ends_with("<#>")
-  expect ui.highlighted_text(frame_after("G{right.repeat(9)}{down}")).ends_with("full")
-  expect ui.highlighted_text(frame_after("G{down}{up}")).ends_with("job")
+  (keys, word) =
+    each(("G{left}{right}", "<#>"), ("G{right.repeat(9)}{down}", "full"), ("G{down}{up}", "job"))
+  var program = Program()
+  _ = program.press(keys)
+  expect ui.highlighted_text(program.render()).ends_with(word)
 }
 
 test "Enter runs back to the line that made the chosen wildcard" {
-  screen = screen_after("G{right.repeat(3)}\r")
+  screen = Program().press("G{right.repeat(3)}\r")
   expect screen.contains("Line 4 of 6")
   expect screen.contains("“passed” became a wildcard at line 4, which has “failed”.")
-  expect screen_after("G{right}\r").contains("Line 2 of 6")
+  expect Program().press("G{right}\r").contains("Line 2 of 6")
 }
 
 test "Enter explains itself on a word that isn't a wildcard yet, until the next key" {
-  expect screen_after("..{right.repeat(3)}\r").contains("Choose a wildcard first")
-  expect screen_after("..{right.repeat(3)}\r{left}").contains("Every line here has “has”.")
+  expect Program().press("..{right.repeat(3)}\r").contains("Choose a wildcard first")
+  expect Program().press("..{right.repeat(3)}\r{left}").contains("Every line here has “has”.")
 }
 
 test "n and N find the lines that lose a word, and skip those that lose a number" {
-  expect screen_after(each("n", "GN")).contains("“passed” became a wildcard at line 4")
-  expect screen_after("nn").contains("No later line")
-  expect screen_after("nN").contains("No earlier line")
+  expect Program().press(each("n", "GN")).contains("“passed” became a wildcard at line 4")
+  expect Program().press("nn").contains("No later line")
+  expect Program().press("nN").contains("No earlier line")
 }
 
 test "n and N stop at a word that follows two numbers" {
-  screen = screen_after(each("n", "GN"), backup_log)
+  var program = Program(backup_log)
+  screen = program.press(each("n", "GN"))
   expect screen.contains("Line 3 of 4") and screen.contains("Merged into T1, with a score of 83%.")
   expect screen.contains("▲ <#> was lost to “timeout”.")
-  expect ui.highlighted_text(frame_after("n", backup_log)).ends_with("<*>")
-  expect screen_after("nn", backup_log).contains("No later line")
+  expect ui.highlighted_text(program.render()).ends_with("<*>")
+  expect Program(backup_log).press("nn").contains("No later line")
 }
 
 test "Enter and the status line give the line that made the wildcard as it's shown" {
   keys = "G{right.repeat(5)}"
-  expect screen_after(keys, backup_log).contains("<#> became <*> at line 3, which has “timeout”.")
-  expect screen_after("{keys}\r", backup_log).contains("Line 3 of 4")
+  expect Program(backup_log).press(keys).contains("<#> became <*> at line 3, which has “timeout”.")
+  expect Program(backup_log).press("{keys}\r").contains("Line 3 of 4")
 
-  earlier = screen_after("{keys}\r,{each("", "\r")}", backup_log)
+  earlier = Program(backup_log).press("{keys}\r,{each("", "\r")}")
   expect earlier.contains("Line 2 of 4") and earlier.contains("2× backup of db finished with <#>")
   expect earlier.contains("“0” became a wildcard at line 2, which has “1”.")
 }
 
 test "a line that loses a word and a <#> names both, and the leftmost is chosen" {
-  screen = screen_after("n", nightly_log)
+  screen = Program(nightly_log).press("n")
   expect screen.contains("Line 3 of 3") and screen.contains("with a score of 77%.")
   expect screen.contains("▲ “alpha” was lost to “beta”, and <#> was lost to “forever”.")
   expect screen.contains("“alpha” became a wildcard at line 3, which has “beta”.")
 }
 
 test "a line is scored word by word against the templates of its length" {
-  expect screen_after(" ").contains("No template has 4 words yet.")
-  screen = screen_after("n\x7f")
+  expect Program().press(" ").contains("No template has 4 words yet.")
+  screen = Program().press("n\x7f")
   expect screen.contains("Scored against 1 template of the same length.")
   expect screen.contains("this line         job 3   has failed")
   expect screen.contains("T1 2/3  66% best  job <#> has passed")
@@ -201,12 +172,12 @@ test "a line is scored word by word against the templates of its length" {
 
 test "scoring a long line scrolls to the word that's about to be lost" {
   start = "word ".repeat(30)
-  screen = screen_after("..  ", "{start}passed\ndisk full\n{start}failed")
+  screen = Program("{start}passed\ndisk full\n{start}failed").press("..  ")
   expect screen.contains("word failed") and screen.contains("Every line here has “passed”.")
 }
 
 test "a merge shows the template before and after" {
-  screen = screen_after("n")
+  screen = Program().press("n")
   expect screen.contains("Merged into T1, with a score of 66%.")
   expect screen.contains("T1 was     job <#> has passed")
   expect screen.contains("T1 now     job <#> has <*>")
@@ -214,7 +185,7 @@ test "a merge shows the template before and after" {
 }
 
 test "long words are whole where there's room for them" {
-  screen = screen_after("n", billing_log(), (160, 24))
+  screen = Program(billing_log(), size: (160, 24)).press("n")
   expect row_with(screen, "this line").contains(failed_class)
   expect row_with(screen, "T1 was").contains(succeeded_class)
   expect screen.contains("▲ “{succeeded_class}” was lost to “{failed_class}”.")
@@ -222,14 +193,14 @@ test "long words are whole where there's room for them" {
     "“{succeeded_class}” became a wildcard at line 2, which has “{failed_class}”."
   )
 
-  scores = screen_after("n\x7f", billing_log(), (160, 24))
+  scores = Program(billing_log(), size: (160, 24)).press("n\x7f")
   expect row_with(scores, "this line").contains(failed_class)
   expect row_with(scores, "best").contains(succeeded_class)
 }
 
 test "words that have no room still show where they first differ" {
   (start, end) = ("request for the page {"x".repeat(100)}", "y".repeat(100))
-  screen = screen_after("n", "{start}ok{end}\n{start}no{end}")
+  screen = Program("{start}ok{end}\n{start}no{end}").press("n")
   expect row_with(screen, "this line").contains("xno")
     and row_with(screen, "T1 was").contains("xok")
   sentence = row_with(screen, each("▲", "became a wildcard"))
@@ -238,16 +209,17 @@ test "words that have no room still show where they first differ" {
 
 test "squeezed words show where they differ, in a script with wide letters too" {
   start = "the job has ended {"x".repeat(34)}"
-  screen = screen_after("n", "{start}ok 2027/users/स्त्री/photos\n{start}no 2027/users/क्ष्मी/photos")
+  screen = Program("{start}ok 2027/users/स्त्री/photos\n{start}no 2027/users/क्ष्मी/photos").press("n")
   expect row_with(screen, "T1 was").contains("स्त्री")
     and row_with(screen, "this line").contains("क्ष्मी")
 }
 
 test "a notice and a reason name a long word whole" {
-  screen = screen_after("np", billing_log(), (90, 24))
+  screen = Program(billing_log(), size: (90, 24)).press("np")
   expect screen.contains("Replayed with “{succeeded_class}” protected.")
   expect screen.contains("T1 scored 80%, but “{succeeded_class}” is protected.")
-  expect screen_after(".{right.repeat(4)}", billing_log())
+  expect Program(billing_log())
+    .press(".{right.repeat(4)}")
     .contains("Every line here has “{succeeded_class}”.")
 }
 
@@ -262,9 +234,9 @@ test "a notice of up to four rows is shown whole, above the keys" (seed: u64) {
     notice = longer
   }
 
-  var app = job_app(), session = ui.Session.new((columns, 24 + rng.below(20)))
-  app.notice = notice
-  shown = render(edit session, edit app).text().words().list().join("")
+  var program = Program(size: (columns, 24 + rng.below(20)))
+  program.app.notice = notice
+  shown = program.render().text().words().list().join("")
   expect shown.contains("╯{notice.whole().replace(" ", "")}spacestep")
 }
 
@@ -273,163 +245,146 @@ test "the arrows reach the losses that the ▲ sentence has no room for" {
   lines = ["old", "new"].map(
     age => "same ".repeat(20) + letters.map(letter => "{age}-{letter}").join(" ")
   )
-  first = loss_sentence(screen_after("n", lines.join("\n")))
+  first = loss_sentence(Program(lines.join("\n")).press("n"))
   expect first.starts_with("“old-a”waslostto“new-a”,") and first.ends_with("“new-f”,and6more.")
-  expect loss_sentence(screen_after("n{right.repeat(11)}", lines.join("\n")))
+  expect loss_sentence(Program(lines.join("\n")).press("n{right.repeat(11)}"))
     == "“old-l”waslostto“new-l”,and11more."
 }
 
 test "the score table sets this line against whichever template is chosen" {
   x = "x".repeat(100)
   lines = ["a b c Q{x}ok{x}ok", "a d e Z{x}ok{x}Q", "a b c Z{x}ok{x}Z"].join("\n")
-  against_first = screen_after("G\x7f", lines)
+  against_first = Program(lines).press("G\x7f")
   expect row_with(against_first, "this line").contains("Zx")
   expect row_with(against_first, "best").contains("Qx")
 
-  against_second = screen_after("G\x7f{down}", lines)
+  against_second = Program(lines).press("G\x7f{down}")
   expect row_with(against_second, "this line").contains("xZ")
   expect row_with(against_second, "low").contains("xQ")
 }
 
 test "a line that gets its own template says why" {
-  screen = screen_after("G", "job has passed\njob was lost")
+  screen = Program("job has passed\njob was lost").press("G")
   expect screen.contains("Given its own template, T2.")
   expect screen.contains("T1 scored 33%, the highest, but a merge takes 60%.")
 }
 
 test "p protects the word that was lost, and replays the same line" {
-  screen = screen_after("np")
+  screen = Program().press("np")
   expect screen.contains("Line 4 of 6") and screen.contains("protected: passed")
   expect screen.contains("T1 scored 66%, but “passed” is protected.")
-  expect screen_after("np\x7f").contains("T1 2/3  66% barred")
+  expect Program().press("np\x7f").contains("T1 2/3  66% barred")
 
-  end = screen_after("npG")
+  end = Program().press("npG")
   expect end.contains("3× job <#> has passed") and end.contains("2× job <#> has <*>")
 }
 
-test "a second p takes the protection off" { expect screen_after("nppG") == screen_after("nG") }
+test "a second p takes the protection off" {
+  expect Program().press("nppG") == Program().press("nG")
+}
 
 test "p needs a word" {
-  expect screen_after("p").contains("no word to protect")
-  expect screen_after("Gp", "\n").contains("no word to protect")
+  expect Program().press("p").contains("no word to protect")
+  expect Program("\n").press("Gp").contains("no word to protect")
 }
 
 test "the winner's score is shown below any number of barred templates" {
   words = ["a", "b", "c", "d", "e", "f", "g", "h", "i"]
   lines =
     words.map(word => "job has now ended {word}") + ["job is all done x", "job is now ended x"]
-  var app = App.new(lines, grouping.Rules { protected: Set.of(words.map(word => copy word)) })
-  var session = ui.Session.new((80, 24))
-  session.send_keys("G\x7f")
-  screen = render(edit session, edit app).text()
+  screen = Program(lines.join("\n"), Rules { protected: set_of(words) }).press("G\x7f")
   expect screen.contains("(4 not shown)") and screen.contains("T10 3/5  60% best")
 }
 
 test "+ and - change the threshold, from 0 to 100" {
-  expect screen_after("G++").contains("4 templates from 6 lines")
-  expect screen_after("G++--") == screen_after("G")
-  expect screen_after("+".repeat(30)).contains("merge at 100%")
-  expect screen_after("-".repeat(30)).contains("merge at 0%")
+  expect Program().press("G++").contains("4 templates from 6 lines")
+  expect Program().press("G++--") == Program().press("G")
+  expect Program().press("+".repeat(30)).contains("merge at 100%")
+  expect Program().press("-".repeat(30)).contains("merge at 0%")
 }
 
 test "w lists the words behind a wildcard so far, with the commonest first" {
-  screen = screen_after("nGw")
+  screen = Program().press("nGw")
   expect screen.contains("3× passed") and screen.contains("1× stalled")
-  expect screen_after("nw").contains("2× passed") and not screen_after("nw").contains("stalled")
-  expect screen_after("nw\x1b") == screen_after("n")
+  expect Program().press("nw").contains("2× passed")
+    and not Program().press("nw").contains("stalled")
+  expect Program().press("nw\x1b") == Program().press("n")
 }
 
 test "a word in that list can be protected, or followed to its first line" {
-  screen = screen_after("nGw{down}p")
+  screen = Program().press("nGw{down}p")
   expect screen.contains("protected: failed") and screen.contains("1× job 3 has failed")
-  expect screen_after("nGw{down}{down}\r").contains("Line 5 of 6")
+  expect Program().press("nGw{down}{down}\r").contains("Line 5 of 6")
 }
 
 test "that list shows long words whole if it can, and otherwise where they differ" {
   start = "x".repeat(100)
   lines = ["{start}ok", "other", "{start}no"].map(word => "job has ended {word}").join("\n")
-  wide = screen_after("nGw", lines, (160, 24))
+  wide = Program(lines, size: (160, 24)).press("nGw")
   expect wide.contains("1× {start}ok") and wide.contains("1× {start}no")
 
-  narrow = screen_after("nGw", lines)
+  narrow = Program(lines).press("nGw")
   expect narrow.contains("xok from line 1") and narrow.contains("xno from line 3")
 }
 
 test "? lists the keys" {
-  expect screen_after("?").contains("raise or lower the threshold")
-  expect screen_after("?").contains("protect that word's field")
-  expect screen_after("?").contains("turn fields on or off")
-  expect screen_after("?")
+  expect Program().press("?").contains("raise or lower the threshold")
+  expect Program().press("?").contains("protect that word's field")
+  expect Program().press("?").contains("turn fields on or off")
+  expect Program()
+    .press("?")
     .contains("P needs fields (f). --protect-field KEY does it from the start.")
 }
 
-// Types the keys, and then lets this many steps' worth of time pass.
-fn after_waiting(keys: Str, steps: Int, text: Str = job_log) -> App {
-  var app = app_for(text), session = ui.Session.new((80, 24))
-  session.send_keys(keys)
-  _ = render(edit session, edit app)
-  for _ in 0..steps {
-    session.advance(time_per_step)
-    _ = render(edit session, edit app)
-  }
-
-  app
-}
-
 test "a run steps by itself, and pauses at a lost word and at the end" {
-  expect after_waiting("r", 3).line == 1
+  var program = Program()
+  _ = program.press(each("r", "GR"))
+  program.wait(time_per_step, 3)
+  expect program.app.line == 1
 
-  paused = after_waiting(each("r", "GR"), 40)
-  expect paused.lines_read() == 4 and paused.notice.whole().starts_with("Paused")
+  program.wait(time_per_step, 37)
+  expect program.app.lines_read() == 4 and program.app.notice.whole().starts_with("Paused")
 
-  finished = after_waiting("nr", 40)
-  expect finished.lines_read() == 6 and not finished.is_running
+  var finished = Program()
+  _ = finished.press("nr")
+  finished.wait(time_per_step, 40)
+  expect finished.app.lines_read() == 6 and not finished.app.is_running
 }
 
 test "a run pauses at a word that follows two numbers" {
-  paused = after_waiting("GR", 40, backup_log)
-  expect paused.lines_read() == 3
-    and paused.position == 5
-    and paused.notice.whole().starts_with("Paused")
+  var program = Program(backup_log)
+  _ = program.press("GR")
+  program.wait(time_per_step, 40)
+  expect program.app.lines_read() == 3 and program.app.position == 5
+  expect program.app.notice.whole().starts_with("Paused")
 }
 
-test "any key pauses a run" { expect after_waiting(each("rr", "rx", "r?"), 9).line == 0 }
-
-fn finish_grouping(edit session: ui.Session, edit app: App) -> Text {
-  while app.is_grouping() {
-    session.advance(1ms)
-    _ = render(edit session, edit app)
-  }
-
-  render(edit session, edit app).text()
-}
-
-fn press(edit session: ui.Session, edit app: App, keys: Str) -> Text {
-  session.send_keys(keys)
-  render(edit session, edit app).text()
+test "any key pauses a run" {
+  var program = Program()
+  _ = program.press(each("rr", "rx", "r?"))
+  program.wait(time_per_step, 9)
+  expect program.app.line == 0
 }
 
 test "a large log shows its progress, and a replay of it comes back to the same step" {
-  var app = app_for(large_log()), session = ui.Session.new((80, 24))
-  expect press(edit session, edit app, "Gps").contains("4 of 6 lines, in 2 templates")
-  expect finish_grouping(edit session, edit app).contains("Line 1 of 6")
-  expect press(edit session, edit app, "np").contains("Grouping")
-  expect finish_grouping(edit session, edit app)
-    .contains("T1 scored 66%, but “passed” is protected.")
+  var program = Program(large_log())
+  expect program.press("Gps").contains("4 of 6 lines, in 2 templates")
+  expect program.finish().contains("Line 1 of 6")
+  expect program.press("np").contains("Grouping")
+  expect program.finish().contains("T1 scored 66%, but “passed” is protected.")
 }
 
 test "half a grouping can't be saved, even from the question that q asks" {
-  var app = app_for(large_log()), session = ui.Session.new((80, 24))
-  expect press(edit session, edit app, "+sqs").contains("Quit without saving?")
-  expect app.is_grouping() and Fs.files.is_empty()
+  var program = Program(large_log())
+  expect program.press("+sqs").contains("Quit without saving?")
+  expect program.app.is_grouping() and Fs.files.is_empty()
 }
 
 test "a second save asks before it replaces what another session has saved since" {
-  var jobs = app_for(job_log), jobs_session = ui.Session.new((80, 24))
-  var backups = app_for(backup_log), backups_session = ui.Session.new((80, 24))
-  expect press(edit jobs_session, edit jobs, "s").contains("Saved")
-  expect press(edit backups_session, edit backups, "sy").contains("Saved")
-  expect press(edit jobs_session, edit jobs, "nps").contains("Replace the file?")
+  var jobs = Program(job_log), backups = Program(backup_log)
+  expect jobs.press("s").contains("Saved")
+  expect backups.press("sy").contains("Saved")
+  expect jobs.press("nps").contains("Replace the file?")
   expect Fs.files["templates.json"].contains("backup of db")
 }
 
@@ -439,23 +394,22 @@ type Turn = save(is_first: Bool, agrees: Bool) | edit_by_hand | cut_short | remo
 test "whoever else uses the file, a save asks just when it would replace their work" (
   turns: List<Turn>,
 ) {
-  var apps = [app_for(job_log), app_for(backup_log)]
-  var sessions = [ui.Session.new((80, 24)), ui.Session.new((80, 24))], author: Size? = none
+  var programs = [Program(job_log), Program(backup_log)], author: Size? = none
   for turn in turns.first_items(12) {
     before = copy Fs.files.get("templates.json")
     match turn {
       :save(is_first, agrees) => {
         who = if is_first { 0 } else { 1 }
-        asks = press(edit sessions[who], edit apps[who], "s").contains("Replace the file?")
+        asks = programs[who].press("s").contains("Replace the file?")
         expect asks == (before is not none and author != who)
         if asks {
-          _ = press(edit sessions[who], edit apps[who], if agrees { "y" } else { "n" })
+          _ = programs[who].press(if agrees { "y" } else { "n" })
         }
 
         if asks and not agrees {
           expect Fs.files.get("templates.json") == before
         } else {
-          expect Fs.files["templates.json"].contains(apps[who].grouping.lines[0])
+          expect Fs.files["templates.json"].contains(programs[who].app.grouping.lines[0])
           author = who
         }
       }
@@ -474,12 +428,12 @@ test "whoever else uses the file, a save asks just when it would replace their w
 }
 
 test "Escape undoes every change since the grouping was last finished" {
-  var app = app_for(large_log()), session = ui.Session.new((80, 24))
-  _ = finish_grouping(edit session, edit app)
-  expect press(edit session, edit app, "np++").contains("merge at 70%")
-  _ = press(edit session, edit app, "\x1b")
-  expect finish_grouping(edit session, edit app).contains("Merged into T1")
-  expect not app.has_unsaved_rules()
+  var program = Program(large_log())
+  _ = program.finish()
+  expect program.press("np++").contains("merge at 70%")
+  _ = program.press("\x1b")
+  expect program.finish().contains("Merged into T1")
+  expect not program.app.has_unsaved_rules()
 }
 
 // Two lines that merge. Wherever their words differ, the first difference is Q against Z, and
@@ -509,12 +463,12 @@ fn long_lines(seed: u64) -> LongLines {
 // Returns the screen at the second line's last step, or the one before, with this position chosen.
 fn LongLines.screen(self, position: Size, is_scoring: Bool = false) -> Text {
   lines = [@old_words, @new_words].map(words => words.join(" "))
-  var app = App.new(lines, grouping.Rules { threshold: 0 }), session = ui.Session.new(@size, theme)
+  var app = App.new(lines, Rules { threshold: 0 })
   app.next_loss()
   if is_scoring { app.step_back() }
   while app.position > position { app.select_previous_word() }
   while app.position < position { app.select_next_word() }
-  render(edit session, edit app).text()
+  Program.of(app, @size).render().text()
 }
 
 fn LongLines.losses(self) -> List<(Size, Text, Text)> {
@@ -620,15 +574,14 @@ test "no keys can break the screen, at any size" (
     text = ([copy status_log] + scraps.map(line => scrap_text(line))).join("\n")
   }
 
-  var app = app_for(text, grouping.Rules { splitting })
-  var session = ui.Session.new((size.0 % 100, size.1 % 30))
+  var program = Program(text, Rules { splitting }, (size.0 % 100, size.1 % 30))
   all_keys = " |.|,|g|G|n|N|r|R|p|P|f|w|+|-|s|y|?|q|\x7f|\r|\x1b|{up}|{down}|{left}|{right}"
   choices = all_keys.split('|').list()
   for key in keys.first_items(40) {
-    session.advance(time_per_step)
-    _ = press(edit session, edit app, choices[key % choices.size])
-    expect app.selected < max(app.template_count(), 1)
-    expect app.position < max(app.chosen_slots().size, 1)
+    program.session.advance(time_per_step)
+    _ = program.press(choices[key % choices.size])
+    expect program.app.selected < max(program.app.template_count(), 1)
+    expect program.app.position < max(program.app.chosen_slots().size, 1)
   }
 }
 
@@ -636,70 +589,69 @@ test "words that are far larger than any screen still show where they differ" {
   run = each("\x00", "x", "世", "e\u{301}").repeat(40_000)
   (start, end) = each(("", run[..]), (run[..], ""), (run[..], run[..]))
   lines = "job has ended {start}Q{end}\njob has ended {start}Z{end}"
-  screen = screen_after("n", lines)
+  screen = Program(lines).press("n")
   expect row_with(screen, "this line").contains("Z") and row_with(screen, "T1 was").contains("Q")
   for sentence in [loss_sentence(screen), row_with(screen, "became a wildcard")] {
     expect sentence.contains("Q") and sentence.contains("Z")
   }
 
-  list = screen_after("nw", lines)
+  list = Program(lines).press("nw")
   expect row_with(list, "from line 1").contains("Q") and row_with(list, "from line 2").contains("Z")
 }
 
-// Returns the screen after these keys are typed, with --fields.
-fn fields_screen(keys: Str, text: Str, size: (Int, Int) = (80, 24)) -> Text {
-  var app = app_for(text, grouping.Rules { splitting: :at_signs })
-  var session = ui.Session.new(size, theme)
-  press(edit session, edit app, keys)
-}
-
 test "with fields, the split step shows the words between the signs" {
-  screen = fields_screen("", charge_log)
+  screen = Program(charge_log, fields_on).press("")
   expect screen.contains("Split into 8 words.")
     and screen.contains("[ts] [09:00:01] [event] [charge] [result] [ok] [ms] [261]")
-  expect fields_screen("", sshd_log).contains("Split into 9 words.")
+  expect Program(sshd_log, fields_on).press("").contains("Split into 9 words.")
 }
 
 test "with fields, a line is scored against the templates of its shape" {
-  expect fields_screen(".  ", "a=1\nb=1").contains("No template has this shape yet.")
-  expect fields_screen("G\x7f", "a=1\nb=1\na=2")
+  expect Program("a=1\nb=1", fields_on).press(".  ").contains("No template has this shape yet.")
+  expect Program("a=1\nb=1\na=2", fields_on)
+    .press("G\x7f")
     .contains("Scored against 1 template of the same shape.")
 }
 
 test "n and Enter reach a lost value, and the status line names its key" {
-  screen = fields_screen(each("n", "G\r"), charge_log)
+  screen = Program(charge_log, fields_on).press(each("n", "G\r"))
   expect screen.contains("Line 2 of 2") and screen.contains("Merged into T1, with a score of 83%.")
   expect screen.contains("▲ “ok” was lost to “failed”.")
   expect screen.contains("Field “result”: “ok” became a wildcard at line 2, which has “failed”.")
   expect listed_templates(screen) == [`T1 2× {"ts":"<#>","event":"charge","result":"<*>","ms":<#>}`]
-  expect fields_screen("n{left.repeat(2)}", charge_log)
+  expect Program(charge_log, fields_on)
+    .press("n{left.repeat(2)}")
     .contains("Field “event”: Every line here has “charge”.")
-  expect fields_screen("n", "a b=1\na b=2\na b=no").contains("Field “b”: <#> became <*> at line 3")
+  expect Program("a b=1\na b=2\na b=no", fields_on)
+    .press("n")
+    .contains("Field “b”: <#> became <*> at line 3")
 }
 
 test "the status line names no key for a word that isn't in a value" {
-  expect not fields_screen("n{left}", charge_log).contains("Field")
-  screen = fields_screen("n", sshd_log)
+  expect not Program(charge_log, fields_on).press("n{left}").contains("Field")
+  screen = Program(sshd_log, fields_on).press("n")
   expect screen.contains("with a score of 83%.") and not screen.contains("Field")
 }
 
 test "w and p work on the words between the signs" {
-  list = fields_screen("G{right}w", status_log)
+  list = Program(status_log, fields_on).press("G{right}w")
   expect list.contains("Word 2 of T1") and list.contains("2× bob") and list.contains("1× cy")
-  expect fields_screen("np", charge_log).contains("T1 scored 83%, but “ok” is protected.")
-  expect fields_screen("nw{down}p", charge_log).contains("protected: failed")
+  expect Program(charge_log, fields_on)
+    .press("np")
+    .contains("T1 scored 83%, but “ok” is protected.")
+  expect Program(charge_log, fields_on).press("nw{down}p").contains("protected: failed")
 }
 
 test "a line of only signs isn't shown as blank, and has no word to protect or look behind" {
-  expect listed_templates(fields_screen("G", wordless_log))
+  expect listed_templates(Program(wordless_log, fields_on).press("G"))
     == [`T1 2× {}`, "T2 1× (blank)", "T3 1× []"]
-  screen = fields_screen(each("G", "G,", "G,\x7f"), wordless_log)
+  screen = Program(wordless_log, fields_on).press(each("G", "G,", "G,\x7f"))
   expect screen.count("(blank)") == 1 and row_with(screen, "this line").contains("(no words)")
-  expect row_with(fields_screen("..", wordless_log), "this line").contains("(blank)")
+  expect row_with(Program(wordless_log, fields_on).press(".."), "this line").contains("(blank)")
 
   (key, reason) =
     each(("p", "no word to protect"), ("P", "no field to protect"), ("w", "no word to look behind"))
-  refused = fields_screen("G{up}{up}{key}", wordless_log)
+  refused = Program(wordless_log, fields_on).press("G{up}{up}{key}")
   expect refused.contains(reason) and not refused.contains("protected:")
 }
 
@@ -707,7 +659,7 @@ test "beside any key, the status line shows where two long values differ" (seed:
   var rng = random.new(seed)
   (key, start) = ("K{filler(edit rng)}", filler(edit rng))
   lines = ["Q", "Z"].map(letter => "job has {key}={start}{letter}{filler(edit rng)}")
-  screen = fields_screen("n", lines.join("\n"), (80 + rng.below(2) * rng.below(140), 24))
+  screen = Program(lines.join("\n"), fields_on, (80 + rng.below(2) * rng.below(140), 24)).press("n")
   (_, some(status)) = screen.cut_last_text("╯") else panic("the list has a border")
   expect status.contains("Field “K") and status.contains("Q") and status.contains("Z")
   expect status.count("“") == 3 and status.count("”") == 3
@@ -715,7 +667,7 @@ test "beside any key, the status line shows where two long values differ" (seed:
 
 test "P on a key or its value protects the field, and a second P undoes that" {
   choice = "G{right.repeat(each(2, 3))}"
-  screen = fields_screen("{choice}P", status_log)
+  screen = Program(status_log, fields_on).press("{choice}P")
   expect screen.contains("protected: status=")
     and screen.contains("Replayed with the field “status” protected.")
   expect listed_templates(screen) == [
@@ -724,22 +676,27 @@ test "P on a key or its value protects the field, and a second P undoes that" {
     "T3 1× user=cy status=503 took=7ms",
   ]
 
-  expect fields_screen("{choice}P,,", status_log)
+  expect Program(status_log, fields_on)
+    .press("{choice}P,,")
     .contains("T1 scored 75%, but the field “status” is protected.")
-  expect fields_screen("{choice}P,,\x7f", status_log).contains("T1 3/4  75% barred")
-  expect fields_screen("{choice}Pq", status_log).contains("Quit without saving?")
-  expect fields_screen("{choice}PP", status_log)
+  expect Program(status_log, fields_on).press("{choice}P,,\x7f").contains("T1 3/4  75% barred")
+  expect Program(status_log, fields_on).press("{choice}Pq").contains("Quit without saving?")
+  expect Program(status_log, fields_on)
+    .press("{choice}PP")
     .contains("Replayed without protecting the field “status”.")
-  expect fields_screen("{choice}PPG", status_log) == fields_screen("{choice}G", status_log)
+  expect Program(status_log, fields_on).press("{choice}PPG")
+    == Program(status_log, fields_on).press("{choice}G")
 }
 
 test "the header shows fields just while they're on" {
-  expect row_with(fields_screen("", status_log), "merge at").contains("60%  fields")
-  expect not row_with(screen_after("", status_log), "merge at").contains("fields")
+  expect row_with(Program(status_log, fields_on).press(""), "merge at").contains("60%  fields")
+  expect not row_with(Program(status_log).press(""), "merge at").contains("fields")
 }
 
 test "the header tells a protected word from a protected field" {
-  expect fields_screen("G{right.repeat(2)}Pp", status_log).contains("protected: status status=")
+  expect Program(status_log, fields_on)
+    .press("G{right.repeat(2)}Pp")
+    .contains("protected: status status=")
 }
 
 test "P changes nothing on any other word, or without --fields, and says why" {
@@ -750,49 +707,31 @@ test "P changes nothing on any other word, or without --fields, and says why" {
     (shape.Splitting.at_spaces, "G{right.repeat(5)}", "Press f to turn them on."),
   )
 
-  var app = app_for(sshd_log, grouping.Rules { splitting }), session = ui.Session.new((80, 24))
-  expect press(edit session, edit app, "{keys}P").contains(reason) and not app.has_unsaved_rules()
+  var program = Program(sshd_log, Rules { splitting })
+  expect program.press("{keys}P").contains(reason) and not program.app.has_unsaved_rules()
 }
 
 test "Escape undoes a P that's still being replayed" {
   text = status_log.replace("user", "u".repeat(400_000))
-  var app = app_for(text, grouping.Rules { splitting: :at_signs })
-  var session = ui.Session.new((80, 24))
-  _ = finish_grouping(edit session, edit app)
-  screen = press(edit session, edit app, "G{right.repeat(3)}P")
+  var program = Program(text, fields_on)
+  _ = program.finish()
+  screen = program.press("G{right.repeat(3)}P")
   expect screen.contains("Grouping") and screen.contains("protected: status=")
-  _ = press(edit session, edit app, "\x1b")
-  expect finish_grouping(edit session, edit app).contains("1 template from 4 lines")
-  expect not app.has_unsaved_rules()
+  _ = program.press("\x1b")
+  expect program.finish().contains("1 template from 4 lines")
+  expect not program.app.has_unsaved_rules()
 }
 
 test "the screen says which protection bars a line, also if it was carried over" {
   (rules, reason) = each(
-    (grouping.Rules { protected_fields: set_of(["n", "status"]) }, "the field “status”"),
-    (
-      grouping.Rules { protected: set_of(["n=1", "status=500"]), splitting: :at_signs },
-      "“status=500”",
-    ),
+    (Rules { protected_fields: set_of(["n", "status"]) }, "the field “status”"),
+    (Rules { protected: set_of(["n=1", "status=500"]), splitting: :at_signs }, "“status=500”"),
   )
 
-  var app = app_for("job n=1 status=200\njob n=1 status=500", rules)
-  var session = ui.Session.new((80, 24))
-  expect press(edit session, edit app, "G").contains("T1 scored 100%, but {reason} is protected.")
-  expect press(edit session, edit app, "\x7f").contains("100% barred")
+  var program = Program("job n=1 status=200\njob n=1 status=500", rules)
+  expect program.press("G").contains("T1 scored 100%, but {reason} is protected.")
+  expect program.press("\x7f").contains("100% barred")
 }
-
-// A session in which keys are typed one after another, on a log that has been grouped.
-type Program { app: App, session: ui.Session }
-
-fn Program.new(text: Str, take rules: grouping.Rules = grouping.Rules {}) -> Program {
-  var program = Program { app: app_for(text, rules), session: ui.Session.new((80, 24), theme) }
-  _ = program.finish()
-  program
-}
-
-fn Program.press(edit self, keys: Str) -> Text { press(edit @session, edit @app, keys) }
-
-fn Program.finish(edit self) -> Text { finish_grouping(edit @session, edit @app) }
 
 fn header_has_fields(screen: Str) -> Bool { row_with(screen, "merge at").contains("fields") }
 
@@ -813,8 +752,7 @@ test "f turns fields on and off, and says so" {
 }
 
 test "after f, the choice follows the template's first line, and q asks until a second f" {
-  var program =
-    Program("user=ann ok\nhost=bob ok", grouping.Rules { threshold: 50, splitting: :at_signs })
+  var program = Program("user=ann ok\nhost=bob ok", Rules { threshold: 50, splitting: :at_signs })
   start = program.press("G")
   expect listed_templates(start).size == 2 and start.contains("› T2")
 
@@ -842,7 +780,7 @@ test "f stays at the same step of the same line" {
 }
 
 test "f keeps the threshold and the protected words" {
-  rules = grouping.Rules { threshold: 50, protected: set_of(["failed"]) }
+  rules = Rules { threshold: 50, protected: set_of(["failed"]) }
   var program = Program("job n=1 ok\njob n=2 failed\njob n=3 ok", rules)
   expect listed_templates(program.press("G")) == ["T1 2× job <#> ok", "T2 1× job n=2 failed"]
 
@@ -852,7 +790,7 @@ test "f keeps the threshold and the protected words" {
 }
 
 test "after f, the first word is chosen" {
-  var program = Program("a=1,b=2 x\na=3,b=4 x", grouping.Rules { splitting: :at_signs })
+  var program = Program("a=1,b=2 x\na=3,b=4 x", fields_on)
   expect program.press("G{right.repeat(4)}").contains("Every line here has “x”.")
   expect listed_templates(program.press("f")) == ["T1 2× <#> x"]
 
@@ -874,6 +812,7 @@ test "P names f while fields are off, and works after it" {
 
 test "Escape undoes an f that's still being replayed, and the same word is chosen again" {
   var program = Program(large_log())
+  _ = program.finish()
   before = program.press(each("", "n"))
   replaying = program.press("f")
   expect replaying.contains("Grouping") and header_has_fields(replaying)
@@ -886,22 +825,19 @@ test "Escape undoes an f that's still being replayed, and the same word is chose
 }
 
 test "f does nothing while a large log is being grouped" {
-  var app = app_for(large_log()), session = ui.Session.new((80, 24))
-  expect press(edit session, edit app, "f").contains("Grouping")
-  expect not header_has_fields(finish_grouping(edit session, edit app))
+  var program = Program(large_log())
+  expect program.press("f").contains("Grouping")
+  expect not header_has_fields(program.finish())
 
   // Nor does a second f undo the first.
-  _ = press(edit session, edit app, "nff")
-  screen = finish_grouping(edit session, edit app)
+  _ = program.press("nff")
+  screen = program.finish()
   expect header_has_fields(screen) and screen.contains("Replayed with fields.")
-  expect screen.contains("Line 4 of 6") and app.position == 0
+  expect screen.contains("Line 4 of 6") and program.app.position == 0
 }
 
 test "f names each protected word that it leaves inside a longer one" {
-  rules = grouping.Rules {
-    protected: set_of(["ok", "job", "failed", "lost"]),
-    splitting: :at_signs,
-  }
+  rules = Rules { protected: set_of(["ok", "job", "failed", "lost"]), splitting: :at_signs }
 
   var program = Program("job ok\njobs=1 result=ok\njob failed.", rules)
   expect program.press("f")
@@ -914,7 +850,7 @@ test "f names each protected word that it leaves inside a longer one" {
 
 test "after f, a field bars a line whose value differs only in signs" {
   lines = [`ledger entry amount="(12.50)" posted`, `ledger entry amount="12.50" posted`]
-  rules = grouping.Rules { protected_fields: set_of(["amount"]), splitting: :at_signs }
+  rules = Rules { protected_fields: set_of(["amount"]), splitting: :at_signs }
   var program = Program(lines.join("\n"), rules)
   expect program.press("Gf").contains("T1 scored 100%, but the field “amount” is protected.")
   expect program.press("\x7f").contains("T1 3/3 100% barred")
@@ -922,6 +858,7 @@ test "after f, a field bars a line whose value differs only in signs" {
 
 test "after Escape and then + in a replay, it doesn't say that it went back" {
   var program = Program(large_log())
+  _ = program.finish()
   for key in ["+", "\x1b", "+"] { expect program.press(key).contains("Grouping") }
   screen = program.finish()
   expect screen.contains("merge at 65%") and not screen.contains("Went back")
@@ -933,8 +870,7 @@ const warning = "No line has “faild” as a whole word."
 // blank line uses up a slice, and is quick to draw.
 fn starting_program() -> Program {
   text = "{job_log}\n{" ".repeat(1_000_000)}\ndone"
-  var app = app_for(text, grouping.Rules { protected: set_of(["faild"]) })
-  Program { app, session: ui.Session.new((80, 24), theme) }
+  Program(text, Rules { protected: set_of(["faild"]) })
 }
 
 test "the first step still warns of an unused protection after + and Escape" {
@@ -991,7 +927,7 @@ test "whatever is pressed during a grouping, the notice after it is true and com
 }
 
 test "the reason is a carried protection, or else the leftmost, and a word before its field" {
-  rules = grouping.Rules {
+  rules = Rules {
     protected: set_of(["failed"]),
     protected_fields: set_of(["status"]),
     splitting: :at_signs,
@@ -1002,7 +938,7 @@ test "the reason is a carried protection, or else the leftmost, and a word befor
   expect program.press("f").contains("T1 scored 66%, but the field “status” is protected.")
 
   (word, reason) = each(("failed", "the field “status”"), ("500", "“500”"))
-  var swapped = Program("nightly job status=200 ok\nnightly job status=500 failed", grouping.Rules {
+  var swapped = Program("nightly job status=200 ok\nnightly job status=500 failed", Rules {
     ..rules,
     protected: set_of([word]),
   })
@@ -1012,7 +948,7 @@ test "the reason is a carried protection, or else the leftmost, and a word befor
 
 test "scoring chooses the word that bars a line, unless the protection was carried over" {
   text = "job by ann has ended status=200\njob by bob has ended status=500"
-  var rules = grouping.Rules { protected_fields: set_of(["status"]), splitting: :at_signs }
+  var rules = Rules { protected_fields: set_of(["status"]), splitting: :at_signs }
   var on = Program(text, rules), off = Program(text, rules)
   expect on.press("G\x7f").contains("Field “status”: Every line here has “200”.")
   screen = off.press("Gf\x7f")
@@ -1027,7 +963,7 @@ test "scoring chooses the word that bars a line, unless the protection was carri
 
 test "after f, a quoted value is the same as a bare one, and an empty one isn't the same as none" {
   lines = ["err=ok", `err="ok"`, `err=""`, "err=", "fine"].map(end => "job ran today {end}")
-  rules = grouping.Rules { protected_fields: set_of(["err"]), splitting: :at_signs }
+  rules = Rules { protected_fields: set_of(["err"]), splitting: :at_signs }
   var program = Program(lines.join("\n"), rules)
   expect program.press("G").contains("5 templates from 5 lines")
   expect listed_templates(program.press("f"))
@@ -1051,7 +987,7 @@ test "a replay that ends with the earlier rules says that it went back, but only
 
 test "two stray quotes leave a key without a value, and protecting the word still works" {
   lines = [`5" disk status="ok" 3" bay`, `5" disk status="failed" 3" bay`]
-  rules = grouping.Rules { protected_fields: set_of(["status"]), splitting: :at_signs }
+  rules = Rules { protected_fields: set_of(["status"]), splitting: :at_signs }
   var program = Program(lines.join("\n"), rules)
   expect program.app.notice.is_empty()
 
