@@ -1,8 +1,8 @@
 // These go through the whole view, since any part of it could take a key from a question.
 import system { FakeDisk }
 import ./app { Dialog }
-import ./helpers { large_log }
-import ./program { Program }
+import ./helpers { charge_log, large_log, status_log }
+import ./program { Program, down, fields_on, right }
 
 fn disk_with_older_save() -> FakeDisk {
   var disk = FakeDisk.new()
@@ -13,6 +13,38 @@ fn disk_with_older_save() -> FakeDisk {
 with Fs, Disk, FileInfo, FileControl = disk_with_older_save()
 
 const sample_log: Str = embed "../sample.log"
+
+test "? lists the keys" {
+  expect Program().press("?").contains("raise or lower the threshold")
+  expect Program().press("?").contains("protect that word's field")
+  expect Program().press("?").contains("turn fields on or off")
+  expect Program()
+    .press("?")
+    .contains("P needs fields (f). --protect-field KEY does it from the start.")
+}
+
+test "w lists the words behind a wildcard so far, with the commonest first" {
+  screen = Program().press("nGw")
+  expect screen.contains("3× passed") and screen.contains("1× stalled")
+  expect Program().press("nw").contains("2× passed")
+    and not Program().press("nw").contains("stalled")
+  expect Program().press("nw\x1b") == Program().press("n")
+}
+
+test "a word in that list can be protected, or followed to its first line" {
+  screen = Program().press("nGw{down}p")
+  expect screen.contains("protected: failed") and screen.contains("1× job 3 has failed")
+  expect Program().press("nGw{down}{down}\r").contains("Line 5 of 6")
+}
+
+test "w and p work on the words between the signs" {
+  list = Program(status_log, fields_on).press("G{right}w")
+  expect list.contains("Word 2 of T1") and list.contains("2× bob") and list.contains("1× cy")
+  expect Program(charge_log, fields_on)
+    .press("np")
+    .contains("T1 scored 83%, but “ok” is protected.")
+  expect Program(charge_log, fields_on).press("nw{down}p").contains("protected: failed")
+}
 
 test "Escape, q and n close the question about the file, and leave the file alone" {
   (key, stays_open) =

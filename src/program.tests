@@ -65,3 +65,5 @@ pub fn listed_templates(screen: Str) -> List<Text> {
     .filter(row => row.contains("×"))
     .map(row => row.replace("│", "").replace("›", "").words().list().join(" "))
 }
+
+pub fn header_has_fields(screen: Str) -> Bool { row_with(screen, "merge at").contains("fields") }
