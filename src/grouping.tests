@@ -144,11 +144,7 @@ test "a protected key holds wherever it is in a line" {
     "a code='not ready' code=1",
   ]
 
-  rules = Rules {
-    threshold: 0,
-    protected_fields: Set.of(["code"].map(key => copy key)),
-    splitting: :at_signs,
-  }
+  rules = Rules { threshold: 0, protected_fields: set_of(["code"]), splitting: :at_signs }
 
   expect summary(grouped_by(lines, rules), 4)
     == ["2 <*> code='not found' code=1", "1 {lines[2]}", "1 {lines[3]}"]

@@ -5,7 +5,7 @@ import ./grouping { Grouping, Rules }
 import ./template { Percent }
 
 pub fn grouped(lines: [Str], protected: [Str] = [], threshold: Percent = 60) -> Grouping {
-  grouped_by(lines, Rules { threshold, protected: Set.of(protected.map(word => copy word)) })
+  grouped_by(lines, Rules { threshold, protected: set_of(protected) })
 }
 
 pub fn set_of(words: [Str]) -> Set<Text> { Set.of(words.map(word => copy word)) }

@@ -65,7 +65,7 @@ test "the saved file's names and layout" {
 }
 
 test "the names and layout that fields add" {
-  protected_fields = Set.of(["b", "a"].map(key => copy key))
+  protected_fields = set_of(["b", "a"])
   rules = Rules { threshold: 0, protected_fields, splitting: :at_signs }
   expect of(grouped_by(["x c=1", "y c=2"], rules)).to_json().words().list().join("")
     == [

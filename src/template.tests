@@ -1,3 +1,5 @@
+import ./helpers { set_of }
+
 fn merged(lines: [Str]) -> Template {
   words = log.split(lines[0])
   var template = Template.new(0, words, :spaced(words.size))
@@ -36,7 +38,7 @@ test "a percentage is rounded down, and is full if there's nothing to compare" {
 }
 
 test "a protected word keeps a line out, whichever side has it" {
-  protected = Set.of(["ok", "500"].map(word => copy word))
+  protected = set_of(["ok", "500"])
   bar = Bar { kind: :word, name: "ok", rival: "failed", position: 1 }
   expect merged(["job ok"]).conflict(["job", "failed"], protected, Set()) == bar
   expect merged(["job failed", "job lost"]).conflict(["job", "ok"], protected, Set()) == bar
