@@ -1,24 +1,13 @@
 #!/usr/bin/env python3
-"""Checks that the built program answers each key promptly, however long a word is."""
-import fcntl
-import os
-import pty
-import re
-import select
-import struct
-import subprocess
-import termios
-import time
+"""Checks that the built program answers each key promptly, however long a word is.
+
+Only the build of `stet test --thorough --scripts` meets the time limit. Without `--thorough`, the
+program is built to run several times slower, and this script can fail.
+"""
+from terminal import REDRAW, Program
 
 SIZE = 20_000_000
 SECONDS_PER_KEY = 5
-ESCAPE = re.compile(r"\x1b\[[0-?]*[ -/]*[@-~]")
-REDRAW = "\x0c"  # Ctrl-L sends the whole screen again.
-
-
-def squeezed(text):
-    """The terminal is sent cursor moves in place of some spaces, so neither is compared."""
-    return "".join(ESCAPE.sub("", text).split())
 
 
 def check(name, log, steps, options=()):
@@ -26,23 +15,11 @@ def check(name, log, steps, options=()):
     with open("huge.log", "w", encoding="utf-8") as file:
         file.write(log)
 
-    keyboard, terminal = pty.openpty()
-    fcntl.ioctl(terminal, termios.TIOCSWINSZ, struct.pack("4H", 24, 80, 0, 0))
-    command = [os.environ["PROGRAM"], "huge.log", *options]
-    program = subprocess.Popen(command, stdin=terminal, stdout=terminal)
-    os.close(terminal)
-    try:
-        for key, text in [("", "Split into")] + steps:
-            os.write(keyboard, (key and key + REDRAW).encode())
-            deadline, output = time.monotonic() + SECONDS_PER_KEY, b""
-            while squeezed(text) not in squeezed(output.decode(errors="replace")):
-                left = max(deadline - time.monotonic(), 0)
-                assert select.select([keyboard], [], [], left)[0], f"{name}: no {text} after {key!r}"
-                output += os.read(keyboard, 65536)
-    finally:
-        program.kill()
-        program.wait()
-        os.close(keyboard)
+    print(name)  # so that a failure says which log it was
+    with Program("huge.log", *options, max_wait=SECONDS_PER_KEY) as program:
+        program.press("", "Split into")
+        for key, text in steps:
+            program.press(key + REDRAW, text)
 
 
 # A log that was truncated under its writer, as by logrotate's copytruncate, starts with a hole.
@@ -69,7 +46,7 @@ for filler in ["\0", "x", "世", "e\u0301"]:
             ],
         )
 
-# With --fields, a key or a run of signs can be as long as a word.
+# With fields on, a key or a run of signs can be as long as a word.
 start = "[" * (SIZE // 4) + "job has ended " + "k" * (SIZE // 4) + "="
 check(
     "a long key after many signs",
