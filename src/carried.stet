@@ -5,11 +5,11 @@ import ./fields
 import ./protection { Protection }
 
 // What a line has of one protection: the key's values, or the places of the word. Lines that have
-// different marks are never merged.
-pub type Mark = values(List<List<u8>>) | places(List<Size>)
+// different footprints are never merged.
+pub type Footprint = values(List<List<u8>>) | places(List<Size>)
 
-// Returns the line's mark for each of these.
-pub fn marks(protections: [Protection], line: Str) -> List<Mark> {
+// Returns the line's footprint for each of these.
+pub fn footprints(protections: [Protection], line: Str) -> List<Footprint> {
   claim result.size == protections.size
   claim every index, protection in protections {
     match protection.kind {
@@ -19,18 +19,18 @@ pub fn marks(protections: [Protection], line: Str) -> List<Mark> {
   }
 
   protections.map(protection => match protection.kind {
-    :field => Mark.values(fields.values(line, protection.name))
-    :word => Mark.places(places(line, protection.name))
+    :field => Footprint.values(fields.values(line, protection.name))
+    :word => Footprint.places(places(line, protection.name))
   })
 }
 
-// Returns the index of the first protection that keeps lines with these marks apart.
-pub fn first_unshared(own: [Mark], others: [Mark]) -> Size? {
+// Returns the index of the first protection that keeps lines with these footprints apart.
+pub fn first_unshared(own: [Footprint], others: [Footprint]) -> Size? {
   require own.size == others.size
   claim (result is none) == (own == others)
 
-  for index, mark in own {
-    if mark != others[index] { return index }
+  for index, footprint in own {
+    if footprint != others[index] { return index }
   }
 
   none

@@ -35,7 +35,7 @@ pub type Excerpt {
 
 // With no rival, or one that looks the same, it's the start of the word that's kept.
 pub fn Excerpt.new(word: Str, rival: Str = "") -> Excerpt {
-  (at, rival_at) = first_difference(word, rival) else (0, 0)
+  (at, rival_at) = first_visible_difference(word, rival) else (0, 0)
   (shared, rest) = (printable_end(word[..at]), printable(word[at..]))
   rival_rest = printable(rival[rival_at..])
   Excerpt {
@@ -50,11 +50,13 @@ pub fn Excerpt.new(word: Str, rival: Str = "") -> Excerpt {
   }
 }
 
-pub fn look_the_same(word: Str, rival: Str) -> Bool { first_difference(word, rival) is none }
+pub fn look_the_same(word: Str, rival: Str) -> Bool {
+  first_visible_difference(word, rival) is none
+}
 
 // Returns the place in each word where they first look different. It passes over what takes no
 // room, and over one control character against another.
-fn first_difference(word: Str, rival: Str) -> (Size, Size)? {
+fn first_visible_difference(word: Str, rival: Str) -> (Size, Size)? {
   var at: Size = 0, rival_at: Size = 0
   while at < word.size or rival_at < rival.size {
     common = word[at..].common_prefix(rival[rival_at..]).size

@@ -143,7 +143,7 @@ pub fn words(line: Str) -> List<Str> {
   find_words(text).map(span => text[span.start..span.end])
 }
 
-pub fn is_one_word(text: Str) -> Bool { words(text) == [text] }
+pub fn is_word_between_signs(text: Str) -> Bool { words(text) == [text] }
 
 pub fn split(line: Str) -> (List<Str>, Layout) {
   claim result.0 == word_list(line)

@@ -2,7 +2,7 @@
 // so one grouping holds every moment of its own history.
 part proofs/fit, proofs/history, proofs/kept_apart
 
-import ./carried { Mark }
+import ./carried { Footprint }
 import ./fields
 import ./log { has_digit }
 import ./protection { Bar, Protection }
@@ -44,7 +44,9 @@ fn Rules.carried_over(self) -> List<Protection> {
 
   var protections = List<Protection>()
   for word in @protected {
-    if not fields.is_one_word(word) { protections.push(Protection { kind: :word, name: word }) }
+    if not fields.is_word_between_signs(word) {
+      protections.push(Protection { kind: :word, name: word })
+    }
   }
 
   protections
@@ -105,7 +107,9 @@ pub type Grouping {
   // Nor is a protection ignored once f has carried it over.
   claim @rules.carries(@carried_over)
   claim every template in @templates {
-    every line in template.lines { template.marks == carried.marks(@carried_over, @lines[line]) }
+    every line in template.lines {
+      template.footprints == carried.footprints(@carried_over, @lines[line])
+    }
   }
   // The index lists each template once, in order, under its shape.
   claim every id, template in @templates {
@@ -144,11 +148,11 @@ pub spec fn Grouping.may_take(
   line: Size,
   words: [Str],
   shape: Shape,
-  marks: [Mark],
+  footprints: [Footprint],
 ) -> Bool {
   id < @templates.size
     and @templates[id].shape == shape
-    and @templates[id].marks == marks
+    and @templates[id].footprints == footprints
     and @templates[id].slots.size == words.size
     and @templates[id].score(words, line).percent() >= @rules.threshold
     and @templates[id].conflict(words, @rules.protected, @rules.protected_fields) is none
@@ -161,13 +165,13 @@ pub spec fn Grouping.is_best_home(
   line: Size,
   words: [Str],
   shape: Shape,
-  marks: [Mark],
+  footprints: [Footprint],
 ) -> Bool {
   if home == @templates.size {
-    every id in 0..@templates.size { not @may_take(id, line, words, shape, marks) }
+    every id in 0..@templates.size { not @may_take(id, line, words, shape, footprints) }
   } else {
-    @may_take(home, line, words, shape, marks) and every id in 0..@templates.size {
-      if @may_take(id, line, words, shape, marks) { @beats(home, id, line, words) }
+    @may_take(home, line, words, shape, footprints) and every id in 0..@templates.size {
+      if @may_take(id, line, words, shape, footprints) { @beats(home, id, line, words) }
     }
   }
 }
@@ -183,35 +187,41 @@ pub spec fn Grouping.beats(self, id: Size, rival: Size, line: Size, words: [Str]
 
 // Returns the template that scores highest among those that may take the line, or the oldest of
 // several that tie.
-fn Grouping.best_template(self, line: Size, words: [Str], shape: Shape, marks: [Mark]) -> Size? {
+fn Grouping.best_template(
+  self,
+  line: Size,
+  words: [Str],
+  shape: Shape,
+  footprints: [Footprint],
+) -> Size? {
   require words.size == shape.size()
   claim if result is some(id) {
     id < @templates.size
       and @templates[id].shape == shape
-      and @templates[id].marks == marks
+      and @templates[id].footprints == footprints
       and @templates[id].slots.size == words.size
       and @templates[id].conflict(words, @rules.protected, @rules.protected_fields) is none
   }
 
-  claim @is_best_home(result else @templates.size, line, words, shape, marks)
+  claim @is_best_home(result else @templates.size, line, words, shape, footprints)
 
   var best: Size? = none, needed: Int = @rules.threshold
   ids = try @by_shape.get(shape)
   for done, id in ids {
     invariant match best {
       none => needed == @rules.threshold
-        and every rival in ids[..done] { not @may_take(rival, line, words, shape, marks) }
+        and every rival in ids[..done] { not @may_take(rival, line, words, shape, footprints) }
       some(leader) => ids[..done].has(leader)
-        and @may_take(leader, line, words, shape, marks)
+        and @may_take(leader, line, words, shape, footprints)
         and needed == @templates[leader].score(words, line).percent() + 1
         and every rival in ids[..done] {
-          if @may_take(rival, line, words, shape, marks) { @beats(leader, rival, line, words) }
+          if @may_take(rival, line, words, shape, footprints) { @beats(leader, rival, line, words) }
         }
     }
 
     percent = @templates[id].score(words, line).percent()
     if percent >= needed
-        and @templates[id].marks == marks
+        and @templates[id].footprints == footprints
         and @templates[id].conflict(words, @rules.protected, @rules.protected_fields) is none {
       best = id
       needed = percent + 1
@@ -226,24 +236,24 @@ pub fn Grouping.group_next_line(edit self) {
   claim @homes.size == old @homes.size + 1 and (old @homes).is_prefix_of(@homes)
   claim @lines == old @lines and identical(@rules, old @rules)
   spec next = (old @rules).splitting.split((old @lines)[old @homes.size])
-  spec next_marks = carried.marks(old @carried_over, (old @lines)[old @homes.size])
+  spec next_footprints = carried.footprints(old @carried_over, (old @lines)[old @homes.size])
   claim (old self).is_best_home(
     @homes[old @homes.size],
     old @homes.size,
     next.0,
     next.1,
-    next_marks,
+    next_footprints,
   )
 
   line = @homes.size
   (words, shape) = @rules.splitting.split(@lines[line])
-  marks = carried.marks(@carried_over, @lines[line])
-  if @best_template(line, words, shape, marks) is some(id) {
+  footprints = carried.footprints(@carried_over, @lines[line])
+  if @best_template(line, words, shape, footprints) is some(id) {
     @templates[id].merge(line, words)
     @homes.push(id)
   } else {
     id = @templates.size
-    @templates.push(Template.new(line, words, shape, marks))
+    @templates.push(Template.new(line, words, shape, footprints))
     @by_shape.get_or_insert(shape, []).push(id)
     @homes.push(id)
   }
@@ -365,7 +375,7 @@ fn Grouping.bar(self, id: Size, line: Size, words: [Str]) -> Bar? {
   require id < @templates.size and line < @homes.size
 
   conflict = @templates[id].conflict(words, @rules.protected, @rules.protected_fields)
-  index = carried.first_unshared(@templates[id].marks, @templates[@homes[line]].marks)
+  index = carried.first_unshared(@templates[id].footprints, @templates[@homes[line]].footprints)
     else return conflict
   Bar {
     kind: @carried_over[index].kind,

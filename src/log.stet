@@ -8,7 +8,7 @@ import ./utf16
 pub fn read_lines(bytes: [u8]) -> List<Text> {
   claim if bytes.utf8() is some(whole) { succeeds and are_lines_of(result, whole) }
 
-  if utf16.has_mark(bytes) { read_utf8(utf16.decode(bytes)) } else { read_utf8(bytes) }
+  if utf16.has_byte_order_mark(bytes) { read_utf8(utf16.decode(bytes)) } else { read_utf8(bytes) }
 }
 
 fn read_utf8(bytes: [u8]) -> List<Text> {
@@ -100,7 +100,7 @@ pub fn split(line: Str) -> List<Str> {
 }
 
 // Returns true if the escape of a byte from 0x80 to 0xff starts here.
-fn is_escape_at(word: [u8], at: Int) -> Bool {
+fn is_byte_escape_at(word: [u8], at: Int) -> Bool {
   0 <= at <= word.size - 4
     and word[at] == '\\'
     and word[at + 1] == 'x'
@@ -118,7 +118,7 @@ fn is_unicode_escape_at(word: [u8], at: Int) -> Bool {
 
 spec fn is_hex(byte: u8) -> Bool { '0' <= byte <= '9' or 'a' <= byte <= 'f' }
 
-spec fn spells_escape(word: [u8], at: Int) -> Bool {
+spec fn spells_byte_escape(word: [u8], at: Int) -> Bool {
   0 <= at
     and at + 4 <= word.size
     and word[at] == '\\'
@@ -141,8 +141,8 @@ spec fn spells_unicode_escape(word: [u8], at: Int) -> Bool {
 spec fn is_own_digit(word: [u8], at: Int) -> Bool {
   0 <= at < word.size
     and '0' <= word[at] <= '9'
-    and not spells_escape(word, at - 2)
-    and not spells_escape(word, at - 3)
+    and not spells_byte_escape(word, at - 2)
+    and not spells_byte_escape(word, at - 3)
     and every start in at - 5..at - 1 { not spells_unicode_escape(word, start) }
 }
 
@@ -154,7 +154,7 @@ pub spec fn is_word(word: [u8]) -> Bool {
   word.size > 0 and every byte in word { not byte.is_space() }
 }
 
-pub fn is_one_word(text: Str) -> Bool { text.words().first() == text }
+pub fn is_word_between_spaces(text: Str) -> Bool { text.words().first() == text }
 
 // Times, ids, addresses and sizes all count as numbers, since they all have a digit.
 pub inline fn is_number(word: Str) -> Bool {
@@ -175,11 +175,17 @@ fn find_own_digit(word: [u8]) -> Bool {
   var at = 0
   while at < word.size {
     // No escape is under way, so a digit here is the word's own.
-    invariant every start in at - 3..at { not spells_escape(word, start) }
+    invariant every start in at - 3..at { not spells_byte_escape(word, start) }
     invariant every start in at - 5..at { not spells_unicode_escape(word, start) }
 
     if word[at].is_digit() { return true }
-    at += if is_unicode_escape_at(word, at) { 6 } else if is_escape_at(word, at) { 4 } else { 1 }
+    at += if is_unicode_escape_at(word, at) {
+      6
+    } else if is_byte_escape_at(word, at) {
+      4
+    } else {
+      1
+    }
   }
 
   false

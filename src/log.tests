@@ -17,7 +17,7 @@ test "a line keeps its spaces and its case, beside bad bytes too" {
 
 test "no line is lost, whatever its bytes" (bytes: List<u8>) {
   // A space keeps them from being read as UTF-16, whose line endings take two bytes.
-  start = if utf16.has_mark(bytes) { " " } else { "" }
+  start = if utf16.has_byte_order_mark(bytes) { " " } else { "" }
   expect read_lines(concat([start, bytes, "\n"])).size == bytes.count(byte => byte == '\n') + 1
 }
 

@@ -25,8 +25,8 @@ data Options {
   threshold: Percent = default_threshold,  // the score that a merge takes
 }
 
-type Word = Text where log.is_one_word(it), "must be one word, with no spaces"
-type Key = Text where fields.is_one_word(it), "must be one word, with no spaces or signs"
+type Word = Text where log.is_word_between_spaces(it), "must be one word, with no spaces"
+type Key = Text where fields.is_word_between_signs(it), "must be one word, with no spaces or signs"
 
 Options is cli.Cli {
   log as "LOG",
@@ -76,7 +76,7 @@ fn Options.splitting(self) -> Splitting {
 // Returns a --protect that could never match, since signs split it.
 fn Options.split_word(self) -> Str? {
   if @splitting() is :at_spaces { return none }
-  @protect.first_where(word => not fields.is_one_word(word))
+  @protect.first_where(word => not fields.is_word_between_signs(word))
 }
 
 // How long the program has to finish after a signal such as SIGTERM.

@@ -3,7 +3,7 @@
 // A template only ever gains lines, and it records the line at which each word gave way. So it also
 // says how it looked at any earlier moment. A moment is given as `lines_read`, and a line as its
 // index in the log.
-import ./carried { Mark }
+import ./carried { Footprint }
 import ./fields
 import ./log { has_digit, is_number, is_word }
 import ./protection { Bar }
@@ -29,9 +29,13 @@ pub type Likeness = same | different | numbers
 
 pub data Score { same: Size, compared: Size } where same <= compared
 
-// `marks` has what all of its lines have of each protection that f has carried over.
-pub data Template { shape: Shape, marks: List<Mark>, slots: List<Slot>, lines: List<Size> }
-  where lines.size > 0, shape.size() == slots.size
+// `footprints` has what all of its lines have of each protection that f has carried over.
+pub data Template {
+  shape: Shape,
+  footprints: List<Footprint>,
+  slots: List<Slot>,
+  lines: List<Size>,
+} where lines.size > 0, shape.size() == slots.size
 
 // The slot has noted all that this line's word changes in it, at that line or before.
 pub spec fn Slot.covers(self, line: Int, word: [u8]) -> Bool {
@@ -190,10 +194,10 @@ pub fn Template.new(
   line: Size,
   words: [Str],
   take shape: Shape,
-  take marks: List<Mark> = [],
+  take footprints: List<Footprint> = [],
 ) -> Template {
   require words.size == shape.size()
-  claim result.shape == old shape and result.marks == old marks
+  claim result.shape == old shape and result.footprints == old footprints
   claim result.lines == [line] and result.slots.size == words.size
   claim every position, slot in result.slots {
     slot.word == words[position] and slot.differs_at is none and slot.covers(line, words[position])
@@ -205,7 +209,7 @@ pub fn Template.new(
     plain_at: if is_number(word) { none } else { line },
   })
 
-  Template { shape, marks, slots, lines: [line] }
+  Template { shape, footprints, slots, lines: [line] }
 }
 
 // A merge only fills in what hadn't happened yet.
@@ -226,7 +230,7 @@ pub spec fn Slot.follows(self, before: Slot, line: Size, word: [u8]) -> Bool {
 pub fn Template.merge(edit self, line: Size, words: [Str]) {
   require words.size == @slots.size
 
-  claim @shape == old @shape and @marks == old @marks
+  claim @shape == old @shape and @footprints == old @footprints
   claim @lines == old @lines + [line] and @slots.size == words.size
   claim every position, slot in @slots {
     slot.follows((old @slots)[position], line, words[position])

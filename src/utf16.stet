@@ -9,11 +9,11 @@ pub Fault is Shown {
   fn text(self) -> LogLine { @message }
 }
 
-pub fn has_mark(bytes: [u8]) -> Bool { bytes is [0xff, 0xfe, ..] | [0xfe, 0xff, ..] }
+pub fn has_byte_order_mark(bytes: [u8]) -> Bool { bytes is [0xff, 0xfe, ..] | [0xfe, 0xff, ..] }
 
 // The text still starts with its byte order mark.
 pub fn decode(bytes: [u8]) -> Text {
-  require has_mark(bytes)
+  require has_byte_order_mark(bytes)
 
   if bytes.size % 2 != 0 { fail Fault.odd_size }
   is_big_endian = bytes[0] == 0xfe

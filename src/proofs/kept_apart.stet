@@ -6,8 +6,8 @@ pub proof fn fields_stay_protected(grouping: Grouping, a: Size, b: Size, key: Te
   require a < grouping.homes.size and b < grouping.homes.size
   require grouping.rules.splitting is :at_spaces and grouping.rules.protected_fields.has(key)
   require grouping.homes[a] == grouping.homes[b]
-  claim if carried.marks(grouping.carried_over, grouping.lines[a]) returns _
-      and carried.marks(grouping.carried_over, grouping.lines[b]) returns _ {
+  claim if carried.footprints(grouping.carried_over, grouping.lines[a]) returns _
+      and carried.footprints(grouping.carried_over, grouping.lines[b]) returns _ {
     fields.values(grouping.lines[a], key) == fields.values(grouping.lines[b], key)
   }
 }
@@ -25,8 +25,8 @@ pub proof fn words_stay_protected(
   require fields.word_list(word) != [word.bytes]
   require grouping.homes[a] == grouping.homes[b]
   require grouping.lines[a].word_list().get(position) == word
-  claim if carried.marks(grouping.carried_over, grouping.lines[a]) returns _
-      and carried.marks(grouping.carried_over, grouping.lines[b]) returns _ {
+  claim if carried.footprints(grouping.carried_over, grouping.lines[a]) returns _
+      and carried.footprints(grouping.carried_over, grouping.lines[b]) returns _ {
     grouping.lines[b].word_list().get(position) == word
   }
 
