@@ -42,7 +42,7 @@ test "a backslash escapes nothing" {
   expect described(`a="b \"c\" d"`) == ["a=", "a>b", `a>\`, `c\`, "d"]
 }
 
-// The model follows the ticket's words, one byte of the line at a time.
+// The model follows "Fields" in README.md, one byte of the line at a time.
 fn is_joiner(byte: u8) -> Bool { ":.'".has(byte) }
 
 fn is_letter(byte: u8?) -> Bool {

@@ -330,7 +330,7 @@ fn saved_fields(entry: report.Entry) -> List<(Int, Text?)> {
   entry.wildcards.map(wildcard => (wildcard.position, copy wildcard.field))
 }
 
-test "--fields saves a template's signs, the key of each wildcard in a value, and whole examples" {
+test "with fields on, a save has the signs, the key of each wildcard in a value, and whole examples" {
   Env.arguments = ["jobs.log", "--fields"]
   saved = saved_after("", charge_log)
   expect saved.fields == true
@@ -347,18 +347,18 @@ test "a wildcard that isn't in a value has no field" {
   expect Fs.files["templates.json"].utf8_lossy().count(`"field"`) == 1
 }
 
-test "without --fields, a compact JSON line is one word, and nothing is saved of fields" {
+test "with fields off, a compact JSON line is one word, and nothing is saved of fields" {
   _ = saved_after("", charge_log)
   expect saved_templates("templates.json") == ["2 <#>"]
   expect not Fs.files["templates.json"].contains("field")
 }
 
-test "with --fields, a word between signs can be protected" {
+test "with fields on, a word between signs can be protected" {
   Env.arguments = ["jobs.log", "--fields", "--protect", "failed"]
   expect saved_after("", charge_log).templates.size == 2 and not Stdout.out.contains("No line has")
 }
 
-test "with --fields, it still warns of a protected word that's only part of one" {
+test "with fields on, it still warns of a protected word that's only part of one" {
   Env.arguments = ["jobs.log", "--fields", "--protect", "db.log", "--protect", "db"]
   _ = saved_after("", sshd_log)
   expect Stdout.out.contains("No line has “db” as a whole word.")

@@ -72,7 +72,7 @@ test "P on a key or its value protects the field, and a second P undoes that" {
     == Program(status_log, fields_on).press("{choice}G")
 }
 
-test "P changes nothing on any other word, or without --fields, and says why" {
+test "P changes nothing on any other word, or with fields off, and says why" {
   (splitting, keys, reason) = each(
     (shape.Splitting.at_signs, "G{right}", "There's no field to protect here."),
     (shape.Splitting.at_signs, "G{right.repeat(8)}", "There's no field to protect here."),

@@ -17,7 +17,7 @@ pub proof fn line_fits_the_text(grouping: Grouping, line: Size, lines_read: Size
   claim template.is_fitted_by(grouping.lines[line], template.text(lines_read), lines_read)
 }
 
-// With --fields, putting a line's words back in its template's wildcards gives that line, apart
+// With fields on, putting a line's words back in its template's wildcards gives that line, apart
 // from the amount of whitespace. No key is ever a wildcard.
 pub proof fn wildcards_give_the_line_back(grouping: Grouping, line: Size, lines_read: Size) {
   require line < lines_read <= grouping.homes.size and grouping.rules.splitting is :at_signs
