@@ -1,6 +1,6 @@
 // Groups a log's lines into templates, in order. Nothing that's recorded here is ever taken back,
 // so one grouping holds every moment of its own history.
-part proofs/fit, proofs/history, proofs/kept_apart
+part proofs/blame, proofs/fit, proofs/history, proofs/kept_apart
 
 import ./carried { Footprint }
 import ./fields
@@ -397,101 +397,4 @@ pub fn Grouping.words_behind(self, id: Size, position: Size, lines_read: Size) -
   var counts = seen.map((word, tally) => WordCount { word, count: tally.0, first_line: tally.1 })
   counts.sort_by_int(entry => -entry.count)
   counts
-}
-
-// A line fits its template as that's shown at any later moment.
-pub proof fn line_still_fits(grouping: Grouping, line: Size, lines_read: Size) {
-  require line < lines_read <= grouping.homes.size
-  claim grouping.templates[grouping.homes[line]].slots.size
-    == words_of(grouping.lines, grouping.rules.splitting, line).size
-  claim every position, slot in grouping.templates[grouping.homes[line]].slots {
-    match slot.form(lines_read) {
-      :literal => word_at(grouping.lines, grouping.rules.splitting, line, position) == slot.word
-      :any_number => has_digit(word_at(grouping.lines, grouping.rules.splitting, line, position))
-      :any_word => true
-    }
-  }
-}
-
-pub proof fn protected_words_keep_lines_apart(
-  grouping: Grouping,
-  a: Size,
-  b: Size,
-  position: Size,
-  word: Text,
-) {
-  require a < grouping.homes.size and b < grouping.homes.size
-  require grouping.rules.protected.has(word)
-    and position < words_of(grouping.lines, grouping.rules.splitting, a).size
-  require word_at(grouping.lines, grouping.rules.splitting, a, position) == word
-    and word_at(grouping.lines, grouping.rules.splitting, b, position) != word
-  claim grouping.homes[a] != grouping.homes[b]
-}
-
-// Lines that share a template have one layout, with the same words in the values of a protected
-// key.
-pub proof fn protected_fields_keep_lines_apart(grouping: Grouping, a: Size, b: Size) {
-  require a < grouping.homes.size and b < grouping.homes.size
-  require grouping.rules.splitting is :at_signs and grouping.homes[a] == grouping.homes[b]
-
-  spec words = fields.word_list(grouping.lines[a])
-  spec others = fields.word_list(grouping.lines[b])
-  claim grouping.templates[grouping.homes[a]].shape is :signed(layout)
-    and layout.is_of(grouping.lines[a])
-    and layout.is_of(grouping.lines[b])
-    and every position, role in layout.roles {
-      if role is :value(key)
-          and any name in grouping.rules.protected_fields { name == words[key] } {
-        words[position] == others[position]
-      }
-    }
-
-  template = grouping.templates[grouping.homes[a]]
-  prove template.lines.has(a) and template.lines.has(b)
-  if template.shape is :signed(layout) {
-    fields.keys_are_words(layout, grouping.lines[a])
-    prove every position, role in layout.roles {
-      if role is :value(key)
-          and any name in grouping.rules.protected_fields { name == words[key] } {
-        template.shape.is_in_field(position, grouping.rules.protected_fields)
-      }
-    }
-  }
-}
-
-// The line that ends a word is the first of its template's lines to have another one there.
-pub proof fn the_right_line_is_blamed(grouping: Grouping, id: Size, position: Size, blamed: Size) {
-  require id < grouping.templates.size and position < grouping.templates[id].slots.size
-  require grouping.templates[id].slots[position].differs_at == blamed
-  claim blamed < grouping.homes.size and grouping.homes[blamed] == id
-  claim word_at(grouping.lines, grouping.rules.splitting, blamed, position)
-    != grouping.templates[id].slots[position].word
-  claim any line in 0..blamed { grouping.homes[line] == id }
-  claim every line in 0..blamed {
-    if grouping.homes[line] == id {
-      word_at(grouping.lines, grouping.rules.splitting, line, position)
-        == grouping.templates[id].slots[position].word
-    }
-  }
-}
-
-// The line that's blamed for a <*> that replaced <#> is the first of its template's lines to have
-// no number there.
-pub proof fn the_right_line_ends_numbers(
-  grouping: Grouping,
-  id: Size,
-  position: Size,
-  lines_read: Size,
-  blamed: Size,
-) {
-  require id < grouping.templates.size and position < grouping.templates[id].slots.size
-  require grouping.templates[id].slots[position].has_lost_number(lines_read)
-  require grouping.templates[id].slots[position].made_at(lines_read) == blamed
-  claim blamed < grouping.homes.size and grouping.homes[blamed] == id
-  claim not has_digit(word_at(grouping.lines, grouping.rules.splitting, blamed, position))
-  claim every line in 0..blamed {
-    if grouping.homes[line] == id {
-      has_digit(word_at(grouping.lines, grouping.rules.splitting, line, position))
-    }
-  }
 }

@@ -1,6 +1,20 @@
 // What a template's text says of its lines.
 part of grouping
 
+// A line fits its template as that's shown at any later moment.
+pub proof fn line_still_fits(grouping: Grouping, line: Size, lines_read: Size) {
+  require line < lines_read <= grouping.homes.size
+  claim grouping.templates[grouping.homes[line]].slots.size
+    == words_of(grouping.lines, grouping.rules.splitting, line).size
+  claim every position, slot in grouping.templates[grouping.homes[line]].slots {
+    match slot.form(lines_read) {
+      :literal => word_at(grouping.lines, grouping.rules.splitting, line, position) == slot.word
+      :any_number => has_digit(word_at(grouping.lines, grouping.rules.splitting, line, position))
+      :any_word => true
+    }
+  }
+}
+
 // A line fits its template's text at any later moment, both word by word, as the screen shows it,
 // and as one string, as it's saved.
 pub proof fn line_fits_the_text(grouping: Grouping, line: Size, lines_read: Size) {

@@ -1,5 +1,51 @@
-// A protection that f has carried over still keeps lines apart.
+// A protection keeps lines apart, even once f has carried it over.
 part of grouping
+
+pub proof fn protected_words_keep_lines_apart(
+  grouping: Grouping,
+  a: Size,
+  b: Size,
+  position: Size,
+  word: Text,
+) {
+  require a < grouping.homes.size and b < grouping.homes.size
+  require grouping.rules.protected.has(word)
+    and position < words_of(grouping.lines, grouping.rules.splitting, a).size
+  require word_at(grouping.lines, grouping.rules.splitting, a, position) == word
+    and word_at(grouping.lines, grouping.rules.splitting, b, position) != word
+  claim grouping.homes[a] != grouping.homes[b]
+}
+
+// Lines that share a template have one layout, with the same words in the values of a protected
+// key.
+pub proof fn protected_fields_keep_lines_apart(grouping: Grouping, a: Size, b: Size) {
+  require a < grouping.homes.size and b < grouping.homes.size
+  require grouping.rules.splitting is :at_signs and grouping.homes[a] == grouping.homes[b]
+
+  spec words = fields.word_list(grouping.lines[a])
+  spec others = fields.word_list(grouping.lines[b])
+  claim grouping.templates[grouping.homes[a]].shape is :signed(layout)
+    and layout.is_of(grouping.lines[a])
+    and layout.is_of(grouping.lines[b])
+    and every position, role in layout.roles {
+      if role is :value(key)
+          and any name in grouping.rules.protected_fields { name == words[key] } {
+        words[position] == others[position]
+      }
+    }
+
+  template = grouping.templates[grouping.homes[a]]
+  prove template.lines.has(a) and template.lines.has(b)
+  if template.shape is :signed(layout) {
+    fields.keys_are_words(layout, grouping.lines[a])
+    prove every position, role in layout.roles {
+      if role is :value(key)
+          and any name in grouping.rules.protected_fields { name == words[key] } {
+        template.shape.is_in_field(position, grouping.rules.protected_fields)
+      }
+    }
+  }
+}
 
 // With fields off, lines that share a template have the same values for a protected key.
 pub proof fn fields_stay_protected(grouping: Grouping, a: Size, b: Size, key: Text) {
