@@ -194,7 +194,7 @@ pub fn Template.new(
   line: Size,
   words: [Str],
   take shape: Shape,
-  take footprints: List<Footprint> = [],
+  take footprints: List<Footprint>,
 ) -> Template {
   require words.size == shape.size()
   claim result.shape == old shape and result.footprints == old footprints

@@ -2,7 +2,7 @@ import ./helpers { set_of }
 
 fn merged(lines: [Str]) -> Template {
   words = log.split(lines[0])
-  var template = Template.new(0, words, :spaced(words.size))
+  var template = Template.new(0, words, :spaced(words.size), footprints: [])
   for line in 1..lines.size { template.merge(line, log.split(lines[line])) }
   template
 }
