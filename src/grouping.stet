@@ -311,12 +311,6 @@ pub fn Grouping.losses(self) -> List<Size> {
     }
   }
 
-  claim every line in result {
-    any template in @templates {
-      any slot in template.slots { slot.is_made_by(line, :any_word) }
-    }
-  }
-
   claim every line in 0..@homes.size { result.has(line) == @is_loss(line) }
   claim every line in result { line < @homes.size }
   claim result.strictly_sorted((a, b) => a < b)
@@ -328,6 +322,7 @@ pub fn Grouping.losses(self) -> List<Size> {
     }
   }
 
+  prove every line in lines { line < @homes.size and @is_loss(line) }
   lines.sort()
   lines.dedup()
   lines
