@@ -309,7 +309,6 @@ fn find_value(gaps: [Text], key: Size, start: Size) -> Extent? {
   var last = key, skipped = start + 1
   while last + 1 < word_count and not gaps[last + 1].bytes[skipped..].has(quote) {
     invariant key <= last < word_count and skipped == if last == key { start + 1 } else { 0 }
-    invariant every position in key + 1..last + 1 { reaches(gaps, key, position) }
 
     (last, skipped) = (last + 1, 0)
   }

@@ -17,9 +17,12 @@ fn read_utf8(bytes: [u8]) -> List<Text> {
   // A log of nothing but its byte order mark has no lines.
   log = bytes.strip_prefix(codes.byte_order_mark) else bytes
 
-  // Its lines are those that the claim speaks of, so each is UTF-8 if the whole is.
   proof first_line_has_the_mark(bytes)
+
+  // Its lines are those that the claim speaks of.
   prove if bytes.utf8() is some(whole) { whole.lines() == log.line_list() }
+
+  // So each is UTF-8 if the whole is.
   prove if is_utf8(bytes) {
     every line in log.line_list() { is_utf8(line) }
   }
@@ -33,8 +36,10 @@ fn read_utf8(bytes: [u8]) -> List<Text> {
 
   var lines = List<Text>(), start = 0
   for index, line in log.lines() {
-    // Each line so far has been read, in its own place.
+    // Each line so far has its own place.
     invariant lines.size == index
+
+    // And it has been read as the claim says.
     invariant if is_utf8(bytes) {
       every at, text in lines { is_read_as(log.line_list()[at], text) }
     }
