@@ -53,23 +53,25 @@ for arguments in commands:
     os.remove(out)
 
 # The walk-through reaches the screen that's shown, and ends as it says.
-assert shows(readme, "press `n` four times to reach the screen above")
-with Program(*commands[0]) as program:
+assert shows(readme, "tmp/main sample.log Press `n` four times.")
+with Program("sample.log") as program:
     program.press("", "Line 1 of")
     program.press("nnnn" + REDRAW, *screen)
     program.press("pG" + REDRAW, "protected: succeeded", "payment <#> by <*> failed in <#>")
-    program.press("s", "Saved")
+    program.press("s", "Saved", "templates.json")
+    program.press("q")
+    assert program.exit_status() == 0
 
 # So does the one for fields.
-assert shows(readme, "With the third command line, press `n` three times")
-with Program(*commands[2]) as program:
+assert shows(readme, "tmp/main sample.jsonl --fields Press `n` three times")
+with Program("sample.jsonl", "--fields") as program:
     program.press("", "Line 1 of")
     program.press("nnn" + REDRAW, "“ok” was lost to “failed”")
     program.press("PG" + REDRAW, "protected: result=", '"result":"ok"', '"result":"failed"')
 
 # It does after f too, in a session that started without them.
 assert shows(readme, "If you started without `--fields`, press `f` first")
-with Program(commands[2][0]) as program:
+with Program("sample.jsonl") as program:
     program.press("", "Line 1 of")
     program.press("f", "Replayed with fields.")
     program.press("nnn" + REDRAW, "60% fields", "“ok” was lost to “failed”")
