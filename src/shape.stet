@@ -99,7 +99,7 @@ pub fn Shape.field(self, position: Size) -> Str? {
   @key_of_value(position)
 }
 
-pub fn Shape.is_in_field(self, position: Size, keys: Set<Text>) -> Bool {
+pub spec fn Shape.is_in_field(self, position: Size, keys: Set<Text>) -> Bool {
   require position < @size()
   claim result == any key in keys { @key_of_value(position) == key }
 
