@@ -16,7 +16,7 @@ pub data Bar {
   name: Str,
   // The word that stands against a protected one.
   rival: Str = "",
-  // The leftmost position at which any protection keeps the line out. One that f has carried over
-  // has no position.
+  // The leftmost position at which a protection keeps the line out. One that f has carried over has
+  // no position, so where that's the reason, this is another's or none.
   position: Size?,
 }
